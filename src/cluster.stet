@@ -1,0 +1,56 @@
+// One page across the whole system: each node's frame for it, and the messages in flight.
+//
+// This has no schedule of its own. Its caller chooses which message arrives, and when.
+import ./messages { Message, NodeId }
+import ./node { Completion, Frame, Operation }
+
+pub type MessageId = Int
+
+pub type Input = begin(NodeId, Operation) | deliver(MessageId)
+
+// What one node did in one step.
+pub data Step { node: NodeId, sent: List<MessageId>, completion: Completion? }
+
+pub type Cluster {
+  home: NodeId,
+  pub readonly frames: Map<NodeId, Frame>,  // A node gets its frame when it first needs one.
+  pub readonly in_flight: Map<MessageId, Message> = Map(),
+  next_id: MessageId = 0,
+}
+
+pub fn Cluster.new(home: NodeId) -> Cluster {
+  var frames = Map<NodeId, Frame>()
+  frames[home] = Frame(home, home)
+  Cluster { home, frames }
+}
+
+pub fn Cluster.step(edit self, input: Input) -> Step {
+  id = match input {
+    :begin(id, _) => id
+    :deliver(message_id) => @in_flight[message_id].to
+  }
+
+  edit frame = @frames.get_or_insert(id, Frame(id, @home))
+  var messages = List<Message>()
+  match input {
+    :begin(_, operation) => frame.begin(operation)
+    :deliver(message_id) => messages = frame.receive(@in_flight[message_id])
+  }
+
+  output = frame.act()
+  Step { node: id, sent: @post(messages + output.messages), completion: output.completion }
+}
+
+fn Cluster.post(edit self, messages: [Message]) -> List<MessageId> {
+  var ids = List<MessageId>()
+  for message in messages {
+    @in_flight[@next_id] = message
+    ids.push(@next_id)
+    @next_id += 1
+  }
+
+  ids
+}
+
+// Takes a message off the network. Delivering it doesn't.
+pub fn Cluster.forget(edit self, id: MessageId) { _ = @in_flight.swap_remove(id) }

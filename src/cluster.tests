@@ -1,0 +1,103 @@
+// These tests play the network by hand, and check the rules after every step.
+
+type Rig {
+  cluster: Cluster = Cluster(0),
+  memory: Map<Int, Int> = Map(),  // what one plain array would hold
+  running: Map<NodeId, Operation> = Map(),
+  completions: List<(NodeId, Completion)> = [],
+}
+
+fn Rig.step(edit self, input: Input) {
+  step = @cluster.step(input)
+  expect @cluster.frames.count((_, frame) => frame.is_owner()) <= 1
+  completion = step.completion else return
+  expect @running.swap_remove(step.node) == completion.operation
+  @completions.push((step.node, completion))
+  :write(address, value) = completion.operation
+  @memory[address] = value
+}
+
+fn Rig.begin(edit self, id: NodeId, operation: Operation) {
+  @running[id] = operation
+  @step(:begin(id, operation))
+}
+
+fn Rig.deliver(edit self, id: MessageId) {
+  @step(:deliver(id))
+  @cluster.forget(id)
+}
+
+// Returns the oldest message that's on its way to a node.
+fn Rig.next_for(self, id: NodeId) -> MessageId {
+  waiting = @cluster.in_flight.keys().filter(key => @cluster.in_flight[key].to == id)
+  waiting.min() else panic("nothing is on its way to node {id}")
+}
+
+// Delivers everything in the order that it was sent, and expects that to finish every operation.
+fn Rig.settle(edit self) {
+  while @cluster.in_flight.keys().min() is some(id) { @deliver(id) }
+  expect @running.is_empty()
+  pages = @cluster.frames.values().filter_map(frame => frame.saved.page)
+  expect pages.map(page => page.cells) == [@memory]
+}
+
+// Runs one operation on a quiet network.
+fn Rig.run(edit self, id: NodeId, operation: Operation) -> ignorable Completion {
+  @begin(id, operation)
+  @settle()
+  @completions[@completions.size - 1].1
+}
+
+test "a page moves to its latest writer, who then writes without asking" {
+  var rig = Rig {}
+  expect rig.run(0, :write(0, 5)).chase == []
+  expect rig.run(1, :write(1, 6)).chase == [0]
+  expect rig.cluster.frames[1].is_owner()
+  expect rig.run(1, :write(1, 7)).chase == []
+}
+
+test "a chase follows the chain of guesses, and shortens it for every node on the way" {
+  var rig = Rig {}
+
+  // Node 0 hears of every move, as each chase starts there. The others only know their successor.
+  for id in 1..=4 { rig.run(id, :write(0, id)) }
+  expect rig.run(1, :write(0, 9)).chase == [2, 3, 4]
+  for id in 2..=4 { expect rig.cluster.frames[id].saved.guess.node == 1 }
+  expect rig.run(2, :write(0, 9)).chase == [1]
+}
+
+test "a request that overtakes the page waits for it" {
+  var rig = Rig {}
+  rig.begin(1, :write(0, 1))
+  rig.begin(2, :write(0, 2))
+  for _ in 0..2 { rig.deliver(rig.next_for(0)) }
+  rig.deliver(rig.cluster.next_id - 1)
+  expect rig.cluster.frames[1].saved.inbox.size == 1
+  rig.settle()
+  expect rig.completions.map(done => done.0) == [1, 2]
+}
+
+type FewNodes = Int where 0 <= it <= 3
+type FewCells = Int where 0 <= it <= 1
+
+type Move = write(FewNodes, FewCells) | deliver(u8)
+
+// Returns one of the messages in flight, if there are any.
+fn Rig.pick(self, choice: u8) -> MessageId? {
+  ids = @cluster.in_flight.keys()
+  if ids.is_empty() { none } else { ids[Int(choice) % ids.size] }
+}
+
+// `serial` gives each write a value of its own.
+fn Rig.play(edit self, move: Move, serial: Int) {
+  match move {
+    :write(id, address) => if not @running.has(id) { @begin(id, :write(address, serial)) }
+    :deliver(choice) => if @pick(choice) is some(id) { @deliver(id) }
+  }
+}
+
+test "the rules hold whatever the network does, and every operation completes" (moves: List<Move>) {
+  var rig = Rig {}
+  for index, move in moves { rig.play(move, index + 1) }
+  rig.settle()
+}

@@ -1,0 +1,33 @@
+// What nodes say to each other about one page.
+
+pub type NodeId = Int
+
+// The cells of a page that have been written, by address. The others hold 0.
+pub type Cells = Map<Int, Int>
+
+// A page's probable owner. A page's epoch counts its moves, so this says that the page's move
+// number `epoch` took it to `node`. That stays true for good, and the higher epoch is the better
+// guess.
+pub data Guess { node: NodeId, epoch: Int }
+
+pub data Request {
+  from: NodeId,
+  chase: List<NodeId> = [],  // the nodes that it has reached so far, in order
+}
+
+// All that moves with a page's ownership.
+pub data Page {
+  owner: NodeId,
+  epoch: Int = 0,
+  cells: Cells = Map(),
+  queue: List<Request> = [],  // the writers that wait for the page, in order
+  chase: List<NodeId> = [],   // the chase that won the page for this owner
+}
+
+pub type Body =
+  | request(Request)
+  | grant(Page)  // You own the page now.
+  | hint         // This only brings the sender's guess, to shorten a chain.
+
+// Every message carries its sender's guess, so that any of them can shorten a chain.
+pub data Message { from: NodeId, to: NodeId, guess: Guess, body: Body }
