@@ -8,13 +8,24 @@ type Rig {
 }
 
 fn Rig.step(edit self, input: Input) {
+  could_read = @readers()
   step = @cluster.step(input)
   expect @cluster.frames.count((_, frame) => frame.is_owner()) <= 1
   completion = step.completion else return
   expect @running.swap_remove(step.node) == completion.operation
   @completions.push((step.node, completion))
-  :write(address, value) = completion.operation
-  @memory[address] = value
+  match completion.operation {
+    :read(address) => expect completion.value == (@memory.get(address) else 0)
+    :write(address, value) => {
+      expect could_read.all(id => id == step.node)
+      @memory[address] = value
+    }
+  }
+}
+
+// The nodes that could read the page without asking.
+fn Rig.readers(self) -> List<NodeId> {
+  @cluster.frames.keys().filter(id => @cluster.frames[id].readable() is not none).sorted()
 }
 
 fn Rig.begin(edit self, id: NodeId, operation: Operation) {
@@ -77,10 +88,39 @@ test "a request that overtakes the page waits for it" {
   expect rig.completions.map(done => done.0) == [1, 2]
 }
 
+test "readers collect copies, and a write waits for the last of them to be invalidated" {
+  var rig = Rig {}
+  rig.run(0, :write(0, 5))
+  for id in 1..=2 { expect rig.run(id, :read(0)).chase == [0] }
+  expect rig.run(1, :read(0)).chase == []
+  expect rig.readers() == [0, 1, 2]
+
+  rig.begin(0, :write(0, 6))
+  for id in [1, 0, 2] { rig.deliver(rig.next_for(id)) }
+  expect rig.running.has(0)
+  rig.deliver(rig.next_for(0))
+  expect rig.running.is_empty() and rig.readers() == [0]
+  expect rig.run(2, :read(0)).value == 6
+}
+
+test "a copy that arrives after its invalidation is refused" {
+  var rig = Rig {}
+  rig.begin(1, :read(0))
+  rig.deliver(rig.next_for(0))
+  late_copy = rig.next_for(1)
+  rig.begin(0, :write(0, 6))
+  rig.deliver(rig.cluster.next_id - 1)
+  rig.deliver(rig.next_for(0))
+  rig.deliver(late_copy)
+  expect rig.running.keys() == [1]
+  rig.settle()
+  expect rig.completions.last()?.1.value == 6
+}
+
 type FewNodes = Int where 0 <= it <= 3
 type FewCells = Int where 0 <= it <= 1
 
-type Move = write(FewNodes, FewCells) | deliver(u8)
+type Move = read(FewNodes, FewCells) | write(FewNodes, FewCells) | deliver(u8)
 
 // Returns one of the messages in flight, if there are any.
 fn Rig.pick(self, choice: u8) -> MessageId? {
@@ -91,6 +131,7 @@ fn Rig.pick(self, choice: u8) -> MessageId? {
 // `serial` gives each write a value of its own.
 fn Rig.play(edit self, move: Move, serial: Int) {
   match move {
+    :read(id, address) => if not @running.has(id) { @begin(id, :read(address)) }
     :write(id, address) => if not @running.has(id) { @begin(id, :write(address, serial)) }
     :deliver(choice) => if @pick(choice) is some(id) { @deliver(id) }
   }

@@ -10,8 +10,11 @@ pub type Cells = Map<Int, Int>
 // guess.
 pub data Guess { node: NodeId, epoch: Int }
 
+pub type Access = read | write
+
 pub data Request {
   from: NodeId,
+  access: Access,
   chase: List<NodeId> = [],  // the nodes that it has reached so far, in order
 }
 
@@ -19,15 +22,22 @@ pub data Request {
 pub data Page {
   owner: NodeId,
   epoch: Int = 0,
+  version: Int = 0,  // how many writes it has had
   cells: Cells = Map(),
-  queue: List<Request> = [],  // the writers that wait for the page, in order
-  chase: List<NodeId> = [],   // the chase that won the page for this owner
+  readers: List<NodeId> = [],  // the nodes that may have a read copy, or get one
+  queue: List<Request> = [],   // the writers that wait for the page, in order
+  chase: List<NodeId> = [],    // the chase that won the page for this owner
 }
+
+pub data ReadCopy { version: Int, cells: Cells }
 
 pub type Body =
   | request(Request)
   | grant(Page)  // You own the page now.
-  | hint         // This only brings the sender's guess, to shorten a chain.
+  | share(ReadCopy, chase: List<NodeId>)
+  | invalidate(version: Int)
+  | invalidated(version: Int)  // I'll never again read a copy of this version.
+  | hint                       // This only brings the sender's guess, to shorten a chain.
 
 // Every message carries its sender's guess, so that any of them can shorten a chain.
 pub data Message { from: NodeId, to: NodeId, guess: Guess, body: Body }

@@ -2,12 +2,16 @@
 //
 // A frame sees only its own state and its messages. Give it an input, then call `act`, and send
 // the messages that both return.
-import ./messages { Body, Guess, Message, NodeId, Page, Request }
+import ./messages { Access, Body, Cells, Guess, Message, NodeId, Page, ReadCopy, Request }
 
-pub type Operation = write(address: Int, value: Int)
+pub type Operation = read(address: Int) | write(address: Int, value: Int)
 
-// An operation that has taken effect, with the value that it wrote. Its chase is empty if the node
-// didn't have to ask.
+pub fn Operation.access(self) -> Access {
+  if self is :read(_) { :read } else { :write }
+}
+
+// An operation that has taken effect, with the value that it read or wrote. Its chase is empty if
+// the node didn't have to ask.
 pub data Completion { operation: Operation, value: Int, chase: List<NodeId> }
 
 pub data Output { messages: List<Message>, completion: Completion? }
@@ -18,12 +22,20 @@ pub data Pending { operation: Operation, chase: List<NodeId> = [] }
 pub data Saved {
   guess: Guess,
   page: Page? = none,
+  // The node refuses copies of earlier versions. One can arrive after its own invalidation.
+  oldest_valid: Int = 0,
   pending: Pending? = none,
   // Requests whose chase has ended here, since this node has the page or is about to get it.
   inbox: List<Request> = [],
 }
 
-pub type Frame { pub readonly id: NodeId, pub readonly saved: Saved, has_asked: Bool = false }
+pub data Volatile { read_copy: ReadCopy? = none, has_asked: Bool = false }
+
+pub type Frame {
+  pub readonly id: NodeId,
+  pub readonly saved: Saved,
+  pub readonly volatile: Volatile = Volatile {},
+}
 
 // A page starts at its home, which is therefore everyone's first guess.
 pub fn Frame.new(id: NodeId, home: NodeId) -> Frame {
@@ -32,6 +44,13 @@ pub fn Frame.new(id: NodeId, home: NodeId) -> Frame {
 }
 
 pub fn Frame.is_owner(self) -> Bool { @saved.page is some(page) and page.owner == @id }
+
+// The cells that a read on this node would see, if it could go ahead without asking.
+pub fn Frame.readable(self) -> read Cells? {
+  if @saved.page is some(page) and page.owner == @id { return page.cells }
+  if @volatile.read_copy is some(held) { return held.cells }
+  none
+}
 
 fn Frame.message(self, to: NodeId, take body: Body) -> Message {
   Message { from: @id, to, guess: @saved.guess, body }
@@ -42,7 +61,7 @@ pub fn Frame.begin(edit self, operation: Operation) {
   require @saved.pending is none
 
   @saved.pending = Pending { operation }
-  @has_asked = false
+  @volatile.has_asked = false
 }
 
 pub fn Frame.receive(edit self, message: Message) -> List<Message> {
@@ -50,6 +69,12 @@ pub fn Frame.receive(edit self, message: Message) -> List<Message> {
   match message.body {
     :request(request) => return @route(request, message.guess.epoch)
     :grant(page) => @accept_page(page)
+    :share(shared, chase) => @accept_copy(shared, chase)
+    :invalidate(version) => {
+      @invalidate(version)
+      return [@message(message.from, :invalidated(version))]
+    }
+    :invalidated(version) => @release_reader(message.from, version)
     :hint => {}
   }
 
@@ -76,7 +101,35 @@ fn Frame.route(edit self, request: Request, epoch: Int) -> List<Message> {
 fn Frame.accept_page(edit self, page: Page) {
   @saved.guess = Guess { node: @id, epoch: page.epoch }
   @saved.page = page
+  @volatile.has_asked = false
   if edit @saved.pending is some(pending) { pending.chase = page.chase }
+
+  // The page came for a write, so this node's own read copy has to go too.
+  @invalidate(page.version)
+  @release_reader(@id, page.version)
+}
+
+fn Frame.accept_copy(edit self, shared: ReadCopy, chase: [NodeId]) {
+  if shared.version < @saved.oldest_valid { return }
+  @volatile.read_copy = shared
+  if edit @saved.pending is some(pending) and pending.operation is :read(_) {
+    pending.chase = chase
+  }
+}
+
+fn Frame.invalidate(edit self, version: Int) {
+  if version < @saved.oldest_valid { return }
+  @saved.oldest_valid = version + 1
+  if @volatile.read_copy is some(held) and held.version <= version { @volatile.read_copy = none }
+
+  // A read that's still waiting will refuse the copy that's on its way, so it asks for a new one.
+  if @saved.pending?.operation is some(:read(_)) { @volatile.has_asked = false }
+}
+
+fn Frame.release_reader(edit self, reader: NodeId, version: Int) {
+  if edit @saved.page is some(page) and page.owner == @id and page.version == version {
+    page.readers.retain(id => id != reader)
+  }
 }
 
 // Does all that the node now can. Its own operation comes first, so that a page never leaves
@@ -84,23 +137,37 @@ fn Frame.accept_page(edit self, page: Page) {
 pub fn Frame.act(edit self) -> Output {
   completion = @complete()
   var messages = List<Message>()
-  if @is_owner() {
-    @answer_inbox()
+
+  // While the owner's write waits for invalidations, new readers would keep it waiting for ever.
+  if @is_owner() and @saved.pending is none {
+    messages.append(@answer_inbox())
     messages.append(@hand_over())
   }
 
-  if @saved.pending is not none and not @has_asked {
-    @has_asked = true
-    messages.push(@message(@saved.guess.node, :request(Request { from: @id })))
+  messages.append(@ask())
+  Output { messages, completion }
+}
+
+// Asks for what the pending operation lacks: a copy, the page, or its readers' invalidation.
+fn Frame.ask(edit self) -> List<Message> {
+  pending = @saved.pending else return []
+  if @volatile.has_asked { return [] }
+  @volatile.has_asked = true
+  if @saved.page is some(page) and page.owner == @id {
+    return page.readers.map(reader => @message(reader, :invalidate(page.version)))
   }
 
-  Output { messages, completion }
+  request = Request { from: @id, access: pending.operation.access() }
+  [@message(@saved.guess.node, :request(request))]
 }
 
 fn Frame.complete(edit self) -> Completion? {
   pending = try @saved.pending
-  :write(address, value) = pending.operation
-  if not @write(address, value) { return none }
+  value = match pending.operation {
+    :read(address) => (try @readable()).get(address) else 0
+    :write(address, value) => if @write(address, value) { value } else { return none }
+  }
+
   @saved.pending = none
   Completion { operation: pending.operation, value, chase: pending.chase }
 }
@@ -108,13 +175,35 @@ fn Frame.complete(edit self) -> Completion? {
 // Returns false if the node may not write yet.
 fn Frame.write(edit self, address: Int, value: Int) -> Bool {
   edit page = @saved.page else return false
+  if page.owner != @id or not page.readers.is_empty() { return false }
   page.cells[address] = value
+  page.version += 1
   true
 }
 
-fn Frame.answer_inbox(edit self) {
-  edit page = @saved.page else panic("only the owner answers requests")
-  page.queue.append(replace(edit @saved.inbox, []))
+fn Frame.answer_inbox(edit self) -> List<Message> {
+  var messages = List<Message>()
+  for request in replace(edit @saved.inbox, []) {
+    if request.from == @id { continue }  // It's an old one, since the owner never has to ask.
+    match request.access {
+      :read => messages.append(@share(request))
+      :write => @enqueue(request)
+    }
+  }
+
+  messages
+}
+
+fn Frame.share(edit self, request: Request) -> List<Message> {
+  edit page = @saved.page else panic("only the owner shares a page")
+  page.readers.push_unique(request.from)
+  shared = ReadCopy { version: page.version, cells: page.cells }
+  [@message(request.from, :share(shared, request.chase))] + @shorten_chain(request)
+}
+
+fn Frame.enqueue(edit self, request: Request) {
+  edit page = @saved.page else panic("only the owner has the queue")
+  page.queue.push(request)
 }
 
 // Gives the page to the writer that has waited longest. The rest of the queue goes with it.
