@@ -4,6 +4,7 @@ type Rig {
   cluster: Cluster = Cluster(0),
   memory: Map<Int, Int> = Map(),  // what one plain array would hold
   running: Map<NodeId, Operation> = Map(),
+  delivered: List<MessageId> = [],  // These stay in flight, since they may be repeated.
   completions: List<(NodeId, Completion)> = [],
 }
 
@@ -35,21 +36,30 @@ fn Rig.begin(edit self, id: NodeId, operation: Operation) {
 
 fn Rig.deliver(edit self, id: MessageId) {
   @step(:deliver(id))
-  @cluster.forget(id)
+  @delivered.push_unique(id)
+}
+
+// The messages that have yet to arrive, oldest first.
+fn Rig.undelivered(self) -> List<MessageId> {
+  @cluster.in_flight.keys().filter(id => not @delivered.has(id)).sorted()
 }
 
 // Returns the oldest message that's on its way to a node.
 fn Rig.next_for(self, id: NodeId) -> MessageId {
-  waiting = @cluster.in_flight.keys().filter(key => @cluster.in_flight[key].to == id)
-  waiting.min() else panic("nothing is on its way to node {id}")
+  @undelivered().first_where(key => @cluster.in_flight[key].to == id)
+    else panic("nothing is on its way to node {id}")
 }
 
 // Delivers everything in the order that it was sent, and expects that to finish every operation.
 fn Rig.settle(edit self) {
-  while @cluster.in_flight.keys().min() is some(id) { @deliver(id) }
+  while @undelivered().min() is some(id) { @deliver(id) }
   expect @running.is_empty()
   pages = @cluster.frames.values().filter_map(frame => frame.saved.page)
   expect pages.map(page => page.cells) == [@memory]
+
+  // The page moved once for each write that had to ask for it, and for nothing else.
+  asked = @completions.count(((_, done)) => done.operation is :write(_, _) and done.chase != [])
+  expect pages[0].epoch == asked
 }
 
 // Runs one operation on a quiet network.
@@ -117,14 +127,26 @@ test "a copy that arrives after its invalidation is refused" {
   expect rig.completions.last()?.1.value == 6
 }
 
+test "repeating every message that was ever sent changes no value and doesn't move the page" {
+  var rig = Rig {}
+  for id in [1, 2, 1, 3, 0] {
+    rig.run(id, :write(0, 10 + id))
+    rig.run(2, :read(0))
+  }
+
+  history = copy rig.delivered
+  for id in history + history.reversed() { rig.deliver(id) }
+  rig.settle()
+  expect rig.cluster.frames[0].is_owner()
+  for id in 0..=3 { expect rig.run(id, :read(0)).value == 10 }
+}
+
 type FewNodes = Int where 0 <= it <= 3
 type FewCells = Int where 0 <= it <= 1
 
-type Move = read(FewNodes, FewCells) | write(FewNodes, FewCells) | deliver(u8)
+type Move = read(FewNodes, FewCells) | write(FewNodes, FewCells) | deliver(u8) | repeat(u8)
 
-// Returns one of the messages in flight, if there are any.
-fn Rig.pick(self, choice: u8) -> MessageId? {
-  ids = @cluster.in_flight.keys()
+fn pick(ids: [MessageId], choice: u8) -> MessageId? {
   if ids.is_empty() { none } else { ids[Int(choice) % ids.size] }
 }
 
@@ -133,7 +155,8 @@ fn Rig.play(edit self, move: Move, serial: Int) {
   match move {
     :read(id, address) => if not @running.has(id) { @begin(id, :read(address)) }
     :write(id, address) => if not @running.has(id) { @begin(id, :write(address, serial)) }
-    :deliver(choice) => if @pick(choice) is some(id) { @deliver(id) }
+    :deliver(choice) => if pick(@undelivered(), choice) is some(id) { @deliver(id) }
+    :repeat(choice) => if pick(@delivered, choice) is some(id) { @deliver(id) }
   }
 }
 

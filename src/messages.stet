@@ -15,6 +15,8 @@ pub type Access = read | write
 pub data Request {
   from: NodeId,
   access: Access,
+  ticket: Int,               // numbers the operations of the node that asks
+  attempt: Int,              // numbers its requests, of which an operation may need several
   chase: List<NodeId> = [],  // the nodes that it has reached so far, in order
 }
 
@@ -27,6 +29,8 @@ pub data Page {
   readers: List<NodeId> = [],  // the nodes that may have a read copy, or get one
   queue: List<Request> = [],   // the writers that wait for the page, in order
   chase: List<NodeId> = [],    // the chase that won the page for this owner
+  // Each writer's last ticket to join the queue, so that a repeat doesn't move the page again.
+  admitted: Map<NodeId, Int> = Map(),
 }
 
 pub data ReadCopy { version: Int, cells: Cells }

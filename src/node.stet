@@ -25,11 +25,18 @@ pub data Saved {
   // The node refuses copies of earlier versions. One can arrive after its own invalidation.
   oldest_valid: Int = 0,
   pending: Pending? = none,
+  ticket: Int = 0,  // of the latest operation
+  attempt: Int = 0,
   // Requests whose chase has ended here, since this node has the page or is about to get it.
   inbox: List<Request> = [],
 }
 
-pub data Volatile { read_copy: ReadCopy? = none, has_asked: Bool = false }
+pub data Volatile {
+  read_copy: ReadCopy? = none,
+  has_asked: Bool = false,
+  // The attempt and the epoch of the newest request from each node that has come by.
+  routed: Map<NodeId, (Int, Int)> = Map(),
+}
 
 pub type Frame {
   pub readonly id: NodeId,
@@ -61,6 +68,7 @@ pub fn Frame.begin(edit self, operation: Operation) {
   require @saved.pending is none
 
   @saved.pending = Pending { operation }
+  @saved.ticket += 1
   @volatile.has_asked = false
 }
 
@@ -89,6 +97,11 @@ fn Frame.learn(edit self, guess: Guess) {
 // Passes on a request that followed a guess from `epoch`, if the page has left since. Each hop
 // follows a later guess than the one before, so a chase can't go round in circles.
 fn Frame.route(edit self, request: Request, epoch: Int) -> List<Message> {
+  // If repeats were passed on, and repeated in turn, they would double at every hop.
+  stamp = (request.attempt, epoch)
+  if @volatile.routed.get(request.from) is some(newest) and stamp <= newest { return [] }
+  @volatile.routed[request.from] = stamp
+
   arrived = Request { ..request, chase: request.chase + [@id] }
   if not @is_owner() and @saved.guess.epoch > epoch {
     return [@message(@saved.guess.node, :request(arrived))]
@@ -99,6 +112,7 @@ fn Frame.route(edit self, request: Request, epoch: Int) -> List<Message> {
 }
 
 fn Frame.accept_page(edit self, page: Page) {
+  if page.epoch <= @saved.guess.epoch { return }  // It's a repeat of a grant that was accepted.
   @saved.guess = Guess { node: @id, epoch: page.epoch }
   @saved.page = page
   @volatile.has_asked = false
@@ -157,7 +171,9 @@ fn Frame.ask(edit self) -> List<Message> {
     return page.readers.map(reader => @message(reader, :invalidate(page.version)))
   }
 
-  request = Request { from: @id, access: pending.operation.access() }
+  @saved.attempt += 1
+  access = pending.operation.access()
+  request = Request { from: @id, access, ticket: @saved.ticket, attempt: @saved.attempt }
   [@message(@saved.guess.node, :request(request))]
 }
 
@@ -203,6 +219,8 @@ fn Frame.share(edit self, request: Request) -> List<Message> {
 
 fn Frame.enqueue(edit self, request: Request) {
   edit page = @saved.page else panic("only the owner has the queue")
+  if page.admitted.get(request.from) is some(ticket) and request.ticket <= ticket { return }
+  page.admitted[request.from] = request.ticket
   page.queue.push(request)
 }
 
