@@ -1,32 +1,33 @@
 // One page across the whole system: each node's frame for it, and the messages in flight.
 //
 // This has no schedule of its own. Its caller chooses which message arrives, and when.
-import ./messages { Message, NodeId }
-import ./node { Completion, Frame, Operation }
+import ./messages { Message, NodeId, Tick }
+import ./node { Completion, Frame, Operation, Timing }
 
 pub type MessageId = Int
 
-pub type Input = begin(NodeId, Operation) | deliver(MessageId)
+pub type Input = begin(NodeId, Operation) | deliver(MessageId) | wake(NodeId) | reboot(NodeId)
 
 // What one node did in one step.
 pub data Step { node: NodeId, sent: List<MessageId>, completion: Completion? }
 
 pub type Cluster {
   home: NodeId,
+  timing: Timing,
   pub readonly frames: Map<NodeId, Frame>,  // A node gets its frame when it first needs one.
   pub readonly in_flight: Map<MessageId, Message> = Map(),
   next_id: MessageId = 0,
 }
 
-pub fn Cluster.new(home: NodeId) -> Cluster {
+pub fn Cluster.new(home: NodeId, timing: Timing) -> Cluster {
   var frames = Map<NodeId, Frame>()
   frames[home] = Frame(home, home)
-  Cluster { home, frames }
+  Cluster { home, timing, frames }
 }
 
-pub fn Cluster.step(edit self, input: Input) -> Step {
+pub fn Cluster.step(edit self, input: Input, now: Tick) -> Step {
   id = match input {
-    :begin(id, _) => id
+    :begin(id, _) | :wake(id) | :reboot(id) => id
     :deliver(message_id) => @in_flight[message_id].to
   }
 
@@ -35,9 +36,11 @@ pub fn Cluster.step(edit self, input: Input) -> Step {
   match input {
     :begin(_, operation) => frame.begin(operation)
     :deliver(message_id) => messages = frame.receive(@in_flight[message_id])
+    :wake(_) => {}
+    :reboot(_) => frame.reboot()
   }
 
-  output = frame.act()
+  output = frame.act(now, @timing)
   Step { node: id, sent: @post(messages + output.messages), completion: output.completion }
 }
 

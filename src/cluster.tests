@@ -1,7 +1,11 @@
 // These tests play the network by hand, and check the rules after every step.
+import random
+
+const timing = Timing { patience: 10 }
 
 type Rig {
-  cluster: Cluster = Cluster(0),
+  cluster: Cluster = Cluster(0, timing),
+  now: Tick = 0,
   memory: Map<Int, Int> = Map(),  // what one plain array would hold
   running: Map<NodeId, Operation> = Map(),
   delivered: List<MessageId> = [],  // These stay in flight, since they may be repeated.
@@ -10,7 +14,7 @@ type Rig {
 
 fn Rig.step(edit self, input: Input) {
   could_read = @readers()
-  step = @cluster.step(input)
+  step = @cluster.step(input, @now)
   expect @cluster.frames.count((_, frame) => frame.is_owner()) <= 1
   completion = step.completion else return
   expect @running.swap_remove(step.node) == completion.operation
@@ -50,9 +54,23 @@ fn Rig.next_for(self, id: NodeId) -> MessageId {
     else panic("nothing is on its way to node {id}")
 }
 
-// Delivers everything in the order that it was sent, and expects that to finish every operation.
+// Lets time pass until the node's next timer, if it has one.
+fn Rig.wake(edit self, id: NodeId) {
+  time = @cluster.frames.get(id)?.wake_time() else return
+  @now = max(@now, time)
+  @step(:wake(id))
+}
+
+// Delivers everything in the order that it was sent, and runs timers when nothing else is left.
+// That has to finish every operation.
 fn Rig.settle(edit self) {
-  while @undelivered().min() is some(id) { @deliver(id) }
+  loop {
+    while @undelivered().min() is some(id) { @deliver(id) }
+    timers = @cluster.frames.filter_map((id, frame) => frame.wake_time().map(time => (time, id)))
+    (_, id) = timers.min() else break
+    @wake(id)
+  }
+
   expect @running.is_empty()
   pages = @cluster.frames.values().filter_map(frame => frame.saved.page)
   expect pages.map(page => page.cells) == [@memory]
@@ -141,10 +159,55 @@ test "repeating every message that was ever sent changes no value and doesn't mo
   for id in 0..=3 { expect rig.run(id, :read(0)).value == 10 }
 }
 
+test "a reboot loses a node's read copy, but not its page" {
+  var rig = Rig {}
+  rig.run(1, :write(0, 5))
+  rig.run(2, :read(0))
+  for id in 0..=2 { rig.step(:reboot(id)) }
+  expect rig.readers() == [1]
+  expect rig.run(2, :read(0)) == Completion { operation: :read(0), value: 5, chase: [1] }
+}
+
+test "a page whose grant is lost is sent again, even after its sender reboots" {
+  var rig = Rig {}
+  rig.run(0, :write(1, 5))
+  rig.begin(1, :write(0, 6))
+  rig.deliver(rig.next_for(0))
+  rig.cluster.forget(rig.next_for(1))
+  expect rig.readers() == []
+  rig.step(:reboot(0))
+  rig.settle()
+  expect rig.run(1, :read(1)).value == 5
+}
+
+test "a rebooted node still refuses a copy that it invalidated" {
+  var rig = Rig {}
+  rig.run(1, :read(0))
+  rig.run(0, :write(0, 6))
+  rig.step(:reboot(1))
+  for id in copy rig.delivered { rig.deliver(id) }
+  expect rig.run(1, :read(0)).value == 6
+}
+
+test "a node keeps asking, however long it goes unanswered" {
+  var rig = Rig {}
+  rig.begin(2, :read(0))
+  for _ in 0..100 { rig.wake(2) }
+  expect rig.undelivered().size == 101 and rig.now < 100 * 10_240
+  rig.settle()
+}
+
 type FewNodes = Int where 0 <= it <= 3
 type FewCells = Int where 0 <= it <= 1
 
-type Move = read(FewNodes, FewCells) | write(FewNodes, FewCells) | deliver(u8) | repeat(u8)
+type Move =
+  | read(FewNodes, FewCells)
+  | write(FewNodes, FewCells)
+  | deliver(u8)
+  | repeat(u8)
+  | lose(u8)
+  | wake(FewNodes)
+  | reboot(FewNodes)
 
 fn pick(ids: [MessageId], choice: u8) -> MessageId? {
   if ids.is_empty() { none } else { ids[Int(choice) % ids.size] }
@@ -157,11 +220,35 @@ fn Rig.play(edit self, move: Move, serial: Int) {
     :write(id, address) => if not @running.has(id) { @begin(id, :write(address, serial)) }
     :deliver(choice) => if pick(@undelivered(), choice) is some(id) { @deliver(id) }
     :repeat(choice) => if pick(@delivered, choice) is some(id) { @deliver(id) }
+    :lose(choice) => if pick(@undelivered(), choice) is some(id) { @cluster.forget(id) }
+    :wake(id) => @wake(id)
+    :reboot(id) => @step(:reboot(id))
   }
 }
 
 test "the rules hold whatever the network does, and every operation completes" (moves: List<Move>) {
   var rig = Rig {}
   for index, move in moves { rig.play(move, index + 1) }
+  rig.settle()
+}
+
+// Generated lists are short, and the hard states take a while to reach.
+test "the rules hold through a long run in which most messages arrive" (seed: u32) {
+  var rig = Rig {}, rng = random.new(seed)
+  for serial in 1..=200 {
+    (id, address, choice) = (rng.below(4), rng.below(2), u8(rng.below(256)))
+    move: Move = match rng.below(20) {
+      0..=1 => :read(id, address)
+      2..=3 => :write(id, address)
+      4..=5 => :repeat(choice)
+      6 => :lose(choice)
+      7 => :wake(id)
+      8 => :reboot(id)
+      else => :deliver(choice)
+    }
+
+    rig.play(move, serial)
+  }
+
   rig.settle()
 }

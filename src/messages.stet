@@ -1,6 +1,7 @@
 // What nodes say to each other about one page.
 
 pub type NodeId = Int
+pub type Tick = Int
 
 // The cells of a page that have been written, by address. The others hold 0.
 pub type Cells = Map<Int, Int>
@@ -37,7 +38,9 @@ pub data ReadCopy { version: Int, cells: Cells }
 
 pub type Body =
   | request(Request)
-  | grant(Page)  // You own the page now.
+  | grant(Page)           // You own the page now.
+  | accepted(epoch: Int)  // I've saved the page, so you can let go of it.
+  | queued(ticket: Int)   // Your write is in the page's queue, so you can stop asking.
   | share(ReadCopy, chase: List<NodeId>)
   | invalidate(version: Int)
   | invalidated(version: Int)  // I'll never again read a copy of this version.

@@ -1,8 +1,8 @@
 // The rules that each node follows. Pages are independent, so a node keeps one Frame for each.
 //
 // A frame sees only its own state and its messages. Give it an input, then call `act`, and send
-// the messages that both return.
-import ./messages { Access, Body, Cells, Guess, Message, NodeId, Page, ReadCopy, Request }
+// the messages that both return. Call `act` again at `wake_time`.
+import ./messages { Access, Body, Cells, Guess, Message, NodeId, Page, ReadCopy, Request, Tick }
 
 pub type Operation = read(address: Int) | write(address: Int, value: Int)
 
@@ -16,11 +16,29 @@ pub data Completion { operation: Operation, value: Int, chase: List<NodeId> }
 
 pub data Output { messages: List<Message>, completion: Completion? }
 
+// `patience` is how long a node waits for an answer before it first sends again.
+pub data Timing { patience: Tick }
+
+const max_backoff = 1024  // in multiples of `patience`
+
+// A timer for a message that's sent until it's answered, since a node that's down loses what
+// arrives. A new one is due at once.
+pub data Retry { due: Tick = 0, wait: Tick = 0 }
+
+// Returns true if it's time to send. The wait doubles, so that a long outage costs few messages.
+fn Retry.fire(edit self, now: Tick, timing: Timing) -> Bool {
+  if now < @due { return false }
+  @wait = (2 * @wait).clamp(timing.patience, max_backoff * timing.patience)
+  @due = now + @wait
+  true
+}
+
 pub data Pending { operation: Operation, chase: List<NodeId> = [] }
 
-// What a node saves at each step.
+// What a node saves at each step, before that step's messages leave.
 pub data Saved {
   guess: Guess,
+  // The page, if this node owns it, or has handed it over and not yet heard that it arrived.
   page: Page? = none,
   // The node refuses copies of earlier versions. One can arrive after its own invalidation.
   oldest_valid: Int = 0,
@@ -31,9 +49,11 @@ pub data Saved {
   inbox: List<Request> = [],
 }
 
+// What a reboot loses.
 pub data Volatile {
   read_copy: ReadCopy? = none,
-  has_asked: Bool = false,
+  ask_timer: Retry? = Retry {},  // This is none while the node's write is known to be in the queue.
+  grant_timer: Retry = Retry {},
   // The attempt and the epoch of the newest request from each node that has come by.
   routed: Map<NodeId, (Int, Int)> = Map(),
 }
@@ -69,14 +89,21 @@ pub fn Frame.begin(edit self, operation: Operation) {
 
   @saved.pending = Pending { operation }
   @saved.ticket += 1
-  @volatile.has_asked = false
+  @volatile.ask_timer = Retry {}
 }
+
+pub fn Frame.reboot(edit self) { @volatile = Volatile {} }
 
 pub fn Frame.receive(edit self, message: Message) -> List<Message> {
   @learn(message.guess)
   match message.body {
     :request(request) => return @route(request, message.guess.epoch)
-    :grant(page) => @accept_page(page)
+    :grant(page) => {
+      @accept_page(page)
+      return [@message(message.from, :accepted(page.epoch))]
+    }
+    :accepted(epoch) => @let_go(epoch)
+    :queued(ticket) => if ticket == @saved.ticket and not @is_owner() { @volatile.ask_timer = none }
     :share(shared, chase) => @accept_copy(shared, chase)
     :invalidate(version) => {
       @invalidate(version)
@@ -115,12 +142,16 @@ fn Frame.accept_page(edit self, page: Page) {
   if page.epoch <= @saved.guess.epoch { return }  // It's a repeat of a grant that was accepted.
   @saved.guess = Guess { node: @id, epoch: page.epoch }
   @saved.page = page
-  @volatile.has_asked = false
+  @volatile.ask_timer = Retry {}
   if edit @saved.pending is some(pending) { pending.chase = page.chase }
 
   // The page came for a write, so this node's own read copy has to go too.
   @invalidate(page.version)
   @release_reader(@id, page.version)
+}
+
+fn Frame.let_go(edit self, epoch: Int) {
+  if @saved.page is some(page) and page.owner != @id and page.epoch == epoch { @saved.page = none }
 }
 
 fn Frame.accept_copy(edit self, shared: ReadCopy, chase: [NodeId]) {
@@ -137,7 +168,7 @@ fn Frame.invalidate(edit self, version: Int) {
   if @volatile.read_copy is some(held) and held.version <= version { @volatile.read_copy = none }
 
   // A read that's still waiting will refuse the copy that's on its way, so it asks for a new one.
-  if @saved.pending?.operation is some(:read(_)) { @volatile.has_asked = false }
+  if @saved.pending?.operation is some(:read(_)) { @volatile.ask_timer = Retry {} }
 }
 
 fn Frame.release_reader(edit self, reader: NodeId, version: Int) {
@@ -148,7 +179,7 @@ fn Frame.release_reader(edit self, reader: NodeId, version: Int) {
 
 // Does all that the node now can. Its own operation comes first, so that a page never leaves
 // without doing the write that it came for.
-pub fn Frame.act(edit self) -> Output {
+pub fn Frame.act(edit self, now: Tick, timing: Timing) -> Output {
   completion = @complete()
   var messages = List<Message>()
 
@@ -158,15 +189,30 @@ pub fn Frame.act(edit self) -> Output {
     messages.append(@hand_over())
   }
 
-  messages.append(@ask())
+  messages.append(@send_grant(now, timing))
+  messages.append(@ask(now, timing))
   Output { messages, completion }
 }
 
+// When `act` next has something to do, if no input comes first.
+pub fn Frame.wake_time(self) -> Tick? {
+  var times = List<Tick>()
+  if @saved.pending is not none and @volatile.ask_timer is some(timer) { times.push(timer.due) }
+  if @saved.page is some(page) and page.owner != @id { times.push(@volatile.grant_timer.due) }
+  times.min()
+}
+
+fn Frame.send_grant(edit self, now: Tick, timing: Timing) -> List<Message> {
+  page = @saved.page else return []
+  if page.owner == @id or not @volatile.grant_timer.fire(now, timing) { return [] }
+  [@message(page.owner, :grant(page))]
+}
+
 // Asks for what the pending operation lacks: a copy, the page, or its readers' invalidation.
-fn Frame.ask(edit self) -> List<Message> {
+fn Frame.ask(edit self, now: Tick, timing: Timing) -> List<Message> {
   pending = @saved.pending else return []
-  if @volatile.has_asked { return [] }
-  @volatile.has_asked = true
+  edit timer = @volatile.ask_timer else return []
+  if not timer.fire(now, timing) { return [] }
   if @saved.page is some(page) and page.owner == @id {
     return page.readers.map(reader => @message(reader, :invalidate(page.version)))
   }
@@ -203,7 +249,7 @@ fn Frame.answer_inbox(edit self) -> List<Message> {
     if request.from == @id { continue }  // It's an old one, since the owner never has to ask.
     match request.access {
       :read => messages.append(@share(request))
-      :write => @enqueue(request)
+      :write => messages.append(@enqueue(request))
     }
   }
 
@@ -217,11 +263,15 @@ fn Frame.share(edit self, request: Request) -> List<Message> {
   [@message(request.from, :share(shared, request.chase))] + @shorten_chain(request)
 }
 
-fn Frame.enqueue(edit self, request: Request) {
+fn Frame.enqueue(edit self, request: Request) -> List<Message> {
   edit page = @saved.page else panic("only the owner has the queue")
-  if page.admitted.get(request.from) is some(ticket) and request.ticket <= ticket { return }
+  if page.admitted.get(request.from) is some(ticket) and request.ticket <= ticket {
+    return [@message(request.from, :queued(request.ticket))]
+  }
+
   page.admitted[request.from] = request.ticket
   page.queue.push(request)
+  []
 }
 
 // Gives the page to the writer that has waited longest. The rest of the queue goes with it.
@@ -233,9 +283,8 @@ fn Frame.hand_over(edit self) -> List<Message> {
   page.epoch += 1
   page.chase = next.chase
   @saved.guess = Guess { node: page.owner, epoch: page.epoch }
-  grant = @message(next.from, :grant(page))
-  @saved.page = none
-  [grant] + @shorten_chain(next)
+  @volatile.grant_timer = Retry {}
+  @shorten_chain(next)
 }
 
 // Tells the nodes that passed a request on where its chase ended.
