@@ -35,7 +35,7 @@ pub fn Cluster.step(edit self, input: Input, now: Tick) -> Step {
   var messages = List<Message>()
   match input {
     :begin(_, operation) => frame.begin(operation)
-    :deliver(message_id) => messages = frame.receive(@in_flight[message_id])
+    :deliver(message_id) => messages = frame.receive(@in_flight[message_id], now)
     :wake(_) => {}
     :reboot(_) => frame.reboot()
   }

@@ -1,7 +1,8 @@
 // These tests play the network by hand, and check the rules after every step.
 import random
+import ./messages { Page }
 
-const timing = Timing { patience: 10 }
+const timing = Timing { patience: 10, first_hold: 3, hold_limit: 20 }
 
 type Rig {
   cluster: Cluster = Cluster(0, timing),
@@ -195,6 +196,41 @@ test "a node keeps asking, however long it goes unanswered" {
   for _ in 0..100 { rig.wake(2) }
   expect rig.undelivered().size == 101 and rig.now < 100 * 10_240
   rig.settle()
+}
+
+fn Rig.page(self) -> Page {
+  owners = @cluster.frames.values().filter(frame => frame.is_owner())
+  owners[0].saved.page else panic("an owner has its page")
+}
+
+test "a bouncing page's hold doubles up to the limit, and a quiet stay ends it" {
+  var rig = Rig {}, holds = List<Tick>()
+  for turn in 0..7 {
+    rig.run(1 + turn % 2, :write(0, turn))
+    holds.push(rig.page().hold)
+  }
+
+  expect holds == [0, 3, 6, 12, 20, 20, 20]
+  rig.now += 31
+  rig.run(2, :write(0, 9))
+  expect rig.page().hold == 0
+}
+
+test "writers wait out a hold in order, through a reboot, while readers are served" {
+  var rig = Rig {}
+  for id in [2, 1] { rig.run(id, :write(0, id)) }
+  expect rig.page().hold == 3
+  for (id, operation) in [(3, Operation.write(0, 30)), (2, :write(0, 20)), (0, :read(0))] {
+    rig.begin(id, operation)
+    while rig.undelivered().min() is some(message) { rig.deliver(message) }
+  }
+
+  rig.now = 2
+  rig.step(:reboot(1))
+  expect rig.page().queue.map(request => request.from) == [3, 2] and not rig.running.has(0)
+  expect rig.cluster.frames[1].wake_time() == 3
+  rig.settle()
+  expect rig.completions.last_items(2).map(done => done.0) == [3, 2]
 }
 
 type FewNodes = Int where 0 <= it <= 3

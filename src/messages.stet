@@ -30,6 +30,7 @@ pub data Page {
   readers: List<NodeId> = [],  // the nodes that may have a read copy, or get one
   queue: List<Request> = [],   // the writers that wait for the page, in order
   chase: List<NodeId> = [],    // the chase that won the page for this owner
+  hold: Tick = 0,              // how long this owner keeps it from other writers
   // Each writer's last ticket to join the queue, so that a repeat doesn't move the page again.
   admitted: Map<NodeId, Int> = Map(),
 }

@@ -16,8 +16,18 @@ pub data Completion { operation: Operation, value: Int, chase: List<NodeId> }
 
 pub data Output { messages: List<Message>, completion: Completion? }
 
-// `patience` is how long a node waits for an answer before it first sends again.
-pub data Timing { patience: Tick }
+pub data Timing {
+  patience: Tick,    // how long a node waits for an answer before it first sends again
+  first_hold: Tick,  // the hold of a page that has just begun to bounce
+  hold_limit: Tick,
+}
+
+// The hold for a page's next owner, after a stay of `stay` ticks under `hold`. A page that leaves
+// about as soon as it may is bouncing, so its hold doubles. One quiet stay ends that.
+pub fn next_hold(hold: Tick, stay: Tick, timing: Timing) -> Tick {
+  if stay - hold > timing.patience { return 0 }
+  min(max(2 * hold, timing.first_hold), timing.hold_limit)
+}
 
 const max_backoff = 1024  // in multiples of `patience`
 
@@ -40,6 +50,7 @@ pub data Saved {
   guess: Guess,
   // The page, if this node owns it, or has handed it over and not yet heard that it arrived.
   page: Page? = none,
+  arrived_at: Tick = 0,  // This is saved so that a reboot can't start a hold again.
   // The node refuses copies of earlier versions. One can arrive after its own invalidation.
   oldest_valid: Int = 0,
   pending: Pending? = none,
@@ -94,12 +105,12 @@ pub fn Frame.begin(edit self, operation: Operation) {
 
 pub fn Frame.reboot(edit self) { @volatile = Volatile {} }
 
-pub fn Frame.receive(edit self, message: Message) -> List<Message> {
+pub fn Frame.receive(edit self, message: Message, now: Tick) -> List<Message> {
   @learn(message.guess)
   match message.body {
     :request(request) => return @route(request, message.guess.epoch)
     :grant(page) => {
-      @accept_page(page)
+      @accept_page(page, now)
       return [@message(message.from, :accepted(page.epoch))]
     }
     :accepted(epoch) => @let_go(epoch)
@@ -138,10 +149,11 @@ fn Frame.route(edit self, request: Request, epoch: Int) -> List<Message> {
   []
 }
 
-fn Frame.accept_page(edit self, page: Page) {
+fn Frame.accept_page(edit self, page: Page, now: Tick) {
   if page.epoch <= @saved.guess.epoch { return }  // It's a repeat of a grant that was accepted.
   @saved.guess = Guess { node: @id, epoch: page.epoch }
   @saved.page = page
+  @saved.arrived_at = now
   @volatile.ask_timer = Retry {}
   if edit @saved.pending is some(pending) { pending.chase = page.chase }
 
@@ -186,7 +198,7 @@ pub fn Frame.act(edit self, now: Tick, timing: Timing) -> Output {
   // While the owner's write waits for invalidations, new readers would keep it waiting for ever.
   if @is_owner() and @saved.pending is none {
     messages.append(@answer_inbox())
-    messages.append(@hand_over())
+    messages.append(@hand_over(now, timing))
   }
 
   messages.append(@send_grant(now, timing))
@@ -198,7 +210,14 @@ pub fn Frame.act(edit self, now: Tick, timing: Timing) -> Output {
 pub fn Frame.wake_time(self) -> Tick? {
   var times = List<Tick>()
   if @saved.pending is not none and @volatile.ask_timer is some(timer) { times.push(timer.due) }
-  if @saved.page is some(page) and page.owner != @id { times.push(@volatile.grant_timer.due) }
+  if @saved.page is some(page) {
+    if page.owner != @id {
+      times.push(@volatile.grant_timer.due)
+    } else if @saved.pending is none and not page.queue.is_empty() {
+      times.push(@saved.arrived_at + page.hold)
+    }
+  }
+
   times.min()
 }
 
@@ -274,10 +293,15 @@ fn Frame.enqueue(edit self, request: Request) -> List<Message> {
   []
 }
 
-// Gives the page to the writer that has waited longest. The rest of the queue goes with it.
-fn Frame.hand_over(edit self) -> List<Message> {
+// Once its hold is over, gives the page to the first writer in the queue. The rest of the queue
+// goes with it.
+fn Frame.hand_over(edit self, now: Tick, timing: Timing) -> List<Message> {
   edit page = @saved.page else panic("only the owner hands a page over")
-  if page.queue.is_empty() { return [] }
+  stay = now - @saved.arrived_at
+  if page.queue.is_empty() or stay < page.hold { return [] }
+
+  // Leaving home is no bounce.
+  if page.epoch > 0 { page.hold = next_hold(page.hold, stay, timing) }
   next = page.queue.remove(0)
   page.owner = next.from
   page.epoch += 1
