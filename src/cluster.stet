@@ -17,12 +17,20 @@ pub type Cluster {
   pub readonly frames: Map<NodeId, Frame>,  // A node gets its frame when it first needs one.
   pub readonly in_flight: Map<MessageId, Message> = Map(),
   next_id: MessageId = 0,
+  // The last node to receive the page. No node reads this: it's the view from outside.
+  keeper: NodeId,
 }
 
 pub fn Cluster.new(home: NodeId, timing: Timing) -> Cluster {
   var frames = Map<NodeId, Frame>()
   frames[home] = Frame(home, home)
-  Cluster { home, timing, frames }
+  Cluster { home, timing, frames, keeper: home }
+}
+
+// How many times the page has reached a new owner.
+pub fn Cluster.moves(self) -> Int {
+  page = @frames[@keeper].saved.page else panic("the keeper has the page")
+  if page.owner == @keeper { page.epoch } else { page.epoch - 1 }
 }
 
 pub fn Cluster.step(edit self, input: Input, now: Tick) -> Step {
@@ -40,6 +48,7 @@ pub fn Cluster.step(edit self, input: Input, now: Tick) -> Step {
     :reboot(_) => frame.reboot()
   }
 
+  if frame.is_owner() { @keeper = id }
   output = frame.act(now, @timing)
   Step { node: id, sent: @post(messages + output.messages), completion: output.completion }
 }

@@ -6,6 +6,12 @@ import ./messages { Access, Body, Cells, Guess, Message, NodeId, Page, ReadCopy,
 
 pub type Operation = read(address: Int) | write(address: Int, value: Int)
 
+pub fn Operation.address(self) -> Int {
+  match self {
+    :read(address) | :write(address, _) => address
+  }
+}
+
 pub fn Operation.access(self) -> Access {
   if self is :read(_) { :read } else { :write }
 }

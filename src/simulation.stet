@@ -1,0 +1,198 @@
+// Runs a script on a simulated network, and reports what happens as a stream of events.
+//
+// This only chooses when things happen. All that the nodes do goes through Cluster.step.
+import random
+import ./cluster { Cluster, Input, MessageId }
+import ./messages { Message, NodeId, Tick }
+import ./node { Completion, Timing }
+import ./script { Action, Phase, Script, Shape, Span }
+
+pub type Delay = Span where it >= 1
+pub type Percent = Int where 0 <= it <= 100
+
+pub data Settings {
+  seed: Int,
+  min_delay: Delay,
+  max_delay: Delay,
+  repeat: Percent,  // the chance that a message arrives twice
+  hold_limit: Span,
+} where min_delay <= max_delay
+
+// A node waits for two of the slowest round trips before it sends again.
+fn Settings.timing(self) -> Timing {
+  Timing { patience: 4 * @max_delay, first_hold: @max_delay, hold_limit: @hold_limit }
+}
+
+// `is_lost` says that the message found its node down.
+pub data Arrival { page: Int, message: Message, is_repeat: Bool, is_lost: Bool }
+pub data Move { page: Int, from: NodeId, to: NodeId, hold: Tick }
+pub data Finish { node: NodeId, took: Tick, completion: Completion }
+
+pub type Event = arrived(Arrival) | moved(Move) | finished(Finish) | down(NodeId) | up(NodeId)
+
+type Task =
+  | next_action(NodeId)
+  | deliver(page: Int, id: MessageId, is_repeat: Bool, is_last: Bool)
+  | wake(page: Int, node: NodeId)
+  | go_down(NodeId)
+  | come_up(NodeId)
+
+// `serial` breaks ties, so that tasks of the same tick run in the order that they were scheduled.
+type Scheduled { time: Tick, serial: Int, task: Task }
+
+fn is_earlier(a: Scheduled, b: Scheduled) -> Bool { (a.time, a.serial) < (b.time, b.serial) }
+
+// A node's place in the script, and whether it's up.
+type Machine {
+  actions: Deque<Action> = Deque(),
+  started_at: Tick? = none,  // when its unfinished operation began
+  outages: Int = 0,  // Reboots may overlap, and the node is up when they have all ended.
+  is_stalled: Bool = false,  // Its next action came due while it was down.
+  timers: Map<Int, Tick?> = Map(),  // for each page that it has a frame for
+}
+
+type Simulation {
+  shape: Shape,
+  settings: Settings,
+  rng: random.Rng,
+  now: Tick = 0,
+  agenda: Heap<Scheduled> = Heap(),
+  serial: Int = 0,
+  machines: Map<NodeId, Machine> = Map(),
+  clusters: Map<Int, Cluster> = Map(),
+  events: List<Event> = [],  // those of the task that's running
+}
+
+// Calls `report` with each event and its time, in order.
+pub fn run<E>(script: Script, settings: Settings, report: fn(Tick, Event) fails E) {
+  var simulation = Simulation { shape: script.shape, settings, rng: random.new(settings.seed) }
+  for phase in script.phases {
+    simulation.start(phase)
+    while simulation.agenda.pop(is_earlier) is some(next) {
+      if simulation.is_canceled(next) { continue }
+      simulation.now = next.time
+      simulation.perform(next.task)
+      for event in simulation.events { report(simulation.now, event) }
+      simulation.events.clear()
+    }
+
+    for id, _ in phase.actions {
+      if simulation.machines[id].started_at is not none { panic("node {id}'s request was lost") }
+    }
+  }
+}
+
+fn Simulation.machine(edit self, id: NodeId) -> edit Machine {
+  @machines.get_or_insert_by(id, () => Machine {})
+}
+
+fn Simulation.schedule(edit self, time: Tick, task: Task) {
+  @agenda.push(Scheduled { time, serial: @serial, task }, is_earlier)
+  @serial += 1
+}
+
+// Reboots are scheduled first, so that a node is already down at the tick when one begins.
+fn Simulation.start(edit self, phase: Phase) {
+  for reboot in phase.reboots { @schedule(@now + reboot.at, :go_down(reboot.node)) }
+  for reboot in phase.reboots {
+    @schedule(@now + reboot.at + reboot.down_for, :come_up(reboot.node))
+  }
+
+  for id, actions in phase.actions {
+    edit machine = @machine(id)
+    for action in actions { machine.actions.push_back(action) }
+    @schedule(@now, :next_action(id))
+  }
+}
+
+// A timer that was reset stays on the agenda, but mustn't move the clock.
+fn Simulation.is_canceled(self, next: Scheduled) -> Bool {
+  next.task is :wake(page, id) and @machines[id].timers[page] != next.time
+}
+
+fn Simulation.perform(edit self, task: Task) {
+  match task {
+    :next_action(id) => @next_action(id)
+    :deliver(page, id, is_repeat, is_last) => {
+      @deliver(page, id, is_repeat)
+      if is_last { @clusters[page].forget(id) }
+    }
+    :wake(page, id) => if @machine(id).outages == 0 { @step(page, :wake(id)) }
+    :go_down(id) => {
+      @machine(id).outages += 1
+      if @machine(id).outages == 1 { @events.push(:down(id)) }
+    }
+    :come_up(id) => {
+      @machine(id).outages -= 1
+      if @machine(id).outages == 0 { @boot(id) }
+    }
+  }
+}
+
+fn Simulation.next_action(edit self, id: NodeId) {
+  edit machine = @machines[id]
+  machine.is_stalled = machine.outages > 0
+  if machine.is_stalled { return }
+  match machine.actions.pop_front() else return {
+    :wait(ticks) => @schedule(@now + ticks, :next_action(id))
+    :run(operation, times) => {
+      if times > 1 { machine.actions.push_front(:run(operation, times - 1)) }
+      machine.started_at = @now
+      @step(@shape.page_of(operation.address()), :begin(id, operation))
+    }
+  }
+}
+
+fn Simulation.boot(edit self, id: NodeId) {
+  @events.push(:up(id))
+  for page in @machine(id).timers.keys() { @step(page, :reboot(id)) }
+  if @machine(id).is_stalled { @schedule(@now, :next_action(id)) }
+}
+
+fn Simulation.deliver(edit self, page: Int, id: MessageId, is_repeat: Bool) {
+  message = @clusters[page].in_flight[id]
+  is_lost = @machine(message.to).outages > 0
+  @events.push(:arrived(Arrival { page, message, is_repeat, is_lost }))
+  if is_lost { return }
+  if message.body is :grant(granted) and granted.epoch > @clusters[page].moves() {
+    @events.push(:moved(Move { page, from: message.from, to: message.to, hold: granted.hold }))
+  }
+
+  @step(page, :deliver(id))
+}
+
+// Lets one node take a step, and schedules what follows from it.
+fn Simulation.step(edit self, page: Int, input: Input) {
+  if not @clusters.has(page) {
+    @clusters[page] = Cluster(@shape.home_of(page), @settings.timing())
+  }
+
+  step = @clusters[page].step(input, @now)
+  for id in step.sent { @send(page, id) }
+  @set_timer(page, step.node)
+  if step.completion is some(completion) {
+    started_at = @machine(step.node).started_at.take() else panic("an operation completed twice")
+    @events.push(:finished(Finish { node: step.node, took: @now - started_at, completion }))
+    @schedule(@now + 1, :next_action(step.node))
+  }
+}
+
+fn Simulation.set_timer(edit self, page: Int, id: NodeId) {
+  time = @clusters[page].frames[id].wake_time()
+  earlier = @machine(id).timers.put(page, time) else none
+  if time is some(due) and time != earlier { @schedule(due, :wake(page, id)) }
+}
+
+// A repeat comes one more delay after its original, so it can arrive well out of date.
+fn Simulation.send(edit self, page: Int, id: MessageId) {
+  arrival = @now + @draw_delay()
+  will_repeat = @rng.below(100) < @settings.repeat
+  @schedule(arrival, :deliver(page, id, is_repeat: false, is_last: not will_repeat))
+  if will_repeat {
+    @schedule(arrival + @draw_delay(), :deliver(page, id, is_repeat: true, is_last: true))
+  }
+}
+
+fn Simulation.draw_delay(edit self) -> Tick {
+  @rng.between(@settings.min_delay, @settings.max_delay)
+}

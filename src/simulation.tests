@@ -1,0 +1,132 @@
+import ./node { Operation }
+import ./script { Reboot, parse }
+
+const steady = Settings { seed: 1, min_delay: 2, max_delay: 2, repeat: 0, hold_limit: 40 }
+
+// Runs a script, and checks its events against one plain array.
+fn checked_run(script: Script, settings: Settings) -> List<(Tick, Event)> {
+  var events = List<(Tick, Event)>()
+  run(script, settings, (time, event) => events.push((time, event)))
+  expect events.map(event => event.0).is_sorted()
+
+  var memory = Map<Int, Int>(), owners = Map<Int, NodeId>(), down = Set<NodeId>()
+  var finished = Map<NodeId, List<Operation>>()
+  size = script.shape.page_size
+  for (_, event) in events {
+    match event {
+      :down(id) => down.add(id)
+      :up(id) => expect down.swap_remove(id)
+      :arrived(arrival) => expect arrival.is_lost == down.has(arrival.message.to)
+      :moved(move) => {
+        expect move.from == (owners.get(move.page) else move.page % script.shape.nodes)
+        expect 0 <= move.hold <= settings.hold_limit
+        owners[move.page] = move.to
+      }
+      :finished(Finish { node: id, completion, .. }) => {
+        expect not down.has(id)
+        finished.get_or_insert(id, []).push(completion.operation)
+        match completion.operation {
+          :read(address) => expect completion.value == (memory.get(address) else 0)
+          :write(address, value) => {
+            expect id == (owners.get(address / size) else address / size % script.shape.nodes)
+            memory[address] = value
+          }
+        }
+      }
+    }
+  }
+
+  expect finished == scripted_operations(script)
+  events
+}
+
+fn scripted_operations(script: Script) -> Map<NodeId, List<Operation>> {
+  var operations = Map<NodeId, List<Operation>>()
+  for phase in script.phases {
+    for id, actions in phase.actions {
+      for action in actions {
+        :run(operation, times) = action else continue
+        operations.get_or_insert(id, []).grow_by(times, operation)
+      }
+    }
+  }
+
+  operations
+}
+
+fn events_of(lines: Str, settings: Settings = steady) -> List<(Tick, Event)> {
+  checked_run(parse("nodes 4 pages 2 page-size 4\n{lines}"), settings)
+}
+
+fn finish_times(lines: Str) -> List<Tick> {
+  events_of(lines).filter(event => event.1 is :finished(_)).map(event => event.0)
+}
+
+test "a local operation takes a tick, and a remote one a round trip" {
+  expect finish_times("0 write 0 1 times 2\n0 wait 5\n0 read 0") == [0, 1, 7]
+  expect finish_times("1 read 0\nsync\n0 write 0 1") == [4, 9]
+}
+
+test "a node that's down runs nothing, and others ask until it's back" {
+  expect finish_times("0 reboot at 0 for 20\n0 read 0") == [20]
+  expect finish_times("0 reboot at 0 for 20\n1 read 0") == [28]
+  expect finish_times("0 reboot at 0 for 10\n0 reboot at 5 for 10\n0 read 0") == [15]
+}
+
+test "a write waits for a reader that's down" {
+  expect finish_times("1 read 0\nsync\n1 reboot at 0 for 20\n0 write 0 1") == [4, 33]
+}
+
+test "holds let two busy writers finish with far fewer moves" {
+  duel = "1 write 0 1 times 200\n2 write 1 2 times 200"
+  moves = [0, 40].map(
+    limit => events_of(duel, Settings { ..steady, hold_limit: limit })
+      .count(event => event.1 is :moved(_))
+  )
+  expect moves[0] > 300 and moves[1] < 20
+}
+
+test "however busy the others are, a writer waits for at most one hold of each" {
+  busy = [1, 2, 3].map(id => "{id} write {id} 1 times 500\n").join("")
+  for (_, event) in events_of("{busy}0 wait 300\n0 write 0 1") {
+    // Each of three owners has a hold of 40, and the rest is for messages.
+    if event is :finished(finish) { expect finish.took <= 3 * 40 + 20 }
+  }
+}
+
+test "a node may be listed with nothing to do" {
+  phase = Phase { actions: Map.of_pairs([(0, List<Action>())]) }
+  shape = Shape { nodes: 1, pages: 1, page_size: 1 }
+  expect checked_run(Script { shape, phases: [phase] }, steady) == []
+}
+
+fn random_phase(edit rng: random.Rng, shape: Shape) -> Phase {
+  var phase = Phase {}
+  for _ in 0..rng.below(60) {
+    (id, address) = (rng.below(shape.nodes), rng.below(shape.pages * shape.page_size))
+    edit actions = phase.actions.get_or_insert(id, [])
+    match rng.below(10) {
+      0..=3 => actions.push(:run(:read(address), rng.between(1, 4)))
+      4..=7 => actions.push(:run(:write(address, rng.below(1_000_000)), rng.between(1, 4)))
+      8 => actions.push(:wait(rng.below(30)))
+      else => phase.reboots.push(Reboot { node: id, at: rng.below(150), down_for: rng.below(40) })
+    }
+  }
+
+  phase
+}
+
+test "any script, on any network, acts on one array and runs each operation once" (seed: u32) {
+  var rng = random.new(seed)
+  shape = Shape { nodes: rng.between(1, 7), pages: rng.between(1, 3), page_size: rng.between(1, 3) }
+  script = Script { shape, phases: [random_phase(edit rng, shape), random_phase(edit rng, shape)] }
+  settings = Settings {
+    seed,
+    min_delay: 1,
+    max_delay: rng.between(1, 12),
+    repeat: 25 * rng.below(5),
+    hold_limit: 10 * rng.below(4),
+  }
+
+  expect checked_run(script, settings) == checked_run(script, settings)
+}
