@@ -1,7 +1,7 @@
 // One page across the whole system: each node's frame for it, and the messages in flight.
 //
 // This has no schedule of its own. Its caller chooses which message arrives, and when.
-import ./messages { Message, NodeId, Tick }
+import ./messages { Message, NodeId, Page, Tick }
 import ./node { Completion, Frame, Operation, Timing }
 
 pub type MessageId = Int
@@ -27,9 +27,14 @@ pub fn Cluster.new(home: NodeId, timing: Timing) -> Cluster {
   Cluster { home, timing, frames, keeper: home }
 }
 
+// The page as it now is, whether it's with its owner or on its way there.
+pub fn Cluster.page(self) -> read Page {
+  @frames[@keeper].saved.page else panic("the keeper has the page")
+}
+
 // How many times the page has reached a new owner.
 pub fn Cluster.moves(self) -> Int {
-  page = @frames[@keeper].saved.page else panic("the keeper has the page")
+  page = @page()
   if page.owner == @keeper { page.epoch } else { page.epoch - 1 }
 }
 

@@ -1,6 +1,5 @@
 // These tests play the network by hand, and check the rules after every step.
 import random
-import ./messages { Page }
 
 const timing = Timing { patience: 10, first_hold: 3, hold_limit: 20 }
 

@@ -3,11 +3,11 @@
 // This only chooses when things happen. All that the nodes do goes through Cluster.step.
 import random
 import ./cluster { Cluster, Input, MessageId }
-import ./messages { Message, NodeId, Tick }
+import ./messages { Message, NodeId, Page, Tick }
 import ./node { Completion, Timing }
 import ./script { Action, Phase, Script, Shape, Span }
 
-pub type Delay = Span where it >= 1
+pub type Delay = Int where 1 <= it <= 1_000_000_000
 pub type Percent = Int where 0 <= it <= 100
 
 pub data Settings {
@@ -63,8 +63,12 @@ type Simulation {
   events: List<Event> = [],  // those of the task that's running
 }
 
-// Calls `report` with each event and its time, in order.
-pub fn run<E>(script: Script, settings: Settings, report: fn(Tick, Event) fails E) {
+// Calls `report` with each event and its time, in order. Returns the pages that were used.
+pub fn run<E>(
+  script: Script,
+  settings: Settings,
+  report: fn(Tick, Event) fails E,
+) -> Map<Int, Page> {
   var simulation = Simulation { shape: script.shape, settings, rng: random.new(settings.seed) }
   for phase in script.phases {
     simulation.start(phase)
@@ -80,6 +84,8 @@ pub fn run<E>(script: Script, settings: Settings, report: fn(Tick, Event) fails 
       if simulation.machines[id].started_at is not none { panic("node {id}'s request was lost") }
     }
   }
+
+  Map.of(simulation.clusters.keys(), number => (number, simulation.clusters[number].page()))
 }
 
 fn Simulation.machine(edit self, id: NodeId) -> edit Machine {

@@ -6,7 +6,7 @@ const steady = Settings { seed: 1, min_delay: 2, max_delay: 2, repeat: 0, hold_l
 // Runs a script, and checks its events against one plain array.
 fn checked_run(script: Script, settings: Settings) -> List<(Tick, Event)> {
   var events = List<(Tick, Event)>()
-  run(script, settings, (time, event) => events.push((time, event)))
+  pages = run(script, settings, (time, event) => events.push((time, event)))
   expect events.map(event => event.0).is_sorted()
 
   var memory = Map<Int, Int>(), owners = Map<Int, NodeId>(), down = Set<NodeId>()
@@ -36,6 +36,7 @@ fn checked_run(script: Script, settings: Settings) -> List<(Tick, Event)> {
     }
   }
 
+  expect Map.of_pairs(pages.values().flat_map(page => page.cells.map((k, v) => (k, v)))) == memory
   expect finished == scripted_operations(script)
   events
 }

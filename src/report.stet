@@ -1,0 +1,157 @@
+// Turns a simulation's events into the lines that the user reads, and adds them up for a summary.
+import unicode
+import ./contention { Contention }
+import ./messages { Body, NodeId, Page, Tick }
+import ./script { Shape }
+import ./simulation { Arrival, Event, Finish }
+
+pub fn event_line(time: Tick, event: Event) -> Text {
+  text = match event {
+    :finished(finish) => describe_finish(finish)
+    :moved(move) => {
+      hold = if move.hold > 0 {
+        ", which holds it for {move.hold.with_noun("tick", "ticks")}"
+      } else {
+        ""
+      }
+
+      "page {move.page} moves from node {move.from} to node {move.to}{hold}"
+    }
+    :down(id) => "node {id} goes down"
+    :up(id) => "node {id} reboots from its saved state"
+    :arrived(arrival) => describe_arrival(arrival)
+  }
+
+  "{"{time}".pad_start(6)}  {text}\n"
+}
+
+fn describe_finish(finish: Finish) -> Text {
+  done = finish.completion
+  verb = if done.operation is :read(_) { "reads" } else { "writes" }
+  var text = "node {finish.node} {verb} [{done.operation.address()}] = {done.value}"
+  if finish.took > 0 { text += " after {finish.took.with_noun("tick", "ticks")}" }
+  if not done.chase.is_empty() {
+    text += ", chase {done.chase.size}: {joined([finish.node] + done.chase, " > ")}"
+  }
+
+  text
+}
+
+fn describe_arrival(arrival: Arrival) -> Text {
+  message = arrival.message
+  var text =
+    "    {message.from} -> {message.to}, page {arrival.page}: {describe_body(message.body)}"
+  text += ", guess {message.guess.node}@{message.guess.epoch}"
+  if arrival.is_repeat { text += " (repeat)" }
+  if arrival.is_lost { text += " (lost)" }
+  text
+}
+
+fn describe_body(body: Body) -> Text {
+  match body {
+    :request(request) => "node {request.from} asks to {request.access.name}"
+    :grant(page) => "grant, {page.queue.size} queued"
+    :accepted(_) => "grant accepted"
+    :queued(_) => "already queued"
+    :share(shared, _) => "copy of version {shared.version}"
+    :invalidate(version) => "invalidate version {version}"
+    :invalidated(version) => "version {version} invalidated"
+    :hint => "hint"
+  }
+}
+
+fn joined(numbers: [Int], separator: Str) -> Text { numbers.map(n => "{n}").join(separator) }
+
+pub type Summary {
+  shape: Shape,
+  end: Tick = 0,  // when the last operation completed
+  reads: Int = 0,
+  writes: Int = 0,
+  longest_wait: Tick = 0,
+  messages: Int = 0,
+  repeats: Int = 0,
+  losses: Int = 0,
+  chases: Map<Int, Int> = Map(),  // how many operations had a chase of each length
+  contention: Map<Int, Contention> = Map(),
+  longest_holds: Map<Int, Tick> = Map(),
+}
+
+pub fn Summary.new(shape: Shape) -> Summary { Summary { shape } }
+
+pub fn Summary.add(edit self, time: Tick, event: Event) {
+  match event {
+    :finished(finish) => @add_finish(time, finish)
+    :moved(move) => {
+      @contention.get_or_insert_by(move.page, () => Contention()).note_move()
+      edit longest = @longest_holds.get_or_insert(move.page, 0)
+      longest = max(longest, move.hold)
+    }
+    :arrived(arrival) => {
+      if arrival.is_repeat { @repeats += 1 } else { @messages += 1 }
+      if arrival.is_lost { @losses += 1 }
+    }
+    :down(_) | :up(_) => {}
+  }
+}
+
+fn Summary.add_finish(edit self, time: Tick, finish: Finish) {
+  @end = time
+  @longest_wait = max(@longest_wait, finish.took)
+  @chases.increment(finish.completion.chase.size)
+  match finish.completion.operation {
+    :read(_) => @reads += 1
+    :write(address, _) => {
+      @writes += 1
+      edit contention = @contention.get_or_insert_by(@shape.page_of(address), () => Contention())
+      contention.note_write(finish.node, address)
+    }
+  }
+}
+
+// `pages` has each page that was used, as its last owner has it.
+pub fn Summary.text(self, pages: Map<Int, Page>) -> Text {
+  if pages.is_empty() { return "The script has no reads or writes.\n" }
+  [@totals(), @chase_table(), @page_table(pages), @contested_pages()].join("\n")
+}
+
+fn Summary.totals(self) -> Text {
+  reads = @reads.with_noun("read", "reads")
+  writes = @writes.with_noun("write", "writes")
+  wait = @longest_wait.with_noun("tick", "ticks")
+  messages = @messages.with_noun("message", "messages")
+  "{reads} and {writes} by tick {@end}. The longest took {wait}.\n"
+    + "{messages}, {@repeats.with_commas()} repeated. Nodes that were down missed {@losses.with_commas()}.\n"
+}
+
+fn Summary.chase_table(self) -> Text {
+  var rows: List<List<Text>> = [["chase", "operations"]]
+  for length in @chases.keys().sorted() { rows.push(["{length}", "{@chases[length]}"]) }
+  unicode.format_table(rows, [:right, :right])
+}
+
+fn Summary.page_table(self, pages: Map<Int, Page>) -> Text {
+  var rows: List<List<Text>> = [["page", "owner", "moves", "longest hold", "values"]]
+  for number in pages.keys().sorted() {
+    page = pages[number]
+    values = page.cells.keys().sorted().map(address => "[{address}]={page.cells[address]}")
+    hold = @longest_holds.get(number) else 0
+    rows.push(["{number}", "{page.owner}", "{page.epoch}", "{hold}", values.join(" ")])
+  }
+
+  unicode.format_table(rows, [:right, :right, :right, :right])
+}
+
+fn Summary.contested_pages(self) -> Text {
+  var text = ""
+  for number in @contention.keys().sorted() {
+    page = @contention[number]
+    if page.unrelated_moves == 0 { continue }
+    moves = "{page.unrelated_moves.with_commas()} of {page.moves.with_noun("move", "moves")}"
+    text += "Page {number} is contested by unrelated writes, which caused {moves}.\n"
+    for id in page.written_by.keys().sorted() {
+      text += "  node {id} wrote [{joined(page.written_by[id].keys().sorted(), "] [")}]\n"
+    }
+  }
+
+  if text.is_empty() { "No page is contested by unrelated writes.\n" } else { text }
+}
