@@ -1,8 +1,9 @@
 // One page across the whole system: each node's frame for it, and the messages in flight.
 //
 // This has no schedule of its own. Its caller chooses which message arrives, and when.
-import ./messages { Message, NodeId, Page, Tick }
-import ./node { Completion, Frame, Operation, Timing }
+import ./coherence { agrees, is_placed, is_sound, is_true, kept_page }
+import ./messages { Guess, Message, NodeId, Page, Tick }
+import ./node { Completion, Frame, Operation, Timing, changed_by, is_write }
 
 pub type MessageId = Int
 
@@ -20,8 +21,31 @@ pub type Cluster {
   // The last node to receive the page. No node reads this: it's the view from outside.
   keeper: NodeId,
 }
+  // The page is never lost.
+  claim @frames.get(@keeper) is some(frame) and frame.saved.page is not none
+  claim @frames.has(@home) and is_true(Guess { node: @home, epoch: 0 }, kept_page(@frames, @keeper))
+  claim is_placed(kept_page(@frames, @keeper), @keeper, @frames)
+  claim kept_page(@frames, @keeper).hold <= @timing.hold_limit
+  claim every id, frame in @frames {
+    frame.id == id and agrees(frame, kept_page(@frames, @keeper), @keeper, @frames)
+  }
+  claim every _, message in @in_flight {
+    is_sound(message, kept_page(@frames, @keeper), @keeper, @frames)
+  }
+
+pub spec fn Cluster.value_at(self, address: Int) -> Int {
+  kept_page(@frames, @keeper).cells.get(address) else 0
+}
+
+pub proof fn has_one_owner(cluster: Cluster) {
+  claim every id, frame in cluster.frames {
+    if frame.is_owner() { id == cluster.keeper }
+  }
+}
 
 pub fn Cluster.new(home: NodeId, timing: Timing) -> Cluster {
+  claim every address: Int { result.value_at(address) == 0 }
+
   var frames = Map<NodeId, Frame>()
   frames[home] = Frame(home, home)
   Cluster { home, timing, frames, keeper: home }
@@ -39,26 +63,83 @@ pub fn Cluster.moves(self) -> Int {
 }
 
 pub fn Cluster.step(edit self, input: Input, now: Tick) -> Step {
+  // A read returns what the page holds, and only a completed write changes that.
+  claim if result.completion is some(done) and done.operation is :read(address) {
+    done.value == (old self).value_at(address)
+  }
+
+  claim every address: Int {
+    @value_at(address)
+      == if result.completion is some(done)
+          and done.operation is :write(written, value)
+          and written == address {
+            value
+          } else {
+            (old self).value_at(address)
+          }
+  }
+
+  // When a write happens, no other node has a copy that it could read.
+  claim if is_write(result.completion) {
+    every id, frame in @frames { id == result.node or frame.readable() is none }
+  }
+
   id = match input {
     :begin(id, _) | :wake(id) | :reboot(id) => id
     :deliver(message_id) => @in_flight[message_id].to
   }
 
-  edit frame = @frames.get_or_insert(id, Frame(id, @home))
-  var messages = List<Message>()
+  @join(id)
+  var sent = List<MessageId>()
   match input {
-    :begin(_, operation) => frame.begin(operation)
-    :deliver(message_id) => messages = frame.receive(@in_flight[message_id], now)
+    :begin(_, operation) => @frames[id].begin(operation)
+    :deliver(message_id) => sent = @deliver(message_id, now)
     :wake(_) => {}
-    :reboot(_) => frame.reboot()
+    :reboot(_) => @frames[id].reboot()
   }
 
-  if frame.is_owner() { @keeper = id }
-  output = frame.act(now, @timing)
-  Step { node: id, sent: @post(messages + output.messages), completion: output.completion }
+  acted = @act(id, now)
+  Step { ..acted, sent: sent + acted.sent }
+}
+
+fn Cluster.join(edit self, id: NodeId) {
+  claim @frames.has(id) and identical(@page(), (old self).page())
+  claim identical(@in_flight, old @in_flight)
+
+  if not @frames.has(id) { @frames[id] = Frame(id, @home) }
+}
+
+fn Cluster.deliver(edit self, id: MessageId, now: Tick) -> List<MessageId> {
+  claim identical(@page().cells, (old self).page().cells)
+
+  message = @in_flight[id]
+  edit frame = @frames[message.to]
+  replies = frame.receive(message, now)
+  if frame.is_owner() { @keeper = message.to }
+  @post(replies)
+}
+
+fn Cluster.act(edit self, id: NodeId, now: Tick) -> Step {
+  claim result.node == id
+  claim if result.completion is some(done) and done.operation is :read(address) {
+    done.value == (old self).value_at(address)
+  }
+
+  claim if is_write(result.completion) {
+    changed_by((old self).page(), @page(), result.completion)
+      and every _, frame in @frames { frame.volatile.read_copy is none }
+  } else {
+    identical(@page().cells, (old self).page().cells)
+  }
+
+  output = @frames[id].act(now, @timing)
+  Step { node: id, sent: @post(output.messages), completion: output.completion }
 }
 
 fn Cluster.post(edit self, messages: [Message]) -> List<MessageId> {
+  proved require every message in messages { is_sound(message, @page(), @keeper, @frames) }
+  claim identical(self, Cluster { ..old self, in_flight: @in_flight, next_id: @next_id })
+
   var ids = List<MessageId>()
   for message in messages {
     @in_flight[@next_id] = message

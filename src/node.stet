@@ -26,7 +26,7 @@ pub data Timing {
   patience: Tick,    // how long a node waits for an answer before it first sends again
   first_hold: Tick,  // the hold of a page that has just begun to bounce
   hold_limit: Tick,
-}
+} where hold_limit >= 0
 
 // The hold for a page's next owner, after a stay of `stay` ticks under `hold`. A page that leaves
 // about as soon as it may is bouncing, so its hold doubles. One quiet stay ends that.
@@ -195,9 +195,73 @@ fn Frame.release_reader(edit self, reader: NodeId, version: Int) {
   }
 }
 
+pub spec fn is_write(completion: Completion?) -> Bool {
+  completion is some(done) and done.operation is :write(_, _)
+}
+
+// Only a write changes a page's cells, and it needs a page that has no readers.
+pub spec fn changed_by(before: Page, after: Page, completion: Completion?) -> Bool {
+  if completion is some(done) and done.operation is :write(address, value) {
+    before.readers.is_empty() and after.cells.get(address) == value and every other: Int {
+      other == address or after.cells.get(other) == before.cells.get(other)
+    }
+  } else {
+    has_same_contents(before, after)
+  }
+}
+
+pub spec fn has_same_contents(before: Page, after: Page) -> Bool {
+  after.version == before.version
+    and identical(after.cells, before.cells)
+    and every reader in before.readers { after.readers.has(reader) }
+}
+
+pub spec fn is_copy_of(shared: ReadCopy, page: Page, reader: NodeId) -> Bool {
+  shared.version == page.version
+    and identical(shared.cells, page.cells)
+    and page.readers.has(reader)
+}
+
+// What `act` sends agrees with what the node has saved.
+pub spec fn Frame.can_vouch_for(self, message: Message, earlier_guess: Guess) -> Bool {
+  (message.guess == @saved.guess or message.guess == earlier_guess) and match message.body {
+    :grant(sent) => @saved.page is some(page) and identical(sent, page) and message.to == page.owner
+    :share(shared, _) => @saved.page is some(page) and is_copy_of(shared, page, message.to)
+    :accepted(_) | :invalidated(_) => false
+    :request(_) | :queued(_) | :invalidate(_) | :hint => true
+  }
+}
+
 // Does all that the node now can. Its own operation comes first, so that a page never leaves
 // without doing the write that it came for.
 pub fn Frame.act(edit self, now: Tick, timing: Timing) -> Output {
+  claim @id == old @id and @saved.oldest_valid == old @saved.oldest_valid
+  claim identical(@volatile.read_copy, old @volatile.read_copy)
+  claim every message in result.messages { @can_vouch_for(message, old @saved.guess) }
+  claim if result.completion is some(done) and done.operation is :read(address) {
+    (old self).readable() is some(cells) and done.value == (cells.get(address) else 0)
+  }
+
+  // Only the owner changes the page.
+  claim if not (old self).is_owner() {
+    identical(@saved.page, old @saved.page)
+      and @saved.guess == old @saved.guess
+      and not is_write(result.completion)
+      and every message in result.messages { message.body is not :share(_, _) }
+  }
+
+  claim if (old self).is_owner() and old @saved.page is some(before) {
+    @saved.page is some(after)
+      and changed_by(before, after, result.completion)
+      and if after.epoch == before.epoch {
+        after.owner == @id and after.hold == before.hold and @saved.guess == old @saved.guess
+      } else {
+        after.epoch == before.epoch + 1
+          and @saved.guess == Guess { node: after.owner, epoch: after.epoch }
+          and (after.hold == before.hold or after.hold <= timing.hold_limit)
+      }
+  }
+
   completion = @complete()
   var messages = List<Message>()
 
@@ -268,9 +332,32 @@ fn Frame.write(edit self, address: Int, value: Int) -> Bool {
   true
 }
 
+// Answering requests only adds to a page's readers and its queue.
+spec fn only_answered(before: Frame, after: Frame) -> Bool {
+  before.saved.page is some(was)
+    and after.saved.page is some(page)
+    and after.id == before.id
+    and identical(after.volatile, before.volatile)
+    and identical(after.saved, Saved { ..before.saved, page: after.saved.page, inbox: [] })
+    and has_same_contents(was, page)
+    and (page.owner, page.epoch, page.hold) == (was.owner, was.epoch, was.hold)
+    and was.queue.is_prefix_of(page.queue)
+}
+
 fn Frame.answer_inbox(edit self) -> List<Message> {
+  require @is_owner()
+  claim only_answered(old self, self)
+  claim every message in result {
+    @can_vouch_for(message, @saved.guess) and message.body is not :grant(_)
+  }
+
   var messages = List<Message>()
   for request in replace(edit @saved.inbox, []) {
+    invariant only_answered(old self, self)
+    invariant every message in messages {
+      @can_vouch_for(message, @saved.guess) and message.body is not :grant(_)
+    }
+
     if request.from == @id { continue }  // It's an old one, since the owner never has to ask.
     match request.access {
       :read => messages.append(@share(request))
@@ -319,5 +406,7 @@ fn Frame.hand_over(edit self, now: Tick, timing: Timing) -> List<Message> {
 
 // Tells the nodes that passed a request on where its chase ended.
 fn Frame.shorten_chain(self, request: Request) -> List<Message> {
+  claim every message in result { message.body is :hint and message.guess == @saved.guess }
+
   request.chase.filter(id => id != @id and id != request.from).map(id => @message(id, :hint))
 }
