@@ -3,7 +3,7 @@
 // This has no schedule of its own. Its caller chooses which message arrives, and when.
 import ./coherence { agrees, is_placed, is_sound, is_true, kept_page }
 import ./messages { Guess, Message, NodeId, Page, Tick }
-import ./node { Completion, Frame, Operation, Timing, changed_by, is_write }
+import ./node { Completion, Frame, Operation, Timing, changed_by, is_write, keeps_turns }
 
 pub type MessageId = Int
 
@@ -84,6 +84,17 @@ pub fn Cluster.step(edit self, input: Input, now: Tick) -> Step {
     every id, frame in @frames { id == result.node or frame.readable() is none }
   }
 
+  // Waiting writers get the page in order, and none drops out of the queue.
+  claim keeps_turns((old self).page(), @page())
+
+  // An owner that's free hands the page over once it has had it for the limit, if anyone waits.
+  claim @frames.get(result.node) is some(frame)
+    and if frame.is_owner() and frame.saved.pending is none {
+      @page().epoch > (old self).page().epoch
+        or @page().queue.is_empty()
+        or now < frame.saved.arrived_at + @timing.hold_limit
+    }
+
   id = match input {
     :begin(id, _) | :wake(id) | :reboot(id) => id
     :deliver(message_id) => @in_flight[message_id].to
@@ -110,7 +121,7 @@ fn Cluster.join(edit self, id: NodeId) {
 }
 
 fn Cluster.deliver(edit self, id: MessageId, now: Tick) -> List<MessageId> {
-  claim identical(@page().cells, (old self).page().cells)
+  claim identical(@page(), Page { ..(old self).page(), readers: @page().readers })
 
   message = @in_flight[id]
   edit frame = @frames[message.to]
@@ -120,7 +131,9 @@ fn Cluster.deliver(edit self, id: MessageId, now: Tick) -> List<MessageId> {
 }
 
 fn Cluster.act(edit self, id: NodeId, now: Tick) -> Step {
-  claim result.node == id
+  claim result.node == id and keeps_turns((old self).page(), @page())
+  claim @frames.get(id) is some(frame)
+    and (@page().epoch > (old self).page().epoch or not frame.is_overdue(now))
   claim if result.completion is some(done) and done.operation is :read(address) {
     done.value == (old self).value_at(address)
   }

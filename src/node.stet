@@ -31,6 +31,11 @@ pub data Timing {
 // The hold for a page's next owner, after a stay of `stay` ticks under `hold`. A page that leaves
 // about as soon as it may is bouncing, so its hold doubles. One quiet stay ends that.
 pub fn next_hold(hold: Tick, stay: Tick, timing: Timing) -> Tick {
+  claim result <= timing.hold_limit
+  claim if stay <= hold + timing.patience and timing.first_hold > 0 {
+    result > hold or result == timing.hold_limit
+  }
+
   if stay - hold > timing.patience { return 0 }
   min(max(2 * hold, timing.first_hold), timing.hold_limit)
 }
@@ -109,9 +114,25 @@ pub fn Frame.begin(edit self, operation: Operation) {
   @volatile.ask_timer = Retry {}
 }
 
-pub fn Frame.reboot(edit self) { @volatile = Volatile {} }
+pub fn Frame.reboot(edit self) {
+  claim identical(@saved, old @saved)
+
+  @volatile = Volatile {}
+}
 
 pub fn Frame.receive(edit self, message: Message, now: Tick) -> List<Message> {
+  claim @saved.guess.epoch >= old @saved.guess.epoch
+  claim (old @saved.inbox).is_prefix_of(@saved.inbox)
+  claim every reply in result {
+    reply.from == @id and reply.guess == @saved.guess and match reply.body {
+      // A request is only passed on along a later guess than the one that it came by.
+      :request(_) => reply.to == reply.guess.node and reply.guess.epoch > message.guess.epoch
+      :accepted(epoch) => message.body is :grant(page) and epoch == page.epoch <= reply.guess.epoch
+      :invalidated(version) => version < @saved.oldest_valid
+      else => false
+    }
+  }
+
   @learn(message.guess)
   match message.body {
     :request(request) => return @route(request, message.guess.epoch)
@@ -222,6 +243,34 @@ pub spec fn is_copy_of(shared: ReadCopy, page: Page, reader: NodeId) -> Bool {
     and page.readers.has(reader)
 }
 
+// Every writer keeps its place in the queue, except that the first may get the page.
+pub spec fn keeps_turns(before: Page, after: Page) -> Bool {
+  if after.epoch == before.epoch or before.queue.is_empty() {
+    before.queue.is_prefix_of(after.queue)
+  } else {
+    after.owner == before.queue[0].from and before.queue[1..].is_prefix_of(after.queue)
+  }
+}
+
+// The owner has nothing of its own to finish, and yet keeps a request waiting that it shouldn't.
+pub spec fn Frame.is_overdue(self, now: Tick) -> Bool {
+  @saved.page is some(page)
+    and page.owner == @id
+    and @saved.pending is none
+    and (not @saved.inbox.is_empty()
+      or (not page.queue.is_empty() and now >= @saved.arrived_at + page.hold))
+}
+
+// A reader has been sent a copy. A writer has been let into the queue, now or earlier.
+pub spec fn Frame.has_answered(self, request: Request, sent: [Message]) -> Bool {
+  request.from == @id or match request.access {
+    :read => any message in sent { message.to == request.from and message.body is :share(_, _) }
+    :write => @saved.page is some(page)
+      and page.admitted.get(request.from) is some(ticket)
+      and ticket >= request.ticket
+  }
+}
+
 // What `act` sends agrees with what the node has saved.
 pub spec fn Frame.can_vouch_for(self, message: Message, earlier_guess: Guess) -> Bool {
   (message.guess == @saved.guess or message.guess == earlier_guess) and match message.body {
@@ -242,6 +291,12 @@ pub fn Frame.act(edit self, now: Tick, timing: Timing) -> Output {
     (old self).readable() is some(cells) and done.value == (cells.get(address) else 0)
   }
 
+  claim @saved.arrived_at == old @saved.arrived_at
+
+  // A request leaves the inbox only by being answered.
+  claim @saved.inbox == old @saved.inbox
+    or every request in old @saved.inbox { @has_answered(request, result.messages) }
+
   // Only the owner changes the page.
   claim if not (old self).is_owner() {
     identical(@saved.page, old @saved.page)
@@ -253,10 +308,15 @@ pub fn Frame.act(edit self, now: Tick, timing: Timing) -> Output {
   claim if (old self).is_owner() and old @saved.page is some(before) {
     @saved.page is some(after)
       and changed_by(before, after, result.completion)
+      and keeps_turns(before, after)
       and if after.epoch == before.epoch {
-        after.owner == @id and after.hold == before.hold and @saved.guess == old @saved.guess
+        after.owner == @id
+          and after.hold == before.hold
+          and @saved.guess == old @saved.guess
+          and not @is_overdue(now)
       } else {
         after.epoch == before.epoch + 1
+          and now >= @saved.arrived_at + before.hold
           and @saved.guess == Guess { node: after.owner, epoch: after.epoch }
           and (after.hold == before.hold or after.hold <= timing.hold_limit)
       }
@@ -278,6 +338,11 @@ pub fn Frame.act(edit self, now: Tick, timing: Timing) -> Output {
 
 // When `act` next has something to do, if no input comes first.
 pub fn Frame.wake_time(self) -> Tick? {
+  // An owner that keeps a writer waiting wakes when the hold ends.
+  claim if @is_owner() and @saved.pending is none and @saved.page is some(page) {
+    page.queue.is_empty() or result == @saved.arrived_at + page.hold
+  }
+
   var times = List<Tick>()
   if @saved.pending is not none and @volatile.ask_timer is some(timer) { times.push(timer.due) }
   if @saved.page is some(page) {
@@ -347,12 +412,15 @@ spec fn only_answered(before: Frame, after: Frame) -> Bool {
 fn Frame.answer_inbox(edit self) -> List<Message> {
   require @is_owner()
   claim only_answered(old self, self)
+  claim every request in old @saved.inbox { @has_answered(request, result) }
   claim every message in result {
     @can_vouch_for(message, @saved.guess) and message.body is not :grant(_)
   }
 
   var messages = List<Message>()
-  for request in replace(edit @saved.inbox, []) {
+  requests = replace(edit @saved.inbox, [])
+  for index, request in requests {
+    invariant every done in requests[..index] { @has_answered(done, messages) }
     invariant only_answered(old self, self)
     invariant every message in messages {
       @can_vouch_for(message, @saved.guess) and message.body is not :grant(_)
