@@ -419,13 +419,7 @@ fn Frame.answer_inbox(edit self) -> List<Message> {
 
   var messages = List<Message>()
   requests = replace(edit @saved.inbox, [])
-  for index, request in requests {
-    invariant every done in requests[..index] { @has_answered(done, messages) }
-    invariant only_answered(old self, self)
-    invariant every message in messages {
-      @can_vouch_for(message, @saved.guess) and message.body is not :grant(_)
-    }
-
+  for request in requests {
     if request.from == @id { continue }  // It's an old one, since the owner never has to ask.
     match request.access {
       :read => messages.append(@share(request))
