@@ -232,6 +232,43 @@ test "writers wait out a hold in order, through a reboot, while readers are serv
   expect rig.completions.last_items(2).map(done => done.0) == [3, 2]
 }
 
+test "a writer that's told it's queued stops asking, but still repeats its invalidations" {
+  var rig = Rig {}
+  for id in [3, 1] { rig.run(id, :write(0, id)) }
+  rig.run(2, :read(0))
+  rig.begin(3, :write(0, 9))
+  rig.deliver(rig.next_for(1))
+  rig.wake(3)
+  rig.deliver(rig.next_for(1))
+  queued = rig.next_for(3)
+  rig.deliver(queued)
+  expect rig.running.has(3) and rig.cluster.frames[3].wake_time() is none
+
+  rig.deliver(rig.next_for(3))
+  rig.cluster.forget(rig.next_for(2))
+  rig.deliver(queued)
+  rig.settle()
+}
+
+test "a read whose copy is invalidated on the way asks again at once" {
+  var rig = Rig {}
+  rig.begin(1, :read(0))
+  rig.deliver(rig.next_for(0))
+  rig.begin(0, :write(0, 6))
+  rig.deliver(rig.cluster.next_id - 1)
+  while rig.undelivered().min() is some(id) { rig.deliver(id) }
+  expect rig.running.is_empty() and rig.now == 0
+}
+
+test "a repeated request is passed on only once" {
+  var rig = Rig {}
+  rig.run(1, :write(0, 1))
+  rig.begin(2, :read(0))
+  request = rig.next_for(0)
+  for _ in 0..3 { rig.deliver(request) }
+  expect rig.undelivered().size == 1
+}
+
 type FewNodes = Int where 0 <= it <= 3
 type FewCells = Int where 0 <= it <= 1
 
