@@ -37,6 +37,10 @@ pub spec fn Cluster.value_at(self, address: Int) -> Int {
   kept_page(@frames, @keeper).cells.get(address) else 0
 }
 
+pub spec fn Cluster.arrived_at(self) -> Tick {
+  if @frames.get(@keeper) is some(frame) { frame.saved.arrived_at } else { 0 }
+}
+
 pub proof fn has_one_owner(cluster: Cluster) {
   claim every id, frame in cluster.frames {
     if frame.is_owner() { id == cluster.keeper }
@@ -87,6 +91,9 @@ pub fn Cluster.step(edit self, input: Input, now: Tick) -> Step {
   // Waiting writers get the page in order, and none drops out of the queue.
   claim keeps_turns((old self).page(), @page())
 
+  // A hold starts when the page arrives, and nothing else restarts it.
+  claim @arrived_at() == if @keeper == old @keeper { (old self).arrived_at() } else { now }
+
   // An owner that's free hands the page over once it has had it for the limit, if anyone waits.
   claim @frames.get(result.node) is some(frame)
     and if frame.is_owner() and frame.saved.pending is none {
@@ -116,12 +123,14 @@ pub fn Cluster.step(edit self, input: Input, now: Tick) -> Step {
 fn Cluster.join(edit self, id: NodeId) {
   claim @frames.has(id) and identical(@page(), (old self).page())
   claim identical(@in_flight, old @in_flight)
+  claim @keeper == old @keeper and @arrived_at() == (old self).arrived_at()
 
   if not @frames.has(id) { @frames[id] = Frame(id, @home) }
 }
 
 fn Cluster.deliver(edit self, id: MessageId, now: Tick) -> List<MessageId> {
   claim identical(@page(), Page { ..(old self).page(), readers: @page().readers })
+  claim @arrived_at() == if @keeper == old @keeper { (old self).arrived_at() } else { now }
 
   message = @in_flight[id]
   edit frame = @frames[message.to]
@@ -131,6 +140,7 @@ fn Cluster.deliver(edit self, id: MessageId, now: Tick) -> List<MessageId> {
 }
 
 fn Cluster.act(edit self, id: NodeId, now: Tick) -> Step {
+  claim @keeper == old @keeper and @arrived_at() == (old self).arrived_at()
   claim result.node == id and keeps_turns((old self).page(), @page())
   claim @frames.get(id) is some(frame)
     and (@page().epoch > (old self).page().epoch or not frame.is_overdue(now))

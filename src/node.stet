@@ -254,6 +254,8 @@ pub fn Frame.act(edit self, now: Tick, timing: Timing) -> Output {
       } else {
         after.epoch == before.epoch + 1
           and now >= @saved.arrived_at + before.hold
+          and (before.epoch <= 0
+            or after.hold == next_hold(before.hold, now - @saved.arrived_at, timing))
           and @saved.guess == Guess { node: after.owner, epoch: after.epoch }
           and (after.hold == before.hold or after.hold <= timing.hold_limit)
       }
