@@ -19,3 +19,22 @@ SPEC.md is a short brief, so these were decided here. The owner may want otherwi
 4. No waiting request is lost: every scripted read and write completes, exactly once.
 5. A bouncing page stays longer with each owner, but is never held back beyond the limit.
 6. A chase never goes round in circles, and leaves a shorter chain behind it.
+
+## Other rules
+- A page is bouncing if it leaves within four `--max-delay`s of the end of its hold. Its first move,
+  from its home, doesn't count. The first hold is one `--max-delay`, and one quiet stay resets it to 0.
+- A hold runs from the page's arrival, and a reboot doesn't restart it. A page can stay beyond the
+  limit only because nobody wants it, or its owner is down or is finishing a write.
+- An old owner keeps no read copy.
+- An unanswered message is sent again after four `--max-delay`s. The wait then doubles, up to 1,024
+  times that, so an operation can finish well after the outage that held it up.
+- A repeated message arrives twice, the second time one more delay later.
+- A node starts its next line one tick after an operation completes. An operation that a reboot
+  interrupts carries on afterward.
+- Reboots of one node that overlap count as one outage.
+- The chase that's shown is the one that was answered. It ends where the request joined the queue,
+  and doesn't count earlier attempts.
+- Only writes decide whether a page is contested. Reading another node's cell doesn't make a move
+  related.
+- Values are 64-bit integers. A time in a script or an option is at most 1,000,000,000 ticks.
+- A script with a mistake runs nothing.
