@@ -47,6 +47,127 @@ test "a run shows values, chases, moves, reboots and contested pages" with scena
   })
 }
 
+// Runs a script that has a sync after each operation, where every message takes one tick.
+fn expect_quiet_run(shape: Str, operations: [Str], hold_limit: Int, expected: Str) {
+  input = "{shape}\n{operations.join("\nsync\n")}\nsync\n"
+  with_tool(() => {
+    expect run_command("--max-delay 1 --repeat 0 --hold-limit {hold_limit}", input: input)
+      == CommandResult { stdout: expected }
+  })
+}
+
+test "writes, one at a time, each chase the last writer" with scenarios {
+  operations = ["1 write 0 1", "2 write 0 2", "0 write 0 3", "1 read 0"]
+  expected = """
+         2  page 0 moves from node 0 to node 1
+         2  node 1 writes [0] = 1 after 2 ticks, chase 1: 1 > 0
+         6  page 0 moves from node 1 to node 2
+         6  node 2 writes [0] = 2 after 3 ticks, chase 2: 2 > 0 > 1
+         9  page 0 moves from node 2 to node 0
+         9  node 0 writes [0] = 3 after 2 ticks, chase 1: 0 > 2
+        13  node 1 reads [0] = 3 after 3 ticks, chase 2: 1 > 2 > 0
+
+    1 read and 3 writes by tick 13. The longest took 3 ticks.
+    15 messages, 0 repeated. Nodes that were down missed 0.
+
+    chase  operations
+        1           2
+        2           2
+
+    page  owner  moves  longest hold  values
+       0      0      3             0  [0]=3
+
+    No page is contested by unrelated writes.
+
+    """
+  expect_quiet_run("nodes 3 pages 1 page-size 2", operations, 0, expected)
+}
+
+test "a read, on its own, points the nodes on its way at the owner" with scenarios {
+  operations = ["1 write 0 1", "2 read 0", "0 write 0 2", "0 write 0 3"]
+  expected = """
+         2  page 0 moves from node 0 to node 1
+         2  node 1 writes [0] = 1 after 2 ticks, chase 1: 1 > 0
+         6  node 2 reads [0] = 1 after 3 ticks, chase 2: 2 > 0 > 1
+         9  page 0 moves from node 1 to node 0
+        11  node 0 writes [0] = 2 after 4 ticks, chase 1: 0 > 1
+        12  node 0 writes [0] = 3
+
+    1 read and 3 writes by tick 12. The longest took 4 ticks.
+    12 messages, 0 repeated. Nodes that were down missed 0.
+
+    chase  operations
+        0           1
+        1           2
+        2           1
+
+    page  owner  moves  longest hold  values
+       0      0      2             0  [0]=3
+
+    No page is contested by unrelated writes.
+
+    """
+  expect_quiet_run("nodes 3 pages 1 page-size 2", operations, 0, expected)
+}
+
+test "reads, one at a time, shorten the chain for each other" with scenarios {
+  operations = ["1 write 0 1", "2 write 0 2", "3 write 0 3", "1 read 0", "2 read 0", "0 read 0"]
+  expected = """
+         2  page 0 moves from node 0 to node 1
+         2  node 1 writes [0] = 1 after 2 ticks, chase 1: 1 > 0
+         6  page 0 moves from node 1 to node 2
+         6  node 2 writes [0] = 2 after 3 ticks, chase 2: 2 > 0 > 1
+        10  page 0 moves from node 2 to node 3
+        10  node 3 writes [0] = 3 after 3 ticks, chase 2: 3 > 0 > 2
+        14  node 1 reads [0] = 3 after 3 ticks, chase 2: 1 > 2 > 3
+        17  node 2 reads [0] = 3 after 2 ticks, chase 1: 2 > 3
+        20  node 0 reads [0] = 3 after 2 ticks, chase 1: 0 > 3
+
+    3 reads and 3 writes by tick 20. The longest took 3 ticks.
+    21 messages, 0 repeated. Nodes that were down missed 0.
+
+    chase  operations
+        1           3
+        2           3
+
+    page  owner  moves  longest hold  values
+       0      3      3             0  [0]=3
+
+    No page is contested by unrelated writes.
+
+    """
+  expect_quiet_run("nodes 4 pages 1 page-size 2", operations, 0, expected)
+}
+
+test "writes, one at a time, can still make a page bounce" with scenarios {
+  operations = ["1 write 0 1", "2 write 1 2", "1 write 0 3", "0 read 1"]
+  expected = """
+         2  page 0 moves from node 0 to node 1
+         2  node 1 writes [0] = 1 after 2 ticks, chase 1: 1 > 0
+         6  page 0 moves from node 1 to node 2, which holds it for 1 tick
+         6  node 2 writes [1] = 2 after 3 ticks, chase 2: 2 > 0 > 1
+         9  page 0 moves from node 2 to node 1, which holds it for 2 ticks
+         9  node 1 writes [0] = 3 after 2 ticks, chase 1: 1 > 2
+        13  node 0 reads [1] = 2 after 3 ticks, chase 2: 0 > 2 > 1
+
+    1 read and 3 writes by tick 13. The longest took 3 ticks.
+    15 messages, 0 repeated. Nodes that were down missed 0.
+
+    chase  operations
+        1           2
+        2           2
+
+    page  owner  moves  longest hold  values
+       0      1      3             2  [0]=3 [1]=2
+
+    Page 0 is contested by unrelated writes, which caused 2 of 3 moves.
+      node 1 wrote [0]
+      node 2 wrote [1]
+
+    """
+  expect_quiet_run("nodes 3 pages 1 page-size 2", operations, 80, expected)
+}
+
 test "a long chase shortens the next one" with scenarios {
   with_tool(() => {
     output = run_command("chain").stdout
