@@ -95,6 +95,41 @@ test "however busy the others are, a writer waits for at most one hold of each" 
   }
 }
 
+fn finishes_of(text: Str, settings: Settings) -> List<Finish> {
+  checked_run(parse(text), settings)
+    .filter_map(event => if event.1 is :finished(finish) { finish } else { none })
+}
+
+fn are_distinct(ids: [NodeId]) -> Bool { Set.of(ids).size == ids.size }
+
+fn busy_writers(ids: [NodeId], times: Int) -> Text {
+  ids.map(id => "{id} write {id} 1 times {times}\n").join("")
+}
+
+fn expect_no_circles_among_four(reboots: Str, repeat: Percent) {
+  text = "nodes 4 pages 1 page-size 4\n{busy_writers([0, 1, 2, 3], 100)}{reboots}"
+  (seed, hold_limit) = (each(1..=100), each(80, 0))
+  finishes = finishes_of(text, Settings { seed, min_delay: 1, max_delay: 5, repeat, hold_limit })
+  expect finishes.size == 400
+  for finish in finishes { expect are_distinct([finish.node] + finish.completion.chase) }
+}
+
+test "no chase among four busy writers names a node twice" { expect_no_circles_among_four("", 10) }
+
+test "no chase names a node twice through reboots and repeats" {
+  expect_no_circles_among_four("0 reboot at 10 for 0\n2 reboot at 30 for 25", 100)
+}
+
+test "a request catches a page that moves as fast as it does" {
+  busy = busy_writers([1, 2, 3, 4, 5, 6, 7, 8], 1000)
+  text = "nodes 9 pages 1 page-size 9\n{busy}0 wait 10000\n0 {each("write 0 9", "read 0")}"
+  settings = Settings { seed: 1, min_delay: 1000, max_delay: 1000, repeat: 0, hold_limit: 0 }
+  for finish in finishes_of(text, settings) {
+    expect finish.took <= 72_000
+    expect finish.completion.chase.size <= 8
+  }
+}
+
 test "a node may be listed with nothing to do" {
   phase = Phase { actions: Map.of_pairs([(0, List<Action>())]) }
   shape = Shape { nodes: 1, pages: 1, page_size: 1 }
