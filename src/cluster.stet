@@ -2,7 +2,7 @@
 //
 // This has no schedule of its own. Its caller chooses which message arrives, and when.
 import ./coherence { agrees, is_placed, is_sound, is_true, kept_page }
-import ./messages { Guess, Message, NodeId, Page, Tick }
+import ./messages { Guess, Message, NodeId, Page, Tick, has_no_circle }
 import ./node { Completion, Frame, Operation, Timing, changed_by, is_write, keeps_turns }
 
 pub type MessageId = Int
@@ -31,6 +31,12 @@ pub type Cluster {
   }
   claim every _, message in @in_flight {
     is_sound(message, kept_page(@frames, @keeper), @keeper, @frames)
+  }
+  // No request is ever sent to a node where it has already been.
+  claim every _, message in @in_flight {
+    if message.body is :request(request) {
+      has_no_circle(request.from, request.chase + [message.to])
+    }
   }
 
 pub spec fn Cluster.value_at(self, address: Int) -> Int {
@@ -87,6 +93,8 @@ pub fn Cluster.step(edit self, input: Input, now: Tick) -> Step {
   claim if is_write(result.completion) {
     every id, frame in @frames { id == result.node or frame.readable() is none }
   }
+
+  claim if result.completion is some(done) { has_no_circle(result.node, done.chase) }
 
   // Waiting writers get the page in order, and none drops out of the queue.
   claim keeps_turns((old self).page(), @page())

@@ -38,7 +38,43 @@ fn checked_run(script: Script, settings: Settings) -> List<(Tick, Event)> {
 
   expect Map.of_pairs(pages.values().flat_map(page => page.cells.map((k, v) => (k, v)))) == memory
   expect finished == scripted_operations(script)
+  check_chases(events, script.shape)
+  if script.phases.all(phase => phase.reboots.is_empty()) {
+    check_waits(events, script.shape, settings)
+  }
+
   events
+}
+
+fn are_distinct(ids: [NodeId]) -> Bool { Set.of(ids).size == ids.size }
+
+// No request reaches a node twice, whether or not it's answered. Each chase that's reported is a
+// path that a request took over the network, hop by hop.
+fn check_chases(events: [(Tick, Event)], shape: Shape) {
+  var traveled = Set<(Int, List<NodeId>)>()  // a page, and a path that starts at the node that asks
+  for (_, event) in events {
+    if event is :arrived(Arrival { page, message, is_lost: false, .. })
+        and message.body is :request(request) {
+      so_far = [request.from] + request.chase
+      expect so_far.last() == message.from
+      expect request.chase.is_empty() or traveled.has((page, so_far))
+      expect are_distinct(so_far + [message.to])
+      traveled.add((page, so_far + [message.to]))
+    }
+
+    if event is :finished(Finish { node: id, completion, .. }) and completion.chase != [] {
+      expect traveled.has((shape.page_of(completion.operation.address()), [id] + completion.chase))
+    }
+  }
+}
+
+fn check_waits(events: [(Tick, Event)], shape: Shape, settings: Settings) {
+  for (_, event) in events {
+    :finished(finish) = event else continue
+    if finish.completion.operation is :write(_, _) or settings.min_delay == settings.max_delay {
+      expect finish.took <= shape.nodes * (settings.hold_limit + 8 * settings.max_delay)
+    }
+  }
 }
 
 fn scripted_operations(script: Script) -> Map<NodeId, List<Operation>> {
@@ -99,8 +135,6 @@ fn finishes_of(text: Str, settings: Settings) -> List<Finish> {
   checked_run(parse(text), settings)
     .filter_map(event => if event.1 is :finished(finish) { finish } else { none })
 }
-
-fn are_distinct(ids: [NodeId]) -> Bool { Set.of(ids).size == ids.size }
 
 fn busy_writers(ids: [NodeId], times: Int) -> Text {
   ids.map(id => "{id} write {id} 1 times {times}\n").join("")
@@ -165,4 +199,38 @@ test "any script, on any network, acts on one array and runs each operation once
   }
 
   expect checked_run(script, settings) == checked_run(script, settings)
+}
+
+// Some nodes write without a pause. The others ask now and then, and so follow old guesses.
+fn busy_phase(edit rng: random.Rng, nodes: Int, max_delay: Delay) -> Phase {
+  var phase = Phase {}
+  for id in 0..nodes {
+    edit actions = phase.actions.get_or_insert(id, [])
+    if rng.below(3) > 0 {
+      actions.push(:run(:write(id, 1), 60))
+      continue
+    }
+
+    for value in 1..=6 {
+      actions.push(:wait(rng.below(20 * max_delay)))
+      actions.push(:run(if rng.below(2) == 0 { :read(0) } else { :write(0, value) }, 1))
+    }
+  }
+
+  phase
+}
+
+test "however busy the writers are, no chase circles and no request waits too long" (seed: u32) {
+  var rng = random.new(seed)
+  (nodes, max_delay) = (rng.between(2, 10), rng.between(1, 30))
+  settings = Settings {
+    seed,
+    min_delay: if rng.below(2) == 0 { max_delay } else { rng.between(1, max_delay) },
+    max_delay,
+    repeat: 50 * rng.below(3),
+    hold_limit: if rng.below(2) == 0 { 0 } else { rng.below(40 * max_delay) },
+  }
+
+  shape = Shape { nodes, pages: 1, page_size: nodes }
+  _ = checked_run(Script { shape, phases: [busy_phase(edit rng, nodes, max_delay)] }, settings)
 }
