@@ -11,6 +11,10 @@ SPEC.md is a short brief, so these were decided here. The owner may want otherwi
   copies, so operations that need it wait until it's up.
 - **When is a write complete?** At the step in which the owner changes the cell. A read returns the
   latest such write at the moment that the read completes.
+- **Which path is shown when the page comes back to a request?** A request waits at each node that
+  passes it on. If the page comes to one of those before any owner has seen the request, that node
+  answers it, and the chase ends there. The hops beyond answered nothing, so like earlier attempts,
+  they show only in the messages.
 
 ## Rules that must always hold
 1. A write happens only after every other readable copy of its page is invalidated.
@@ -18,7 +22,10 @@ SPEC.md is a short brief, so these were decided here. The owner may want otherwi
 3. A page never has two owners, and is never lost, whatever is delayed, repeated or rebooted.
 4. No waiting request is lost: every scripted read and write completes, exactly once.
 5. A bouncing page stays longer with each owner, but is never held back beyond the limit.
-6. A chase never goes round in circles, and leaves a shorter chain behind it.
+6. A chase never visits a node twice, counting the node that asks, and leaves a shorter chain
+   behind it.
+7. With no reboots, a write among N nodes takes at most N × (hold limit + 8 × max delay) ticks,
+   however busy the others are. So does a read, if the least and greatest delays are equal.
 
 ## Other rules
 - A page is bouncing if it leaves within four `--max-delay`s of the end of its hold. Its first move,
@@ -26,6 +33,8 @@ SPEC.md is a short brief, so these were decided here. The owner may want otherwi
 - A hold runs from the page's arrival, and a reboot doesn't restart it. A page can stay beyond the
   limit only because nobody wants it, or its owner is down or is finishing a write.
 - An old owner keeps no read copy.
+- A read asks again whenever an invalidation overtakes its copy, so where delays vary, its wait has
+  no fixed bound.
 - An unanswered message is sent again after four `--max-delay`s. The wait then doubles, up to 1,024
   times that, so an operation can finish well after the outage that held it up.
 - A repeated message arrives twice, the second time one more delay later.

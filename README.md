@@ -43,6 +43,10 @@ and then overwrote no other node's value while it had it.
 
 - **Chases.** A request follows each node's guess. Guesses carry the number of the move, so each hop
   goes forward in the page's history. The owner then tells every node on the way where the page is.
+- **Busy pages.** A page can move as fast as a request follows it. So a request also waits at each
+  node that passes it on, and is answered there if the page comes back first. It never has to
+  return to a node, and among N nodes its chase has at most N − 1 hops. Each of them keeps the path
+  so far, so memory grows with the square of a chase's length, to about 400 MB for 10,000 hops.
 - **Reads and writes.** The owner hands out read copies. Before it writes, it invalidates them all
   and waits for the answers. Waiting writers form a queue that moves with the page.
 - **Holds.** If a page leaves about as soon as it may, its next owner keeps it from other writers
@@ -72,6 +76,9 @@ These are about the nodes and their messages (src/node.stet and src/cluster.stet
 
 - That every request reaches the owner, and every operation completes exactly once. Each run also
   checks this at every sync and at its end.
-- That chases shorten the chains behind them.
+- That with no reboots, a write among N nodes takes at most N × (hold limit + 8 × max delay) ticks.
+  So does a read, if the least and greatest delays are equal.
+- That a printed chase is a path that the request took, and that chases shorten the chains behind
+  them.
 - Reading scripts, mapping addresses to pages, the simulated network and its timers, finding
   contested pages, and the printed report.

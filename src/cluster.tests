@@ -18,6 +18,7 @@ fn Rig.step(edit self, input: Input) {
   expect @cluster.frames.count((_, frame) => frame.is_owner()) <= 1
   completion = step.completion else return
   expect @running.swap_remove(step.node) == completion.operation
+  expect Set.of([step.node] + completion.chase).size == 1 + completion.chase.size
   @completions.push((step.node, completion))
   match completion.operation {
     :read(address) => expect completion.value == (@memory.get(address) else 0)
@@ -267,6 +268,58 @@ test "a repeated request is passed on only once" {
   request = rig.next_for(0)
   for _ in 0..3 { rig.deliver(request) }
   expect rig.undelivered().size == 1
+}
+
+// Node 0 passes node 2's request on to node 1, and then gets the page before that arrives. Returns
+// the message that it overtook.
+fn Rig.overtake(edit self, operation: Operation, reboots: Bool) -> MessageId {
+  @run(1, :write(0, 1))
+  @begin(2, operation)
+  @deliver(@next_for(0))
+  overtaken = @next_for(1)
+  if reboots { @step(:reboot(0)) }
+  @begin(0, :write(0, 5))
+  @deliver(@cluster.next_id - 1)
+  @deliver(@next_for(0))
+  overtaken
+}
+
+test "a request waits where it missed the page, even through a reboot, and never goes back" {
+  var rig = Rig {}
+  overtaken = rig.overtake(each(Operation.read(0), :write(0, 9)), reboots: each(false, true))
+  sent = rig.cluster.next_id
+  rig.deliver(overtaken)
+  expect rig.cluster.next_id == sent
+  rig.settle()
+  expect rig.completions.last()?.1.chase == [0]
+  expect rig.cluster.frames[2].saved.attempt == 1
+}
+
+test "a read that was answered further on isn't answered again where it missed the page" {
+  var rig = Rig {}
+  rig.run(1, :write(0, 1))
+  expect rig.run(2, :read(0)).chase == [0, 1]
+  rig.run(0, :write(0, 2))
+  expect rig.readers() == [0]
+}
+
+test "a read that has to ask again also waits where it missed the page" {
+  var rig = Rig {}
+  rig.begin(2, :read(0))
+  rig.deliver(rig.next_for(0))
+  rig.cluster.forget(rig.next_for(2))
+  rig.wake(2)
+  second_attempt = rig.next_for(0)
+  rig.begin(1, :write(0, 1))
+  rig.deliver(rig.cluster.next_id - 1)
+  rig.deliver(second_attempt)
+  rig.cluster.forget(rig.cluster.next_id - 1)
+  for id in [1, 0, 2] { rig.deliver(rig.next_for(id)) }
+  rig.cluster.forget(rig.cluster.next_id - 1)  // The invalidation made node 2 ask a third time.
+
+  rig.begin(0, :write(0, 5))
+  while rig.undelivered().min() is some(id) { rig.deliver(id) }
+  expect rig.completions.last() == (2, Completion { operation: :read(0), value: 5, chase: [0] })
 }
 
 type FewNodes = Int where 0 <= it <= 3

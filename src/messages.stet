@@ -38,6 +38,15 @@ pub data Page {
   hold: Tick = 0,              // how long this owner keeps it from other writers
   // Each writer's last ticket to join the queue, so that a repeat doesn't move the page again.
   admitted: Map<NodeId, Int> = Map(),
+  // Each reader's last attempt to be sent a copy. A ticket won't do, as one read may need several.
+  // It's frozen so that a move doesn't have to copy all the readers that there have ever been.
+  served: Frozen<Map<NodeId, Int>> = Frozen.of(Map()),
+}
+
+// Whether an owner has dealt with this request, or with a later one from the same node.
+pub fn Page.has_dealt_with(self, request: Request) -> Bool {
+  (@admitted.get(request.from) is some(ticket) and request.ticket <= ticket)
+    or (@served.get(request.from) is some(attempt) and request.attempt <= attempt)
 }
 
 pub data ReadCopy { version: Int, cells: Cells }

@@ -71,6 +71,10 @@ pub data Saved {
   attempt: Int = 0,
   // Requests whose chase has ended here, since this node has the page or is about to get it.
   inbox: List<Request> = [],
+  // Each node's newest request that came after the page had left. It waits here as well as going
+  // on, since a page that busy writers pass round moves as fast as a request can follow.
+  missed: Map<NodeId, Request> = Map(),
+  routed: Map<NodeId, Int> = Map(),  // each node's newest attempt that has come by
 }
 
 // What a reboot loses.
@@ -78,8 +82,6 @@ pub data Volatile {
   read_copy: ReadCopy? = none,
   ask_timer: Retry? = Retry {},  // This is none while the node's write is known to be in the queue.
   grant_timer: Retry = Retry {},
-  // The attempt and the epoch of the newest request from each node that has come by.
-  routed: Map<NodeId, (Int, Int)> = Map(),
 }
 
 pub type Frame {
@@ -161,21 +163,25 @@ fn Frame.learn(edit self, guess: Guess) {
   if guess.node != @id and guess.epoch > @saved.guess.epoch { @saved.guess = guess }
 }
 
-// Passes on a request that followed a guess from `epoch`, if the page has left since. Each hop
-// follows a later guess than the one before, so a chase can't go round in circles.
+// Passes on a request that followed a guess from `epoch`, if the page has left since.
 fn Frame.route(edit self, request: Request, epoch: Int) -> List<Message> {
   // If repeats were passed on, and repeated in turn, they would double at every hop.
-  stamp = (request.attempt, epoch)
-  if @volatile.routed.get(request.from) is some(newest) and stamp <= newest { return [] }
-  @volatile.routed[request.from] = stamp
+  if @saved.routed.get(request.from) is some(newest) and request.attempt <= newest { return [] }
+  @saved.routed[request.from] = request.attempt
 
   arrived = Request { ..request, chase: request.chase + [@id] }
-  if not @is_owner() and @saved.guess.epoch > epoch {
-    return [@message(@saved.guess.node, :request(arrived))]
+  if @is_owner() or @saved.guess.epoch <= epoch {
+    @saved.inbox.push(arrived)
+    return []
   }
 
-  @saved.inbox.push(arrived)
-  []
+  @saved.missed[request.from] = arrived
+
+  // Each hop follows a later guess. So if this one leads back, the page reaches that node after the
+  // request did, and finds it waiting. If that's the node that asked, it needs no more answers.
+  next = @saved.guess.node
+  if next == request.from or arrived.chase.has(next) { return [] }
+  [@message(next, :request(arrived))]
 }
 
 fn Frame.accept_page(edit self, page: Page, now: Tick) {
@@ -185,6 +191,8 @@ fn Frame.accept_page(edit self, page: Page, now: Tick) {
   @saved.arrived_at = now
   @volatile.ask_timer = Retry {}
   if edit @saved.pending is some(pending) { pending.chase = page.chase }
+  @saved.inbox.append(@saved.missed.values().filter(request => not page.has_dealt_with(request)))
+  @saved.missed = Map()
 
   // The page came for a write, so this node's own read copy has to go too.
   @invalidate(page.version)
@@ -360,6 +368,10 @@ fn Frame.answer_inbox(edit self) -> List<Message> {
 fn Frame.share(edit self, request: Request) -> List<Message> {
   edit page = @saved.page else panic("only the owner shares a page")
   page.readers.push_unique(request.from)
+  if not page.has_dealt_with(request) {
+    page.served.edit_value(served => { served[request.from] = request.attempt })
+  }
+
   shared = ReadCopy { version: page.version, cells: page.cells }
   [@message(request.from, :share(shared, request.chase))] + @shorten_chain(request)
 }

@@ -32,6 +32,21 @@ awk 'BEGIN {
 expect_text 'node 1 reads [0] = 300'
 expect_text 'chase 299: 1 > 2 > 3'
 
+# 99 busy writers pass a page round as fast as a request can follow it, and node 0 joins in late.
+awk 'BEGIN {
+  print "nodes 100 pages 1 page-size 100"
+  for (i = 1; i < 100; i++) print i, "write", i, "1 times 300"
+  print "0 wait 500\n0 read 0\n0 wait 500\n0 write 0 9"
+}' > crowd
+"$PROGRAM" crowd --hold-limit 0 --max-delay 1 > out
+expect_text '1 read and 29,701 writes'
+awk '{ gsub(",", "") }
+     $8 == "after" && $9 + 0 > 100 * 8 { print "too slow: " $0; exit 1 }
+     $11 == "chase" {
+       split("", seen)
+       for (i = 13; i <= NF; i += 2) if (seen[$i]++) { print "circle: " $0; exit 1 }
+     }' out
+
 # Every number at its limit.
 cat > extreme <<'END'
 nodes 9223372036854775807 pages 1 page-size 9223372036854775807
