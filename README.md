@@ -54,7 +54,8 @@ and then overwrote no other node's value while it had it.
 - **Reboots.** A node that's down misses its messages, and comes back with only its saved state.
   Senders try again, and keep a page until its new owner has saved it.
 
-The nodes' rules are in src/node.stet, and src/coherence.stet says why they're safe.
+The nodes' rules are in src/node.stet. src/coherence.stet says why they're safe, and
+src/circles.stet why no chase goes round in circles.
 
 ## What's proved
 
@@ -69,6 +70,8 @@ For any number of nodes, and any order of delays, repeats, losses and reboots:
   unless its own write is still waiting for invalidations.
 - No message takes a node's guess back to an earlier move, and a request is only passed on along a
   later guess than the one that it came by.
+- No chase names a node twice, counting the node that asks. A request is never sent to that node, or
+  to one that its chase already names.
 
 These are about the nodes and their messages (src/node.stet and src/cluster.stet).
 

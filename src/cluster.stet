@@ -1,8 +1,9 @@
 // One page across the whole system: each node's frame for it, and the messages in flight.
 //
 // This has no schedule of its own. Its caller chooses which message arrives, and when.
+import ./circles { frame_has_no_circle, has_no_circle, message_has_no_circle }
 import ./coherence { agrees, is_placed, is_sound, is_true, kept_page }
-import ./messages { Guess, Message, NodeId, Page, Tick, has_no_circle }
+import ./messages { Guess, Message, NodeId, Page, Tick }
 import ./node { Completion, Frame, Operation, Timing, changed_by, is_write, keeps_turns }
 
 pub type MessageId = Int
@@ -33,11 +34,8 @@ pub type Cluster {
     is_sound(message, kept_page(@frames, @keeper), @keeper, @frames)
   }
   // No request is ever sent to a node where it has already been.
-  claim every _, message in @in_flight {
-    if message.body is :request(request) {
-      has_no_circle(request.from, request.chase + [message.to])
-    }
-  }
+  claim every _, message in @in_flight { message_has_no_circle(message) }
+  claim every _, frame in @frames { frame_has_no_circle(frame) }
 
 pub spec fn Cluster.value_at(self, address: Int) -> Int {
   kept_page(@frames, @keeper).cells.get(address) else 0
@@ -156,6 +154,7 @@ fn Cluster.act(edit self, id: NodeId, now: Tick) -> Step {
     done.value == (old self).value_at(address)
   }
 
+  claim if result.completion is some(done) { has_no_circle(id, done.chase) }
   claim if is_write(result.completion) {
     changed_by((old self).page(), @page(), result.completion)
       and every _, frame in @frames { frame.volatile.read_copy is none }
@@ -169,6 +168,7 @@ fn Cluster.act(edit self, id: NodeId, now: Tick) -> Step {
 
 fn Cluster.post(edit self, messages: [Message]) -> List<MessageId> {
   proved require every message in messages { is_sound(message, @page(), @keeper, @frames) }
+  proved require every message in messages { message_has_no_circle(message) }
   claim identical(self, Cluster { ..old self, in_flight: @in_flight, next_id: @next_id })
 
   var ids = List<MessageId>()

@@ -21,11 +21,6 @@ pub data Request {
   chase: List<NodeId> = [],  // the nodes that it has reached so far, in order
 }
 
-// A chase names no node twice, counting the one that asks.
-pub spec fn has_no_circle(asker: NodeId, chase: [NodeId]) -> Bool {
-  not chase.has(asker) and chase.all_distinct(id => id)
-}
-
 // All that moves with a page's ownership.
 pub data Page {
   owner: NodeId,

@@ -2,6 +2,7 @@
 //
 // A frame sees only its own state and its messages. Give it an input, then call `act`, and send
 // the messages that both return. Call `act` again at `wake_time`.
+import ./circles { frame_has_no_circle, has_no_circle, message_has_no_circle }
 import ./messages { Access, Body, Cells, Guess, Message, NodeId, Page, ReadCopy, Request, Tick }
 
 part node_terms
@@ -137,6 +138,11 @@ pub fn Frame.receive(edit self, message: Message, now: Tick) -> List<Message> {
     }
   }
 
+  claim has_received(old self, self, message, now)
+  claim if frame_has_no_circle(old self) and message_has_no_circle(message) and message.to == @id {
+    frame_has_no_circle(self) and every reply in result { message_has_no_circle(reply) }
+  }
+
   @learn(message.guess)
   match message.body {
     :request(request) => return @route(request, message.guess.epoch)
@@ -237,6 +243,11 @@ pub fn Frame.act(edit self, now: Tick, timing: Timing) -> Output {
   }
 
   claim @saved.arrived_at == old @saved.arrived_at
+  claim if frame_has_no_circle(old self) {
+    frame_has_no_circle(self)
+      and every message in result.messages { message_has_no_circle(message) }
+      and if result.completion is some(done) { has_no_circle(@id, done.chase) }
+  }
 
   // A request leaves the inbox only by being answered.
   claim @saved.inbox == old @saved.inbox
@@ -350,6 +361,10 @@ fn Frame.answer_inbox(edit self) -> List<Message> {
   claim every request in old @saved.inbox { @has_answered(request, result) }
   claim every message in result {
     @can_vouch_for(message, @saved.guess) and message.body is not :grant(_)
+  }
+
+  claim if frame_has_no_circle(old self) {
+    frame_has_no_circle(self) and every message in result { message_has_no_circle(message) }
   }
 
   var messages = List<Message>()

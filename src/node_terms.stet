@@ -56,6 +56,27 @@ pub spec fn Frame.has_answered(self, request: Request, sent: [Message]) -> Bool 
   }
 }
 
+// Only a new grant brings a page. Any other message can only change an owner's list of readers, or
+// make an old owner let go.
+pub spec fn has_received(before: Frame, after: Frame, message: Message, now: Tick) -> Bool {
+  after.id == before.id
+    and if message.body is :grant(page)
+        and page.epoch > before.saved.guess.epoch
+        and (message.guess.node == before.id or page.epoch > message.guess.epoch) {
+          after.saved.page is some(kept)
+            and identical(kept, Page { ..page, readers: kept.readers })
+            and after.saved.arrived_at == now
+        } else {
+          after.saved.arrived_at == before.saved.arrived_at
+            and if after.saved.page is some(kept) {
+              before.saved.page is some(was)
+                and identical(kept, Page { ..was, readers: kept.readers })
+            } else if before.saved.page is some(was) {
+              was.owner != before.id and message.body is :accepted(epoch) and epoch == was.epoch
+            }
+        }
+}
+
 // What `act` sends agrees with what the node has saved.
 pub spec fn Frame.can_vouch_for(self, message: Message, earlier_guess: Guess) -> Bool {
   (message.guess == @saved.guess or message.guess == earlier_guess) and match message.body {
