@@ -72,6 +72,9 @@ For any number of nodes, and any order of delays, repeats, losses and reboots:
   later guess than the one that it came by.
 - No chase names a node twice, counting the node that asks. A request is never sent to that node, or
   to one that its chase already names.
+- A node that passes a request on adds itself to the chase, and trims nothing. It keeps the request
+  until another comes from the same node, or the page arrives. Then it takes the request up, unless
+  the page records it as dealt with. That this record is right is only tested.
 
 These are about the nodes and their messages (src/node.stet and src/cluster.stet).
 

@@ -130,12 +130,26 @@ pub fn Frame.receive(edit self, message: Message, now: Tick) -> List<Message> {
   claim (old @saved.inbox).is_prefix_of(@saved.inbox)
   claim every reply in result {
     reply.from == @id and reply.guess == @saved.guess and match reply.body {
-      // A request is only passed on along a later guess than the one that it came by.
-      :request(_) => reply.to == reply.guess.node and reply.guess.epoch > message.guess.epoch
+      // A request is only passed on along a later guess than the one that it came by. Its chase
+      // gains this node and loses none, and it also waits here.
+      :request(passed) => reply.to == reply.guess.node
+        and reply.guess.epoch > message.guess.epoch
+        and message.body is :request(request)
+        and passed.chase == request.chase + [@id]
+        and passed == Request { ..request, chase: passed.chase }
+        and @saved.missed.get(passed.from) == passed
       :accepted(epoch) => message.body is :grant(page) and epoch == page.epoch <= reply.guess.epoch
       :invalidated(version) => version < @saved.oldest_valid
       else => false
     }
+  }
+
+  // A request that missed the page waits until the page comes, or its node asks again.
+  claim every asker, request in old @saved.missed {
+    @saved.missed.get(asker) == request
+      or (message.body is :request(newer) and newer.from == asker and @saved.missed.has(asker))
+      or (message.body is :grant(page)
+        and (page.has_dealt_with(request) or @saved.inbox.has(request)))
   }
 
   claim has_received(old self, self, message, now)
@@ -242,7 +256,7 @@ pub fn Frame.act(edit self, now: Tick, timing: Timing) -> Output {
     (old self).readable() is some(cells) and done.value == (cells.get(address) else 0)
   }
 
-  claim @saved.arrived_at == old @saved.arrived_at
+  claim @saved.arrived_at == old @saved.arrived_at and identical(@saved.missed, old @saved.missed)
   claim if frame_has_no_circle(old self) {
     frame_has_no_circle(self)
       and every message in result.messages { message_has_no_circle(message) }
