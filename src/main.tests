@@ -194,6 +194,49 @@ test "--show chooses how much is printed" with scenarios {
   })
 }
 
+// Node 1 reads 200 of node 0's pages, so each read is one round trip.
+fn round_trips(options: Str) -> Text {
+  var input = "nodes 2 pages 400 page-size 1\n"
+  for page in 0..400 by 2 { input += "1 read {page}\n" }
+  run_command(options, input: input).stdout
+}
+
+test "--min-delay and --max-delay set how long a round trip can take" with scenarios {
+  with_tool(() => {
+    for (options, least, greatest) in [
+      ("", 2, 10),
+      ("--min-delay 5", 10, 10),
+      ("--min-delay 3 --max-delay 4", 6, 8),
+    ] {
+      output = round_trips(options)
+      for ticks in 0..20 {
+        expect output.contains(" after {ticks} tick") == (least <= ticks <= greatest)
+      }
+    }
+  })
+}
+
+test "--repeat sets how many of 400 messages arrive twice" with scenarios {
+  with_tool(() => {
+    // These are four standard deviations each way.
+    for (percent, least, most) in [(0, 0, 0), (10, 16, 64), (50, 160, 240), (100, 400, 400)] {
+      output = round_trips("--repeat {percent} --show messages")
+      repeats = output.count("(repeat)")
+      expect least <= repeats <= most
+      expect output.contains("\n400 messages, {repeats} repeated.")
+    }
+  })
+}
+
+test "each option has its default" with scenarios {
+  with_tool(() => {
+    defaults = "--seed 1 --min-delay 1 --max-delay 5 --repeat 10 --hold-limit 80 --show operations"
+    output = run_command("bounce").stdout
+    expect output == run_command("bounce {defaults}").stdout
+    expect output.contains("holds it for 80 ticks")
+  })
+}
+
 test "a seed repeats its run, and another seed gives another" with scenarios {
   with_tool(() => {
     expect run_command("tour --seed 5") == run_command("tour --seed 5")

@@ -114,6 +114,60 @@ test "a write waits for a reader that's down" {
   expect finish_times("1 read 0\nsync\n1 reboot at 0 for 20\n0 write 0 1") == [4, 33]
 }
 
+// Sends `count` messages at tick 100. Returns the ticks at which each of them arrives.
+fn arrival_times(count: Int, settings: Settings) -> List<List<Tick>> {
+  shape = Shape { nodes: 2, pages: 1, page_size: 1 }
+  var simulation = Simulation { shape, settings, rng: random.new(settings.seed), now: 100 }
+  for id in 0..count { simulation.send(0, id) }
+
+  var times = List.filled(count, List<Tick>()), forgotten = Set<MessageId>()
+  while simulation.agenda.pop(is_earlier) is some(next) {
+    :deliver(_, id, is_repeat, is_last) = next.task else panic("only messages were scheduled")
+    expect is_repeat == (times[id] != []) and not forgotten.has(id)
+    times[id].push(next.time)
+    if is_last { forgotten.add(id) }
+  }
+
+  expect forgotten.size == count
+  times
+}
+
+test "a message takes any delay from the least to the greatest, and its repeat one more" {
+  (min_delay, max_delay) = each((1, 1), (1, 2), (3, 7), (999_999_999, 1_000_000_000))
+  times = arrival_times(1000, Settings { ..steady, min_delay, max_delay, repeat: 100 })
+  var delays = Set<(Tick, Tick)>()
+  for arrivals in times {
+    expect arrivals.size == 2
+    delays.add((arrivals[0] - 100, arrivals[1] - arrivals[0]))
+  }
+
+  // The two are drawn apart, so every pair turns up.
+  expect delays.size == (max_delay - min_delay + 1).pow(2)
+  for (first, second) in delays {
+    expect min_delay <= first <= max_delay and min_delay <= second <= max_delay
+  }
+}
+
+test "the chosen percentage of messages arrives twice" {
+  repeat: Percent = each(0, 1, 10, 50, 99, 100)
+  times = arrival_times(10_000, Settings { ..steady, repeat })
+  expect times.all(arrivals => 1 <= arrivals.size <= 2)
+
+  // This allows four standard deviations, which is nothing at 0 and at 100.
+  error = times.count(arrivals => arrivals.size == 2) - 100 * repeat
+  expect error * error <= 16 * repeat * (100 - repeat)
+}
+
+test "a repeat reaches its node, which answers it again" {
+  events = events_of("1 read 0\nsync\n0 write 0 1", Settings { ..steady, repeat: 100 })
+  answers = events.count(
+    event => event.1 is :arrived(arrival)
+      and arrival.message.body is :invalidated(_)
+      and not arrival.is_repeat
+  )
+  expect answers == 2
+}
+
 test "holds let two busy writers finish with far fewer moves" {
   duel = "1 write 0 1 times 200\n2 write 1 2 times 200"
   moves = [0, 40].map(
