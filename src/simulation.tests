@@ -14,7 +14,10 @@ fn checked_run(script: Script, settings: Settings) -> List<(Tick, Event)> {
   size = script.shape.page_size
   for (_, event) in events {
     match event {
-      :down(id) => down.add(id)
+      :down(id) => {
+        expect not down.has(id)
+        down.add(id)
+      }
       :up(id) => expect down.swap_remove(id)
       :arrived(arrival) => expect arrival.is_lost == down.has(arrival.message.to)
       :moved(move) => {
@@ -39,6 +42,7 @@ fn checked_run(script: Script, settings: Settings) -> List<(Tick, Event)> {
   expect Map.of_pairs(pages.values().flat_map(page => page.cells.map((k, v) => (k, v)))) == memory
   expect finished == scripted_operations(script)
   check_chases(events, script.shape)
+  check_copies(events, script.shape)
   if script.phases.all(phase => phase.reboots.is_empty()) {
     check_waits(events, script.shape, settings)
   }
@@ -64,6 +68,27 @@ fn check_chases(events: [(Tick, Event)], shape: Shape) {
 
     if event is :finished(Finish { node: id, completion, .. }) and completion.chase != [] {
       expect traveled.has((shape.page_of(completion.operation.address()), [id] + completion.chase))
+    }
+  }
+}
+
+// A node reads only a page that it owns, or that it has been sent a copy of since it last rebooted.
+fn check_copies(events: [(Tick, Event)], shape: Shape) {
+  var copies = Map<NodeId, Set<Int>>(), owners = Map<Int, NodeId>()
+  for (_, event) in events {
+    match event {
+      :arrived(Arrival { page, message, is_lost, .. }) => {
+        if message.body is :share(_, _) and not is_lost {
+          copies.get_or_insert(message.to, Set()).add(page)
+        }
+      }
+      :moved(move) => owners[move.page] = move.to
+      :finished(Finish { node: id, completion, .. }) => {
+        page = completion.operation.address() / shape.page_size
+        expect id == (owners.get(page) else page % shape.nodes) or copies.get(id)?.has(page) == true
+      }
+      :down(id) => _ = copies.swap_remove(id)
+      :up(_) => {}
     }
   }
 }
@@ -112,6 +137,43 @@ test "a node that's down runs nothing, and others ask until it's back" {
 
 test "a write waits for a reader that's down" {
   expect finish_times("1 read 0\nsync\n1 reboot at 0 for 20\n0 write 0 1") == [4, 33]
+}
+
+test "a reboot loses a node's copy of every page, but not a page that it owns" {
+  before = "2 read 0\n2 read 4\nsync\n"
+  after = "2 read 0\n2 read 4"
+  expect finish_times("{before}{after}") == [4, 9, 10, 11]
+  expect finish_times("{before}2 reboot at 0 for 0\n{after}") == [4, 9, 14, 19]
+  expect finish_times("{before}3 reboot at 0 for 0\n{after}") == [4, 9, 10, 11]
+  expect finish_times("2 write 0 1\nsync\n2 reboot at 0 for 0\n2 read 0") == [4, 6]
+}
+
+test "reboots that overlap or touch are one outage" {
+  outages = events_of("0 reboot at 5 for 10\n0 reboot at 0 for 5\n0 reboot at 7 for 1")
+  expect outages == [(0, :down(0)), (15, :up(0))]
+}
+
+fn request_times(lines: Str, settings: Settings = steady) -> List<Tick> {
+  events_of(lines, settings)
+    .filter(event => event.1 is :arrived(arrival) and arrival.message.body is :request(_))
+    .map(event => event.0)
+}
+
+test "a node sends nothing while it's down, and its timers start afresh when it's back" {
+  unanswered = "0 reboot at 0 for 50\n1 read 0\n"
+  expect request_times(unanswered) == [2, 10, 26, 58]
+  expect request_times("{unanswered}1 reboot at 20 for 10") == [2, 10, 32, 40, 56]
+  expect request_times("{unanswered}1 reboot at 12 for 0") == [2, 10, 14, 22, 38, 70]
+}
+
+test "a node asks again after four of the greatest delays, doubling up to 1,024 times that" {
+  times = request_times("0 reboot at 0 for 70000\n1 read 0", Settings { ..steady, max_delay: 5 })
+  expect times.size == 14
+  var sent_at = 0
+  for index, time in times {
+    expect 2 <= time - sent_at <= 5
+    sent_at += 20 * min(2.pow(index), 1024)
+  }
 }
 
 // Sends `count` messages at tick 100. Returns the ticks at which each of them arrives.
@@ -166,6 +228,19 @@ test "a repeat reaches its node, which answers it again" {
       and not arrival.is_repeat
   )
   expect answers == 2
+}
+
+test "a message is forgotten once it has arrived for the last time, even at a node that's down" {
+  script = parse("nodes 2 pages 1 page-size 1\n0 reboot at 0 for 9\n1 write 0 1\n0 read 0")
+  settings = Settings { ..steady, repeat: 50 }
+  var simulation = Simulation { shape: script.shape, settings, rng: random.new(1) }
+  simulation.start(script.phases[0])
+  while simulation.agenda.pop(is_earlier) is some(next) {
+    simulation.now = next.time
+    simulation.perform(next.task)
+  }
+
+  expect simulation.clusters[0].moves() == 1 and simulation.clusters[0].in_flight.is_empty()
 }
 
 test "holds let two busy writers finish with far fewer moves" {
