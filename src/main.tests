@@ -168,6 +168,16 @@ test "writes, one at a time, can still make a page bounce" with scenarios {
   expect_quiet_run("nodes 3 pages 1 page-size 2", operations, 80, expected)
 }
 
+test "the summary has a page's longest hold, after a quiet stay has ended it" with scenarios {
+  input = "nodes 3 pages 1 page-size 1\n"
+    + ["1 write 0 1", "2 write 0 2", "1 write 0 3", "2 wait 50\n2 write 0 4"].join("\nsync\n")
+  with_tool(() => {
+    output = run_command("--max-delay 1 --repeat 0", input: input).stdout
+    expect output.contains("    62  page 0 moves from node 1 to node 2\n")
+    expect output.contains("longest hold  values\n   0      2      4             2  [0]=4\n")
+  })
+}
+
 test "a long chase shortens the next one" with scenarios {
   with_tool(() => {
     output = run_command("chain").stdout

@@ -1,5 +1,6 @@
 import ./node { Operation }
-import ./script { Reboot, parse }
+import ./samples { random_run }
+import ./script { parse }
 
 const steady = Settings { seed: 1, min_delay: 2, max_delay: 2, repeat: 0, hold_limit: 40 }
 
@@ -299,34 +300,8 @@ test "a node may be listed with nothing to do" {
   expect checked_run(Script { shape, phases: [phase] }, steady) == []
 }
 
-fn random_phase(edit rng: random.Rng, shape: Shape) -> Phase {
-  var phase = Phase {}
-  for _ in 0..rng.below(60) {
-    (id, address) = (rng.below(shape.nodes), rng.below(shape.pages * shape.page_size))
-    edit actions = phase.actions.get_or_insert(id, [])
-    match rng.below(10) {
-      0..=3 => actions.push(:run(:read(address), rng.between(1, 4)))
-      4..=7 => actions.push(:run(:write(address, rng.below(1_000_000)), rng.between(1, 4)))
-      8 => actions.push(:wait(rng.below(30)))
-      else => phase.reboots.push(Reboot { node: id, at: rng.below(150), down_for: rng.below(40) })
-    }
-  }
-
-  phase
-}
-
 test "any script, on any network, acts on one array and runs each operation once" (seed: u32) {
-  var rng = random.new(seed)
-  shape = Shape { nodes: rng.between(1, 7), pages: rng.between(1, 3), page_size: rng.between(1, 3) }
-  script = Script { shape, phases: [random_phase(edit rng, shape), random_phase(edit rng, shape)] }
-  settings = Settings {
-    seed,
-    min_delay: 1,
-    max_delay: rng.between(1, 12),
-    repeat: 25 * rng.below(5),
-    hold_limit: 10 * rng.below(4),
-  }
-
+  (script, settings) = random_run(seed)
   expect checked_run(script, settings) == checked_run(script, settings)
 }
 

@@ -58,3 +58,11 @@ sync
 END
 "$PROGRAM" extreme --max-delay 1000000000 --hold-limit 1000000000 > out
 expect_text 'node 2 reads [9223372036854775806] = -9223372036854775808'
+
+# Output that can't be written is an error.
+if [ -w /dev/full ]; then
+  status=0
+  "$PROGRAM" extreme > /dev/full 2> out || status=$?
+  [ "$status" -eq 3 ] || { echo "expected exit code 3, but got $status"; exit 1; }
+  expect_text 'pages: output was lost'
+fi

@@ -1,0 +1,155 @@
+import ./messages { Guess, Message, ReadCopy, Request }
+import ./node { Completion }
+import ./samples { random_run }
+import ./simulation { Move }
+
+test "each kind of message has its own line" {
+  request = Request { from: 3, access: :read, ticket: 8, attempt: 9 }
+  bodies: List<(Body, Str)> = [
+    (:request(request), "node 3 asks to read"),
+    (:request(Request { ..request, access: :write }), "node 3 asks to write"),
+    (:grant(Page { owner: 2, readers: [4, 5], queue: [request] }), "grant, 1 queued"),
+    (:accepted(5), "grant accepted"),
+    (:queued(8), "already queued"),
+    (:share(ReadCopy { version: 6, cells: Map() }, []), "copy of version 6"),
+    (:invalidate(6), "invalidate version 6"),
+    (:invalidated(6), "version 6 invalidated"),
+    (:hint, "hint"),
+  ]
+  for (body, text) in bodies {
+    message = Message { from: 1, to: 2, guess: Guess { node: 4, epoch: 5 }, body }
+    for (is_repeat, is_lost, marks) in [
+      (false, false, ""),
+      (true, false, " (repeat)"),
+      (false, true, " (lost)"),
+      (true, true, " (repeat) (lost)"),
+    ] {
+      expect event_line(30, :arrived(Arrival { page: 7, message, is_repeat, is_lost }))
+        == "    30      1 -> 2, page 7: {text}, guess 4@5{marks}\n"
+    }
+  }
+}
+
+test "a line shows a negative value, and a time of any width" {
+  completion = Completion { operation: :write(3, -9), value: -9, chase: [] }
+  expect event_line(1_234_567, :finished(Finish { node: 2, took: 1, completion }))
+    == "1234567  node 2 writes [3] = -9 after 1 tick\n"
+}
+
+// The rest of this file is a slow model of the summary. It searches the whole run for each number,
+// where the real one keeps running totals.
+data Write { index: Int, node: NodeId, address: Int, value: Int }
+
+data History {
+  finishes: List<(Tick, Finish)> = [],
+  arrivals: List<Arrival> = [],
+  moves: List<(Int, Move)> = [],  // Like a write, each has its index among the events.
+  writes: List<Write> = [],
+}
+
+fn History.add(edit self, index: Int, time: Tick, event: Event) {
+  match event {
+    :finished(finish) => {
+      @finishes.push((time, finish))
+      if finish.completion.operation is :write(address, value) {
+        @writes.push(Write { index, node: finish.node, address, value })
+      }
+    }
+    :arrived(arrival) => @arrivals.push(arrival)
+    :moved(move) => @moves.push((index, move))
+    :down(_) | :up(_) => {}
+  }
+}
+
+fn in_order(numbers: [Int]) -> List<Int> { Set.of(numbers).keys().sorted() }
+
+fn History.totals(self) -> Text {
+  reads = (@finishes.size - @writes.size).with_noun("read", "reads")
+  writes = @writes.size.with_noun("write", "writes")
+  end = @finishes.map(finish => finish.0).max() else 0
+  longest = (@finishes.map(finish => finish.1.took).max() else 0).with_noun("tick", "ticks")
+  sent = @arrivals.count(arrival => not arrival.is_repeat).with_noun("message", "messages")
+  repeated = @arrivals.count(arrival => arrival.is_repeat).with_commas()
+  lost = @arrivals.count(arrival => arrival.is_lost).with_commas()
+  "{reads} and {writes} by tick {end}. The longest took {longest}.\n"
+    + "{sent}, {repeated} repeated. Nodes that were down missed {lost}.\n"
+}
+
+fn History.chase_rows(self) -> Text {
+  lengths = @finishes.map(finish => finish.1.completion.chase.size)
+  in_order(lengths).map(length => "{length} {lengths.count(each => each == length)}\n").join("")
+}
+
+fn History.of_page(self, page: Int, shape: Shape) -> History {
+  History {
+    moves: @moves.filter(move => move.1.page == page),
+    writes: @writes.filter(write => write.address / shape.page_size == page),
+  }
+}
+
+fn History.page_row(self, page: Int, shape: Shape) -> Text {
+  owner = @moves.last()?.1.to else page % shape.nodes
+  var row = "{page} {owner} {@moves.size} {@moves.map(move => move.1.hold).max() else 0}"
+  for address in in_order(@writes.map(write => write.address)) {
+    if @writes.last_where(write => write.address == address) is some(latest) {
+      row += " [{address}]={latest.value}"
+    }
+  }
+
+  "{row}\n"
+}
+
+fn History.overwrites_another(self, write: Write) -> Bool {
+  @writes.last_where(each => each.index < write.index and each.address == write.address)
+      is some(previous)
+    and previous.node != write.node
+}
+
+// The move took the page from an earlier writer, and its stay overwrote no other node's value.
+fn History.is_unrelated(self, start: Int) -> Bool {
+  end = @moves.first_where(move => move.0 > start)?.0 else Int.max_value()
+  @writes.any(write => write.index < start)
+    and not @writes.any(write => start < write.index < end and @overwrites_another(write))
+}
+
+fn History.contest(self, page: Int) -> Text {
+  unrelated = @moves.count(move => @is_unrelated(move.0))
+  if unrelated == 0 { return "" }
+  moves = @moves.size.with_noun("move", "moves")
+  var text = "Page {page} is contested by unrelated writes, which caused {unrelated} of {moves}.\n"
+  for id in in_order(@writes.map(write => write.node)) {
+    addresses = in_order(@writes.filter(write => write.node == id).map(write => write.address))
+    text += "node {id} wrote{addresses.map(address => " [{address}]").join("")}\n"
+  }
+
+  text
+}
+
+fn History.summary(self, shape: Shape) -> Text {
+  if @finishes.is_empty() { return "The script has no reads or writes.\n" }
+  var page_rows = "", contests = ""
+  addresses = @finishes.map(finish => finish.1.completion.operation.address())
+  for page in in_order(addresses.map(address => address / shape.page_size)) {
+    history = @of_page(page, shape)
+    page_rows += history.page_row(page, shape)
+    contests += history.contest(page)
+  }
+
+  if contests.is_empty() { contests = "No page is contested by unrelated writes.\n" }
+  "{@totals()}\nchase operations\n{@chase_rows()}\n"
+    + "page owner moves longest hold values\n{page_rows}\n{contests}"
+}
+
+// The tests in main.tests have the exact layout, so this leaves out the padding.
+test "the summary of any run agrees with its events" (seed: u32) {
+  (script, settings) = random_run(seed)
+  var summary = Summary(script.shape), history = History {}, count = 0
+  pages = simulation.run(script, settings, (time, event) => {
+    summary.add(time, event)
+    history.add(count, time, event)
+    count += 1
+  })
+
+  lines = summary.text(pages).lines().map(line => line.words().list().join(" "))
+  expect lines.join("\n") + "\n" == history.summary(script.shape)
+}
