@@ -13,6 +13,7 @@ pub spec fn page_has_no_circle(page: Page) -> Bool {
 }
 
 pub spec fn message_has_no_circle(message: Message) -> Bool {
+  opaque
   match message.body {
     :request(request) => has_no_circle(request.from, request.chase + [message.to])
     :grant(page) => page.owner == message.to and page_has_no_circle(page)
@@ -22,6 +23,7 @@ pub spec fn message_has_no_circle(message: Message) -> Bool {
 }
 
 pub spec fn frame_has_no_circle(frame: Frame) -> Bool {
+  opaque
   (frame.saved.guess.node != frame.id or frame.is_owner())  // so a node never asks itself
     and if frame.saved.page is some(page) { page_has_no_circle(page) }
     and if frame.saved.pending is some(pending) { has_no_circle(frame.id, pending.chase) }

@@ -4,7 +4,7 @@
 import ./circles { frame_has_no_circle, has_no_circle, message_has_no_circle }
 import ./coherence { agrees, is_placed, is_sound, is_true, kept_page }
 import ./messages { Guess, Message, NodeId, Page, Tick }
-import ./node { Completion, Frame, Operation, Timing, changed_by, is_write, keeps_turns }
+import ./node { Completion, Frame, Operation, Timing, changed_by, is_write, keeps_turns, runs_once }
 
 pub type MessageId = Int
 
@@ -45,6 +45,24 @@ pub spec fn Cluster.arrived_at(self) -> Tick {
   if @frames.get(@keeper) is some(frame) { frame.saved.arrived_at } else { 0 }
 }
 
+// The operation that a node has begun on this page, and not yet completed.
+pub spec fn Cluster.running(self, id: NodeId) -> Operation? { @frames.get(id)?.running() }
+
+pub spec fn Cluster.is_only_reader(self, id: NodeId) -> Bool {
+  opaque
+  every other, frame in @frames { other == id or frame.readable() is none }
+}
+
+// The node has nothing of its own to finish, and keeps a writer waiting beyond the limit.
+pub spec fn Cluster.overstays(self, id: NodeId, now: Tick) -> Bool {
+  opaque
+  @frames.get(id) is some(frame)
+    and frame.is_owner()
+    and frame.saved.pending is none
+    and not kept_page(@frames, @keeper).queue.is_empty()
+    and now >= frame.saved.arrived_at + @timing.hold_limit
+}
+
 pub proof fn has_one_owner(cluster: Cluster) {
   claim every id, frame in cluster.frames {
     if frame.is_owner() { id == cluster.keeper }
@@ -53,6 +71,7 @@ pub proof fn has_one_owner(cluster: Cluster) {
 
 pub fn Cluster.new(home: NodeId, timing: Timing) -> Cluster {
   claim every address: Int { result.value_at(address) == 0 }
+  claim every id: NodeId { result.running(id) is none }
 
   var frames = Map<NodeId, Frame>()
   frames[home] = Frame(home, home)
@@ -71,6 +90,18 @@ pub fn Cluster.moves(self) -> Int {
 }
 
 pub fn Cluster.step(edit self, input: Input, now: Tick) -> Step {
+  // A completion is the operation that its node began, and ends it, so it can't come again. No
+  // message or reboot starts, changes or drops an operation.
+  claim if input is :begin(id, operation) {
+    result.node == id
+      and (old self).running(id) is none
+      and runs_once(operation, @running(id), result.completion)
+  } else {
+    runs_once((old self).running(result.node), @running(result.node), result.completion)
+  }
+
+  claim every id: NodeId { id == result.node or @running(id) == (old self).running(id) }
+
   // A read returns what the page holds, and only a completed write changes that.
   claim if result.completion is some(done) and done.operation is :read(address) {
     done.value == (old self).value_at(address)
@@ -88,9 +119,7 @@ pub fn Cluster.step(edit self, input: Input, now: Tick) -> Step {
   }
 
   // When a write happens, no other node has a copy that it could read.
-  claim if is_write(result.completion) {
-    every id, frame in @frames { id == result.node or frame.readable() is none }
-  }
+  claim if is_write(result.completion) { @is_only_reader(result.node) }
 
   claim if result.completion is some(done) { has_no_circle(result.node, done.chase) }
 
@@ -101,12 +130,8 @@ pub fn Cluster.step(edit self, input: Input, now: Tick) -> Step {
   claim @arrived_at() == if @keeper == old @keeper { (old self).arrived_at() } else { now }
 
   // An owner that's free hands the page over once it has had it for the limit, if anyone waits.
-  claim @frames.get(result.node) is some(frame)
-    and if frame.is_owner() and frame.saved.pending is none {
-      @page().epoch > (old self).page().epoch
-        or @page().queue.is_empty()
-        or now < frame.saved.arrived_at + @timing.hold_limit
-    }
+  claim @frames.has(result.node)
+    and (@page().epoch > (old self).page().epoch or not @overstays(result.node, now))
 
   id = match input {
     :begin(id, _) | :wake(id) | :reboot(id) => id
@@ -116,10 +141,10 @@ pub fn Cluster.step(edit self, input: Input, now: Tick) -> Step {
   @join(id)
   var sent = List<MessageId>()
   match input {
-    :begin(_, operation) => @frames[id].begin(operation)
+    :begin(_, operation) => @begin(id, operation)
     :deliver(message_id) => sent = @deliver(message_id, now)
     :wake(_) => {}
-    :reboot(_) => @frames[id].reboot()
+    :reboot(_) => @reboot(id)
   }
 
   acted = @act(id, now)
@@ -129,13 +154,32 @@ pub fn Cluster.step(edit self, input: Input, now: Tick) -> Step {
 fn Cluster.join(edit self, id: NodeId) {
   claim @frames.has(id) and identical(@page(), (old self).page())
   claim identical(@in_flight, old @in_flight)
+  claim every other: NodeId { @running(other) == (old self).running(other) }
   claim @keeper == old @keeper and @arrived_at() == (old self).arrived_at()
 
   if not @frames.has(id) { @frames[id] = Frame(id, @home) }
 }
 
+fn Cluster.begin(edit self, id: NodeId, operation: Operation) {
+  claim identical(@page(), (old self).page())
+  claim @keeper == old @keeper and @arrived_at() == (old self).arrived_at()
+  claim (old self).running(id) is none and @running(id) == operation
+  claim every other: NodeId { other == id or @running(other) == (old self).running(other) }
+
+  @frames[id].begin(operation)
+}
+
+fn Cluster.reboot(edit self, id: NodeId) {
+  claim identical(@page(), (old self).page())
+  claim @keeper == old @keeper and @arrived_at() == (old self).arrived_at()
+  claim every other: NodeId { @running(other) == (old self).running(other) }
+
+  @frames[id].reboot()
+}
+
 fn Cluster.deliver(edit self, id: MessageId, now: Tick) -> List<MessageId> {
   claim identical(@page(), Page { ..(old self).page(), readers: @page().readers })
+  claim every other: NodeId { @running(other) == (old self).running(other) }
   claim @arrived_at() == if @keeper == old @keeper { (old self).arrived_at() } else { now }
 
   message = @in_flight[id]
@@ -147,17 +191,17 @@ fn Cluster.deliver(edit self, id: MessageId, now: Tick) -> List<MessageId> {
 
 fn Cluster.act(edit self, id: NodeId, now: Tick) -> Step {
   claim @keeper == old @keeper and @arrived_at() == (old self).arrived_at()
-  claim result.node == id and keeps_turns((old self).page(), @page())
-  claim @frames.get(id) is some(frame)
-    and (@page().epoch > (old self).page().epoch or not frame.is_overdue(now))
+  claim runs_once((old self).running(id), @running(id), result.completion)
+  claim every other: NodeId { other == id or @running(other) == (old self).running(other) }
+  claim result.node == id and @frames.has(id) and keeps_turns((old self).page(), @page())
+  claim @page().epoch > (old self).page().epoch or not @overstays(id, now)
   claim if result.completion is some(done) and done.operation is :read(address) {
     done.value == (old self).value_at(address)
   }
 
   claim if result.completion is some(done) { has_no_circle(id, done.chase) }
   claim if is_write(result.completion) {
-    changed_by((old self).page(), @page(), result.completion)
-      and every _, frame in @frames { frame.volatile.read_copy is none }
+    changed_by((old self).page(), @page(), result.completion) and @is_only_reader(id)
   } else {
     identical(@page().cells, (old self).page().cells)
   }
@@ -182,4 +226,8 @@ fn Cluster.post(edit self, messages: [Message]) -> List<MessageId> {
 }
 
 // Takes a message off the network. Delivering it doesn't.
-pub fn Cluster.forget(edit self, id: MessageId) { _ = @in_flight.swap_remove(id) }
+pub fn Cluster.forget(edit self, id: MessageId) {
+  claim identical(self, Cluster { ..old self, in_flight: @in_flight })
+
+  _ = @in_flight.swap_remove(id)
+}

@@ -43,6 +43,7 @@ pub spec fn is_spent(granted: Page, page: Page, frames: Map<NodeId, Frame>) -> B
 }
 
 pub spec fn agrees(frame: Frame, page: Page, keeper: NodeId, frames: Map<NodeId, Frame>) -> Bool {
+  opaque
   is_true(frame.saved.guess, page)
     and if frame.volatile.read_copy is some(held) {
       held.version >= frame.saved.oldest_valid and is_copy_of(held, page, frame.id)
@@ -58,6 +59,7 @@ pub spec fn is_sound(
   keeper: NodeId,
   frames: Map<NodeId, Frame>,
 ) -> Bool {
+  opaque
   is_true(message.guess, page) and match message.body {
     :grant(granted) =>
       granted.owner == message.to and (identical(granted, page) or is_spent(granted, page, frames))

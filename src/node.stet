@@ -126,6 +126,7 @@ pub fn Frame.reboot(edit self) {
 }
 
 pub fn Frame.receive(edit self, message: Message, now: Tick) -> List<Message> {
+  claim @running() == (old self).running()
   claim @saved.guess.epoch >= old @saved.guess.epoch
   claim (old @saved.inbox).is_prefix_of(@saved.inbox)
   claim every reply in result {
@@ -249,6 +250,7 @@ fn Frame.release_reader(edit self, reader: NodeId, version: Int) {
 // Does all that the node now can. Its own operation comes first, so that a page never leaves
 // without doing the write that it came for.
 pub fn Frame.act(edit self, now: Tick, timing: Timing) -> Output {
+  claim runs_once((old self).running(), @running(), result.completion)
   claim @id == old @id and @saved.oldest_valid == old @saved.oldest_valid
   claim identical(@volatile.read_copy, old @volatile.read_copy)
   claim every message in result.messages { @can_vouch_for(message, old @saved.guess) }

@@ -5,6 +5,20 @@ pub spec fn is_write(completion: Completion?) -> Bool {
   completion is some(done) and done.operation is :write(_, _)
 }
 
+// The operation that this node has begun, and not yet completed.
+pub spec fn Frame.running(self) -> Operation? { @saved.pending?.operation }
+
+// An operation runs until it completes, and then it's over. Nothing else completes.
+pub spec fn runs_once(before: Operation?, after: Operation?, completion: Completion?) -> Bool {
+  if completion is some(done) {
+    before == done.operation
+      and after is none
+      and if done.operation is :write(_, value) { done.value == value }
+  } else {
+    after == before
+  }
+}
+
 // Only a write changes a page's cells, and it needs a page that has no readers.
 pub spec fn changed_by(before: Page, after: Page, completion: Completion?) -> Bool {
   if completion is some(done) and done.operation is :write(address, value) {
