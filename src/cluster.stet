@@ -2,9 +2,10 @@
 //
 // This has no schedule of its own. Its caller chooses which message arrives, and when.
 import ./circles { frame_has_no_circle, has_no_circle, message_has_no_circle }
-import ./coherence { agrees, is_placed, is_sound, is_true, kept_page }
+import ./coherence { agrees, is_placed, is_sound, is_true, kept_page, state_of }
 import ./messages { Guess, Message, NodeId, Page, Tick }
 import ./node { Completion, Frame, Operation, Timing, changed_by, is_write, keeps_turns, runs_once }
+import ./requests { message_is_genuine, record_is_right }
 
 pub type MessageId = Int
 
@@ -36,6 +37,9 @@ pub type Cluster {
   // No request is ever sent to a node where it has already been.
   claim every _, message in @in_flight { message_has_no_circle(message) }
   claim every _, frame in @frames { frame_has_no_circle(frame) }
+  // The page's record of the requests that it has dealt with is right.
+  claim record_is_right(state_of(@frames, @keeper))
+  claim every _, message in @in_flight { message_is_genuine(message, state_of(@frames, @keeper)) }
 
 pub spec fn Cluster.value_at(self, address: Int) -> Int {
   kept_page(@frames, @keeper).cells.get(address) else 0
@@ -157,7 +161,10 @@ fn Cluster.join(edit self, id: NodeId) {
   claim every other: NodeId { @running(other) == (old self).running(other) }
   claim @keeper == old @keeper and @arrived_at() == (old self).arrived_at()
 
-  if not @frames.has(id) { @frames[id] = Frame(id, @home) }
+  if @frames.has(id) { return }
+  spec before = state_of(@frames, @keeper)
+  @frames[id] = Frame(id, @home)
+  proof requests.restarting_keeps_record(before, state_of(@frames, @keeper), @in_flight, id)
 }
 
 fn Cluster.begin(edit self, id: NodeId, operation: Operation) {
@@ -166,7 +173,9 @@ fn Cluster.begin(edit self, id: NodeId, operation: Operation) {
   claim (old self).running(id) is none and @running(id) == operation
   claim every other: NodeId { other == id or @running(other) == (old self).running(other) }
 
+  spec before = state_of(@frames, @keeper)
   @frames[id].begin(operation)
+  proof requests.restarting_keeps_record(before, state_of(@frames, @keeper), @in_flight, id)
 }
 
 fn Cluster.reboot(edit self, id: NodeId) {
@@ -174,7 +183,9 @@ fn Cluster.reboot(edit self, id: NodeId) {
   claim @keeper == old @keeper and @arrived_at() == (old self).arrived_at()
   claim every other: NodeId { @running(other) == (old self).running(other) }
 
+  spec before = state_of(@frames, @keeper)
   @frames[id].reboot()
+  proof requests.restarting_keeps_record(before, state_of(@frames, @keeper), @in_flight, id)
 }
 
 fn Cluster.deliver(edit self, id: MessageId, now: Tick) -> List<MessageId> {
@@ -182,10 +193,17 @@ fn Cluster.deliver(edit self, id: MessageId, now: Tick) -> List<MessageId> {
   claim every other: NodeId { @running(other) == (old self).running(other) }
   claim @arrived_at() == if @keeper == old @keeper { (old self).arrived_at() } else { now }
 
+  spec before = state_of(@frames, @keeper)
   message = @in_flight[id]
   edit frame = @frames[message.to]
   replies = frame.receive(message, now)
   if frame.is_owner() { @keeper = message.to }
+  proof {
+    after = state_of(@frames, @keeper)
+    coherence.receiving_keeps_coherence(before, after, @in_flight, message, replies, now)
+    requests.receiving_keeps_record(before, after, @in_flight, message, replies)
+  }
+
   @post(replies)
 }
 
@@ -194,25 +212,40 @@ fn Cluster.act(edit self, id: NodeId, now: Tick) -> Step {
   claim runs_once((old self).running(id), @running(id), result.completion)
   claim every other: NodeId { other == id or @running(other) == (old self).running(other) }
   claim result.node == id and @frames.has(id) and keeps_turns((old self).page(), @page())
-  claim @page().epoch > (old self).page().epoch or not @overstays(id, now)
+  claim @page().epoch > (old self).page().epoch
+    or not (@frames[id].is_overdue(now) or @overstays(id, now))
   claim if result.completion is some(done) and done.operation is :read(address) {
     done.value == (old self).value_at(address)
   }
 
   claim if result.completion is some(done) { has_no_circle(id, done.chase) }
   claim if is_write(result.completion) {
-    changed_by((old self).page(), @page(), result.completion) and @is_only_reader(id)
+    changed_by((old self).page(), @page(), result.completion)
+      and @is_only_reader(id)
+      and every _, frame in @frames { frame.volatile.read_copy is none }
   } else {
     identical(@page().cells, (old self).page().cells)
   }
 
+  spec before = state_of(@frames, @keeper)
   output = @frames[id].act(now, @timing)
+  proof {
+    after = state_of(@frames, @keeper)
+    coherence.acting_keeps_coherence(before, after, @in_flight, id, output)
+    requests.acting_keeps_record(before, after, @in_flight, id, output)
+    if is_write(output.completion) { coherence.has_no_copies(before, after, id) }
+  }
+
   Step { node: id, sent: @post(output.messages), completion: output.completion }
 }
 
 fn Cluster.post(edit self, messages: [Message]) -> List<MessageId> {
   proved require every message in messages { is_sound(message, @page(), @keeper, @frames) }
   proved require every message in messages { message_has_no_circle(message) }
+  proved require every message in messages {
+    message_is_genuine(message, state_of(@frames, @keeper))
+  }
+
   claim identical(self, Cluster { ..old self, in_flight: @in_flight, next_id: @next_id })
 
   var ids = List<MessageId>()

@@ -13,11 +13,13 @@ pub data Guess { node: NodeId, epoch: Int }
 
 pub type Access = read | write
 
+pub type Serial = Int where it >= 1
+
 pub data Request {
   from: NodeId,
   access: Access,
-  ticket: Int,               // numbers the operations of the node that asks
-  attempt: Int,              // numbers its requests, of which an operation may need several
+  ticket: Serial,            // numbers the operations of the node that asks
+  attempt: Serial,           // numbers its requests, of which an operation may need several
   chase: List<NodeId> = [],  // the nodes that it has reached so far, in order
 }
 
@@ -41,7 +43,17 @@ pub data Page {
 // Whether an owner has dealt with this request, or with a later one from the same node.
 pub fn Page.has_dealt_with(self, request: Request) -> Bool {
   (@admitted.get(request.from) is some(ticket) and request.ticket <= ticket)
-    or (@served.get(request.from) is some(attempt) and request.attempt <= attempt)
+    or (request.access is :read
+      and @served.get(request.from) is some(attempt)
+      and request.attempt <= attempt)
+}
+
+pub spec fn Page.last_admitted(self, id: NodeId) -> Int { @admitted.get(id) else 0 }
+pub spec fn Page.last_served(self, id: NodeId) -> Int { @served.get(id) else 0 }
+
+// How often a node appears among the page's owner and the writers in its queue.
+pub spec fn Page.turns(self, id: NodeId) -> Int {
+  Int(@owner == id) + @queue.count(request => request.from == id)
 }
 
 pub data ReadCopy { version: Int, cells: Cells }

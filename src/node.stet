@@ -154,6 +154,8 @@ pub fn Frame.receive(edit self, message: Message, now: Tick) -> List<Message> {
   }
 
   claim has_received(old self, self, message, now)
+  claim has_learned(old self, self, message)
+  claim has_listened(old self, self, message, result)
   claim if frame_has_no_circle(old self) and message_has_no_circle(message) and message.to == @id {
     frame_has_no_circle(self) and every reply in result { message_has_no_circle(reply) }
   }
@@ -269,6 +271,9 @@ pub fn Frame.act(edit self, now: Tick, timing: Timing) -> Output {
   claim @saved.inbox == old @saved.inbox
     or every request in old @saved.inbox { @has_answered(request, result.messages) }
 
+  claim has_kept_faith(old self, self, result)
+  claim has_acted(old self, self, result)
+
   // Only the owner changes the page.
   claim if not (old self).is_owner() {
     identical(@saved.page, old @saved.page)
@@ -374,6 +379,10 @@ fn Frame.write(edit self, address: Int, value: Int) -> Bool {
 fn Frame.answer_inbox(edit self) -> List<Message> {
   require @is_owner()
   claim only_answered(old self, self)
+  claim every message in result { @means(message) and message.body is not :request(_) }
+  claim old @saved.page is some(before)
+    and @saved.page is some(after)
+    and records(before, after, old @saved.inbox, result)
   claim every request in old @saved.inbox { @has_answered(request, result) }
   claim every message in result {
     @can_vouch_for(message, @saved.guess) and message.body is not :grant(_)
@@ -385,7 +394,12 @@ fn Frame.answer_inbox(edit self) -> List<Message> {
 
   var messages = List<Message>()
   requests = replace(edit @saved.inbox, [])
-  for request in requests {
+  for at, request in requests {
+    invariant old @saved.page is some(before)
+      and @saved.page is some(after)
+      and records(before, after, requests[..at], messages)
+    invariant every message in messages { @means(message) and message.body is not :request(_) }
+
     if request.from == @id { continue }  // It's an old one, since the owner never has to ask.
     match request.access {
       :read => messages.append(@share(request))

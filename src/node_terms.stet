@@ -112,3 +112,198 @@ spec fn only_answered(before: Frame, after: Frame) -> Bool {
     and (page.owner, page.epoch, page.hold) == (was.owner, was.epoch, was.hold)
     and was.queue.is_prefix_of(page.queue)
 }
+
+// A write is recorded just when it joins the queue. Only a second new ticket could queue a node
+// twice.
+pub spec fn records_write(before: Page, after: Page, id: NodeId, requests: [Request]) -> Bool {
+  opaque
+  (was, ticket) = (before.last_admitted(id), after.last_admitted(id))
+  if ticket == was { return after.turns(id) == before.turns(id) }
+  ticket > was
+    and (any request in requests { is_write_by(request, id) and request.ticket == ticket })
+    and (after.turns(id) == before.turns(id) + 1
+      or any request in requests { is_write_by(request, id) and was < request.ticket < ticket })
+}
+
+spec fn is_write_by(request: Request, id: NodeId) -> Bool {
+  request.from == id and request.access is :write
+}
+
+// A read is recorded only when its node is sent a copy.
+pub spec fn records_read(
+  before: Page,
+  after: Page,
+  id: NodeId,
+  requests: [Request],
+  sent: [Message],
+) -> Bool {
+  opaque
+  (was, attempt) = (before.last_served(id), after.last_served(id))
+  attempt == was
+    or (attempt > was
+      and (any request in requests {
+        request.from == id and request.access is :read and request.attempt == attempt
+      })
+      and any message in sent { message.to == id and message.body is :share(_, _) })
+}
+
+// How an owner's step may change the page's record, given the requests that it had to answer.
+pub spec fn records(before: Page, after: Page, requests: [Request], sent: [Message]) -> Bool {
+  keeps_own_record(before, after, before.owner)
+    and (every id: NodeId {
+      id == before.owner or records_write(before, after, id, requests)
+    })
+    and every id: NodeId { records_read(before, after, id, requests, sent) }
+}
+
+// An owner has no requests of its own to record.
+spec fn keeps_own_record(before: Page, after: Page, id: NodeId) -> Bool {
+  after.last_admitted(id) == before.last_admitted(id)
+    and if before.turns(id) == 1 { after.turns(id) == Int(after.owner == id) }
+}
+
+// A node asks only for the operation that it's running, and tells a writer that it's queued only if
+// the page says so.
+pub spec fn Frame.means(self, message: Message) -> Bool {
+  opaque
+  match message.body {
+    :request(request) => not @is_owner()
+      and @running() is some(operation)
+      and request.access == operation.access()
+      and (request.from, request.ticket, request.attempt) == (@id, @saved.ticket, @saved.attempt)
+    :queued(ticket) => @saved.page is some(page) and ticket <= page.last_admitted(message.to)
+    else => true
+  }
+}
+
+// What `act` does to a node's operation, to the requests that wait there, and to the page's record.
+pub spec fn has_acted(before: Frame, after: Frame, output: Output) -> Bool {
+  opaque
+  after.id == before.id
+    and runs_once(before.running(), after.running(), output.completion)
+    and after.saved.ticket == before.saved.ticket
+    and after.saved.attempt >= before.saved.attempt
+    and (after.volatile.ask_timer is none) == (before.volatile.ask_timer is none)
+    and identical(after.saved.missed, before.saved.missed)
+    and (after.saved.inbox == before.saved.inbox or after.saved.inbox.is_empty())
+    and (every message in output.messages { after.means(message) })
+    and if before.saved.page is some(was) and was.owner == before.id {
+      after.saved.page is some(page)
+        and records(was, page, before.saved.inbox, output.messages)
+        and (page.owner == was.owner or after.running() is none)
+    } else {
+      identical(after.saved.page, before.saved.page)
+        and not is_write(output.completion)
+        and every message in output.messages { message.body is not :queued(_) }
+    }
+}
+
+// `passed` is `request`, further along its chase.
+pub spec fn is_same_request(passed: Request, request: Request) -> Bool {
+  passed.from == request.from
+    and passed.access == request.access
+    and passed.ticket == request.ticket
+    and passed.attempt == request.attempt
+}
+
+// `receive` makes up no request, and only stops a node from asking when it's told that it's queued.
+pub spec fn has_listened(
+  before: Frame,
+  after: Frame,
+  message: Message,
+  replies: [Message],
+) -> Bool {
+  opaque
+  after.running() == before.running()
+    and (after.saved.ticket, after.saved.attempt) == (before.saved.ticket, before.saved.attempt)
+    and if after.volatile.ask_timer is none {
+      (before.volatile.ask_timer is none and after.is_owner() == before.is_owner())
+        or (message.body is :queued(ticket)
+          and ticket == after.saved.ticket
+          and not after.is_owner())
+    }
+    and (every request in after.saved.inbox { came_from(request, before, message) })
+    and (every _, request in after.saved.missed { came_from(request, before, message) })
+    and every reply in replies {
+      reply.body is not :queued(_)
+        and if reply.body is :request(passed) {
+          message.body is :request(request) and is_same_request(passed, request)
+        }
+    }
+}
+
+pub spec fn came_from(request: Request, frame: Frame, message: Message) -> Bool {
+  frame.saved.inbox.has(request)
+    or (any _, missed in frame.saved.missed { missed == request })
+    or (message.body is :request(arrived) and is_same_request(request, arrived))
+}
+
+pub spec fn is_new_grant(message: Message, frame: Frame) -> Bool {
+  message.body is :grant(page)
+    and page.epoch > frame.saved.guess.epoch
+    and (message.guess.node == frame.id or page.epoch > message.guess.epoch)
+}
+
+// What a message can do to a node's guess, to its read copy, and to its page's list of readers.
+pub spec fn has_learned(before: Frame, after: Frame, message: Message) -> Bool {
+  opaque
+  oldest_valid = after.saved.oldest_valid
+  oldest_valid >= before.saved.oldest_valid
+    and if after.volatile.read_copy is some(held) {
+      (identical(before.volatile.read_copy, held)
+          and (oldest_valid == before.saved.oldest_valid or held.version >= oldest_valid))
+        or (message.body is :share(shared, _)
+          and identical(shared, held)
+          and held.version >= oldest_valid)
+    }
+    and if is_new_grant(message, before) and message.body is :grant(page) {
+      after.saved.guess == Guess { node: before.id, epoch: page.epoch }
+        and oldest_valid > page.version
+        and after.saved.page is some(kept)
+        and every reader in page.readers { reader == before.id or kept.readers.has(reader) }
+    } else {
+      is_news = message.guess.node != before.id and message.guess.epoch > before.saved.guess.epoch
+      after.saved.guess == (if is_news { message.guess } else { before.saved.guess })
+        and if before.saved.page is some(was) and after.saved.page is some(kept) {
+          (before.is_owner() or identical(kept, was)) and every reader in was.readers {
+            kept.readers.has(reader)
+              or (reader == message.from
+                and message.body is :invalidated(version)
+                and version == was.version)
+          }
+        }
+    }
+}
+
+// What `receive` sends agrees with what the node has saved.
+pub spec fn Frame.may_reply(self, reply: Message, message: Message) -> Bool {
+  reply.from == @id and reply.guess == @saved.guess and match reply.body {
+    :request(_) => true
+    :accepted(epoch) => message.body is :grant(page) and epoch == page.epoch <= reply.guess.epoch
+    :invalidated(version) => version < @saved.oldest_valid
+    else => false
+  }
+}
+
+// What `act` can do to a node's guess, its read copy and its page.
+pub spec fn has_kept_faith(before: Frame, after: Frame, output: Output) -> Bool {
+  opaque
+  after.id == before.id
+    and after.saved.oldest_valid == before.saved.oldest_valid
+    and identical(after.volatile.read_copy, before.volatile.read_copy)
+    and (every message in output.messages { after.can_vouch_for(message, before.saved.guess) })
+    and if before.saved.page is some(was) and was.owner == before.id {
+      after.saved.page is some(page)
+        and (was.readers.is_empty() or has_same_contents(was, page))
+        and if page.epoch == was.epoch {
+          page.owner == was.owner and after.saved.guess == before.saved.guess
+        } else {
+          page.epoch == was.epoch + 1
+            and after.saved.guess == Guess { node: page.owner, epoch: page.epoch }
+        }
+    } else {
+      identical(after.saved.page, before.saved.page)
+        and after.saved.guess == before.saved.guess
+        and every message in output.messages { message.body is not :share(_, _) }
+    }
+}
