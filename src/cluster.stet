@@ -4,7 +4,9 @@
 import ./circles { frame_has_no_circle, has_no_circle, message_has_no_circle }
 import ./coherence { agrees, is_placed, is_sound, is_true, kept_page, state_of }
 import ./messages { Guess, Message, NodeId, Page, Tick }
-import ./node { Completion, Frame, Operation, Timing, changed_by, is_write, keeps_turns, runs_once }
+import ./node {
+  Completion, Frame, Operation, Timing, changed_by, is_write, keeps_trying, keeps_turns, runs_once,
+}
 import ./requests { message_is_genuine, record_is_right }
 
 pub type MessageId = Int
@@ -34,6 +36,7 @@ pub type Cluster {
   claim every _, message in @in_flight {
     is_sound(message, kept_page(@frames, @keeper), @keeper, @frames)
   }
+  claim every id, _ in @in_flight { id < @next_id }
   // No request is ever sent to a node where it has already been.
   claim every _, message in @in_flight { message_has_no_circle(message) }
   claim every _, frame in @frames { frame_has_no_circle(frame) }
@@ -73,6 +76,21 @@ pub proof fn has_one_owner(cluster: Cluster) {
   }
 }
 
+// No waiting request is forgotten. Its node has a timer running, or else it has its turn coming and
+// the node that has the page does.
+pub proof fn never_goes_quiet(cluster: Cluster, id: NodeId) {
+  require cluster.running(id) is not none
+  claim cluster.frames[id].wake_time() is not none
+    or (cluster.page().turns(id) == 1 and cluster.frames[cluster.keeper].wake_time() is not none)
+
+  state = state_of(cluster.frames, cluster.keeper)
+  prove requests.is_recorded(id, state) and requests.is_recorded(cluster.keeper, state)
+}
+
+pub spec fn Cluster.messages(self, ids: [MessageId]) -> [Message] {
+  ids.filter_map(id => @in_flight.get(id))
+}
+
 pub fn Cluster.new(home: NodeId, timing: Timing) -> Cluster {
   claim every address: Int { result.value_at(address) == 0 }
   claim every id: NodeId { result.running(id) is none }
@@ -105,6 +123,10 @@ pub fn Cluster.step(edit self, input: Input, now: Tick) -> Step {
   }
 
   claim every id: NodeId { id == result.node or @running(id) == (old self).running(id) }
+
+  claim if input is :wake(id) and (old self).frames.get(id) is some(frame) {
+    @frames.get(id) is some(woken) and keeps_trying(frame, woken, now, @messages(result.sent))
+  }
 
   // A read returns what the page holds, and only a completed write changes that.
   claim if result.completion is some(done) and done.operation is :read(address) {
@@ -158,6 +180,7 @@ pub fn Cluster.step(edit self, input: Input, now: Tick) -> Step {
 fn Cluster.join(edit self, id: NodeId) {
   claim @frames.has(id) and identical(@page(), (old self).page())
   claim identical(@in_flight, old @in_flight)
+  claim if (old @frames).has(id) { identical(@frames, old @frames) }
   claim every other: NodeId { @running(other) == (old self).running(other) }
   claim @keeper == old @keeper and @arrived_at() == (old self).arrived_at()
 
@@ -210,6 +233,7 @@ fn Cluster.deliver(edit self, id: MessageId, now: Tick) -> List<MessageId> {
 fn Cluster.act(edit self, id: NodeId, now: Tick) -> Step {
   claim @keeper == old @keeper and @arrived_at() == (old self).arrived_at()
   claim runs_once((old self).running(id), @running(id), result.completion)
+  claim keeps_trying((old @frames)[id], @frames[id], now, @messages(result.sent))
   claim every other: NodeId { other == id or @running(other) == (old self).running(other) }
   claim result.node == id and @frames.has(id) and keeps_turns((old self).page(), @page())
   claim @page().epoch > (old self).page().epoch
@@ -247,9 +271,13 @@ fn Cluster.post(edit self, messages: [Message]) -> List<MessageId> {
   }
 
   claim identical(self, Cluster { ..old self, in_flight: @in_flight, next_id: @next_id })
+  claim identical(@messages(result), messages)
 
   var ids = List<MessageId>()
-  for message in messages {
+  for at, message in messages {
+    invariant ids.size == at
+      and every i, id in ids { id < @next_id and identical(@in_flight.get(id), messages[i]) }
+
     @in_flight[@next_id] = message
     ids.push(@next_id)
     @next_id += 1

@@ -155,6 +155,7 @@ pub fn Frame.receive(edit self, message: Message, now: Tick) -> List<Message> {
 
   claim has_received(old self, self, message, now)
   claim has_learned(old self, self, message)
+  claim has_responded(self, message, result)
   claim has_listened(old self, self, message, result)
   claim if frame_has_no_circle(old self) and message_has_no_circle(message) and message.to == @id {
     frame_has_no_circle(self) and every reply in result { message_has_no_circle(reply) }
@@ -273,6 +274,7 @@ pub fn Frame.act(edit self, now: Tick, timing: Timing) -> Output {
 
   claim has_kept_faith(old self, self, result)
   claim has_acted(old self, self, result)
+  claim keeps_trying(old self, self, now, result.messages)
 
   // Only the owner changes the page.
   claim if not (old self).is_owner() {
@@ -317,6 +319,15 @@ pub fn Frame.act(edit self, now: Tick, timing: Timing) -> Output {
 
 // When `act` next has something to do, if no input comes first.
 pub fn Frame.wake_time(self) -> Tick? {
+  // A node wakes to ask again, and to send the page again.
+  claim if @saved.pending is not none and @volatile.ask_timer is some(timer) {
+    result is some(time) and time <= timer.due
+  }
+
+  claim if @saved.page is not none and not @is_owner() {
+    result is some(time) and time <= @volatile.grant_timer.due
+  }
+
   // An owner that keeps a writer waiting wakes when the hold ends.
   claim if @is_owner() and @saved.pending is none and @saved.page is some(page) {
     page.queue.is_empty() or result == @saved.arrived_at + page.hold

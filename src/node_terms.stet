@@ -307,3 +307,68 @@ pub spec fn has_kept_faith(before: Frame, after: Frame, output: Output) -> Bool 
         and every message in output.messages { message.body is not :share(_, _) }
     }
 }
+
+spec fn is_due(timer: Retry?, now: Tick) -> Bool { timer is some(retry) and retry.due <= now }
+
+// The node completes its operation if it can. When a timer is due, it sends what's unanswered
+// again: its request, an invalidation for each reader, or the page that it's handing over.
+pub spec fn keeps_trying(before: Frame, after: Frame, now: Tick, sent: [Message]) -> Bool {
+  opaque
+  (if before.running() is some(operation) and before.can_run(operation) { after.running() is none })
+    and if after.running() is not none and is_due(before.volatile.ask_timer, now) {
+      if after.saved.page is some(page) and page.owner == after.id {
+        every reader in page.readers {
+          any message in sent {
+            message.to == reader and message.body == :invalidate(page.version)
+          }
+        }
+      } else {
+        any message in sent {
+          message.body is :request(request)
+            and after.means(message)
+            and request.attempt > before.saved.attempt
+        }
+      }
+    }
+    and if after.saved.page is some(page)
+        and page.owner != after.id
+        and is_due(if before.is_owner() { Retry {} } else { before.volatile.grant_timer }, now) {
+          any message in sent {
+            message.to == page.owner
+              and message.body is :grant(granted)
+              and identical(granted, page)
+          }
+        }
+}
+
+spec fn Frame.can_run(self, operation: Operation) -> Bool {
+  match operation {
+    :read(_) => @readable() is not none
+    :write(_, _) => @saved.page is some(page) and page.owner == @id and page.readers.is_empty()
+  }
+}
+
+// A node answers an invalidation or a grant however often it comes, and takes in the answers that
+// it waits for.
+pub spec fn has_responded(after: Frame, message: Message, replies: [Message]) -> Bool {
+  opaque
+  match message.body {
+    :invalidate(version) => any reply in replies {
+      reply.to == message.from and reply.body == :invalidated(version)
+    }
+    :grant(page) => any reply in replies {
+      reply.to == message.from and reply.body == :accepted(page.epoch)
+    }
+    :invalidated(version) => if after.saved.page is some(page)
+        and page.owner == after.id
+        and page.version == version {
+      not page.readers.has(message.from)
+    }
+    :accepted(epoch) => if after.saved.page is some(page) and page.epoch == epoch {
+      page.owner == after.id
+    }
+    :share(shared, _) =>
+      shared.version < after.saved.oldest_valid or after.volatile.read_copy is not none
+    :request(_) | :queued(_) | :hint => true
+  }
+}
