@@ -3,10 +3,11 @@
 // This has no schedule of its own. Its caller chooses which message arrives, and when.
 import ./circles { frame_has_no_circle, has_no_circle, message_has_no_circle }
 import ./coherence { agrees, is_placed, is_sound, is_true, kept_page, state_of }
-import ./messages { Guess, Message, NodeId, Page, Tick }
+import ./messages { Guess, Message, NodeId, Page, Request, Tick }
 import ./node {
   Completion, Frame, Operation, Timing, changed_by, is_write, keeps_trying, keeps_turns, runs_once,
 }
+import ./pursuit { History, is_alive, is_on_course, trails_are_right }
 import ./requests { message_is_genuine, record_is_right }
 
 pub type MessageId = Int
@@ -24,6 +25,7 @@ pub type Cluster {
   next_id: MessageId = 0,
   // The last node to receive the page. No node reads this: it's the view from outside.
   keeper: NodeId,
+  history: ProofOnly<History>,
 }
   // The page is never lost.
   claim @frames.get(@keeper) is some(frame) and frame.saved.page is not none
@@ -43,6 +45,11 @@ pub type Cluster {
   // The page's record of the requests that it has dealt with is right.
   claim record_is_right(state_of(@frames, @keeper))
   claim every _, message in @in_flight { message_is_genuine(message, state_of(@frames, @keeper)) }
+  // A request waits at every node that it has passed, and is heading where the page went since.
+  claim trails_are_right(state_of(@frames, @keeper), @home, @history)
+  claim every _, message in @in_flight {
+    is_on_course(message, state_of(@frames, @keeper), @history)
+  }
 
 pub spec fn Cluster.value_at(self, address: Int) -> Int {
   kept_page(@frames, @keeper).cells.get(address) else 0
@@ -91,13 +98,38 @@ pub spec fn Cluster.messages(self, ids: [MessageId]) -> [Message] {
   ids.filter_map(id => @in_flight.get(id))
 }
 
+// The request is in a message to a node that will take it in, or waits where the page is or is
+// going, or has been dealt with. Or else its node is done with it.
+pub spec fn Cluster.is_pursuing(self, request: Request) -> Bool {
+  is_alive(request, state_of(@frames, @keeper), @in_flight)
+}
+
+// Each request that was being pursued still is, and so is each one that has been sent since.
+pub spec fn drops_nothing(before: Cluster, after: Cluster) -> Bool {
+  opaque
+  (every request: Request {
+    if before.is_pursuing(request) { after.is_pursuing(request) }
+  })
+    and (every id, message in before.in_flight { identical(after.in_flight.get(id), message) })
+    and every id, message in after.in_flight {
+      if not before.in_flight.has(id) and message.body is :request(request) {
+        after.is_pursuing(request)
+      }
+    }
+}
+
+proof fn drops_nothing_between(first: Cluster, second: Cluster, third: Cluster) {
+  require drops_nothing(first, second), drops_nothing(second, third)
+  claim drops_nothing(first, third)
+}
+
 pub fn Cluster.new(home: NodeId, timing: Timing) -> Cluster {
   claim every address: Int { result.value_at(address) == 0 }
   claim every id: NodeId { result.running(id) is none }
 
   var frames = Map<NodeId, Frame>()
   frames[home] = Frame(home, home)
-  Cluster { home, timing, frames, keeper: home }
+  Cluster { home, timing, frames, keeper: home, history: proof_only(History(home)) }
 }
 
 // The page as it now is, whether it's with its owner or on its way there.
@@ -127,6 +159,9 @@ pub fn Cluster.step(edit self, input: Input, now: Tick) -> Step {
   claim if input is :wake(id) and (old self).frames.get(id) is some(frame) {
     @frames.get(id) is some(woken) and keeps_trying(frame, woken, now, @messages(result.sent))
   }
+
+  // No step drops a request. Only the network can, by `forget`.
+  claim drops_nothing(old self, self)
 
   // A read returns what the page holds, and only a completed write changes that.
   claim if result.completion is some(done) and done.operation is :read(address) {
@@ -165,6 +200,7 @@ pub fn Cluster.step(edit self, input: Input, now: Tick) -> Step {
   }
 
   @join(id)
+  spec joined = self
   var sent = List<MessageId>()
   match input {
     :begin(_, operation) => @begin(id, operation)
@@ -173,11 +209,18 @@ pub fn Cluster.step(edit self, input: Input, now: Tick) -> Step {
     :reboot(_) => @reboot(id)
   }
 
+  spec told = self
   acted = @act(id, now)
+  proof {
+    if input is not :wake(_) { drops_nothing_between(old self, joined, told) }
+    drops_nothing_between(old self, told, self)
+  }
+
   Step { ..acted, sent: sent + acted.sent }
 }
 
 fn Cluster.join(edit self, id: NodeId) {
+  claim drops_nothing(old self, self)
   claim @frames.has(id) and identical(@page(), (old self).page())
   claim identical(@in_flight, old @in_flight)
   claim if (old @frames).has(id) { identical(@frames, old @frames) }
@@ -187,10 +230,15 @@ fn Cluster.join(edit self, id: NodeId) {
   if @frames.has(id) { return }
   spec before = state_of(@frames, @keeper)
   @frames[id] = Frame(id, @home)
-  proof requests.restarting_keeps_record(before, state_of(@frames, @keeper), @in_flight, id)
+  proof {
+    after = state_of(@frames, @keeper)
+    requests.restarting_keeps_record(before, after, @in_flight, id)
+    pursuit.restarting_keeps_trails(before, after, @in_flight, id, @home, @history)
+  }
 }
 
 fn Cluster.begin(edit self, id: NodeId, operation: Operation) {
+  claim drops_nothing(old self, self)
   claim identical(@page(), (old self).page())
   claim @keeper == old @keeper and @arrived_at() == (old self).arrived_at()
   claim (old self).running(id) is none and @running(id) == operation
@@ -198,20 +246,30 @@ fn Cluster.begin(edit self, id: NodeId, operation: Operation) {
 
   spec before = state_of(@frames, @keeper)
   @frames[id].begin(operation)
-  proof requests.restarting_keeps_record(before, state_of(@frames, @keeper), @in_flight, id)
+  proof {
+    after = state_of(@frames, @keeper)
+    requests.restarting_keeps_record(before, after, @in_flight, id)
+    pursuit.restarting_keeps_trails(before, after, @in_flight, id, @home, @history)
+  }
 }
 
 fn Cluster.reboot(edit self, id: NodeId) {
+  claim drops_nothing(old self, self)
   claim identical(@page(), (old self).page())
   claim @keeper == old @keeper and @arrived_at() == (old self).arrived_at()
   claim every other: NodeId { @running(other) == (old self).running(other) }
 
   spec before = state_of(@frames, @keeper)
   @frames[id].reboot()
-  proof requests.restarting_keeps_record(before, state_of(@frames, @keeper), @in_flight, id)
+  proof {
+    after = state_of(@frames, @keeper)
+    requests.restarting_keeps_record(before, after, @in_flight, id)
+    pursuit.restarting_keeps_trails(before, after, @in_flight, id, @home, @history)
+  }
 }
 
 fn Cluster.deliver(edit self, id: MessageId, now: Tick) -> List<MessageId> {
+  claim drops_nothing(old self, self)
   claim identical(@page(), Page { ..(old self).page(), readers: @page().readers })
   claim every other: NodeId { @running(other) == (old self).running(other) }
   claim @arrived_at() == if @keeper == old @keeper { (old self).arrived_at() } else { now }
@@ -225,12 +283,25 @@ fn Cluster.deliver(edit self, id: MessageId, now: Tick) -> List<MessageId> {
     after = state_of(@frames, @keeper)
     coherence.receiving_keeps_coherence(before, after, @in_flight, message, replies, now)
     requests.receiving_keeps_record(before, after, @in_flight, message, replies)
+    pursuit.receiving_keeps_trails(before, after, @in_flight, message, replies, @home, @history)
   }
 
-  @post(replies)
+  @history = proof_only(@history.after_receipt(before, replies))
+
+  spec in_flight = @in_flight
+  sent = @post(replies)
+  proof pursuit.posting_keeps_alive(
+    before,
+    state_of(@frames, @keeper),
+    in_flight,
+    @in_flight,
+    replies,
+  )
+  sent
 }
 
 fn Cluster.act(edit self, id: NodeId, now: Tick) -> Step {
+  claim drops_nothing(old self, self)
   claim @keeper == old @keeper and @arrived_at() == (old self).arrived_at()
   claim runs_once((old self).running(id), @running(id), result.completion)
   claim keeps_trying((old @frames)[id], @frames[id], now, @messages(result.sent))
@@ -255,12 +326,25 @@ fn Cluster.act(edit self, id: NodeId, now: Tick) -> Step {
   output = @frames[id].act(now, @timing)
   proof {
     after = state_of(@frames, @keeper)
+    coherence.copies_are_current(before, id)
     coherence.acting_keeps_coherence(before, after, @in_flight, id, output)
     requests.acting_keeps_record(before, after, @in_flight, id, output)
     if is_write(output.completion) { coherence.has_no_copies(before, after, id) }
+    pursuit.acting_keeps_trails(before, after, @in_flight, id, output, @home, @history)
   }
 
-  Step { node: id, sent: @post(output.messages), completion: output.completion }
+  @history = proof_only(@history.after_action(before, state_of(@frames, @keeper), id))
+
+  spec in_flight = @in_flight
+  sent = @post(output.messages)
+  proof pursuit.posting_keeps_alive(
+    before,
+    state_of(@frames, @keeper),
+    in_flight,
+    @in_flight,
+    output.messages,
+  )
+  Step { node: id, sent, completion: output.completion }
 }
 
 fn Cluster.post(edit self, messages: [Message]) -> List<MessageId> {
@@ -270,11 +354,17 @@ fn Cluster.post(edit self, messages: [Message]) -> List<MessageId> {
     message_is_genuine(message, state_of(@frames, @keeper))
   }
 
+  proved require every message in messages {
+    is_on_course(message, state_of(@frames, @keeper), @history)
+  }
+
+  claim pursuit.adds(old @in_flight, @in_flight, messages)
   claim identical(self, Cluster { ..old self, in_flight: @in_flight, next_id: @next_id })
   claim identical(@messages(result), messages)
 
   var ids = List<MessageId>()
   for at, message in messages {
+    invariant pursuit.adds(old @in_flight, @in_flight, messages[..at])
     invariant ids.size == at
       and every i, id in ids { id < @next_id and identical(@in_flight.get(id), messages[i]) }
 

@@ -113,6 +113,18 @@ pub spec fn is_receipt(before: State, after: State, id: NodeId) -> Bool {
     and (after.keeper == before.keeper or after.has_page(id))
 }
 
+// Only the grant of the current page is ever accepted.
+pub spec fn is_arrival(before: State, after: State, message: Message) -> Bool {
+  if before.frames.get(message.to) is some(frame) and is_new_grant(message, frame) {
+    message.body is :grant(page)
+      and identical(page, before.page)
+      and before.keeper != message.to
+      and after.has_page(message.to)
+  } else {
+    after.keeper == before.keeper
+  }
+}
+
 // The page only changes when its owner acts.
 pub spec fn is_action(before: State, after: State, id: NodeId) -> Bool {
   differ_at(before, after, id)
@@ -206,7 +218,9 @@ pub proof fn receiving_keeps_coherence(
   require after.keeper
     == if after.frames[message.to].is_owner() { message.to } else { before.keeper }
   require identical(after.page, kept_page(after.frames, after.keeper))
-  claim after.is_coherent() and is_receipt(before, after, message.to)
+  claim after.is_coherent()
+    and is_receipt(before, after, message.to)
+    and is_arrival(before, after, message)
   claim after.frames[after.keeper].saved.arrived_at
     == if after.keeper == before.keeper {
       before.frames[before.keeper].saved.arrived_at
@@ -273,4 +287,10 @@ pub proof fn has_no_copies(before: State, after: State, id: NodeId) {
   claim every other, frame in after.frames {
     frame.volatile.read_copy is none and (other == id or frame.readable() is none)
   }
+}
+
+// Whatever a node can read is what the page now holds.
+pub proof fn copies_are_current(state: State, id: NodeId) {
+  require state.is_coherent(), state.frames.has(id)
+  claim if state.frames[id].readable() is some(cells) { identical(cells, state.page.cells) }
 }

@@ -156,6 +156,7 @@ pub fn Frame.receive(edit self, message: Message, now: Tick) -> List<Message> {
   claim has_received(old self, self, message, now)
   claim has_learned(old self, self, message)
   claim has_responded(self, message, result)
+  claim has_routed(old self, self, message, result)
   claim has_listened(old self, self, message, result)
   claim if frame_has_no_circle(old self) and message_has_no_circle(message) and message.to == @id {
     frame_has_no_circle(self) and every reply in result { message_has_no_circle(reply) }
@@ -274,6 +275,7 @@ pub fn Frame.act(edit self, now: Tick, timing: Timing) -> Output {
 
   claim has_kept_faith(old self, self, result)
   claim has_acted(old self, self, result)
+  claim has_asked(old self, self, result.messages)
   claim keeps_trying(old self, self, now, result.messages)
 
   // Only the owner changes the page.
@@ -390,6 +392,8 @@ fn Frame.write(edit self, address: Int, value: Int) -> Bool {
 fn Frame.answer_inbox(edit self) -> List<Message> {
   require @is_owner()
   claim only_answered(old self, self)
+  claim @saved.page is some(page)
+    and every request in old @saved.inbox { request.from == @id or page.has_dealt_with(request) }
   claim every message in result { @means(message) and message.body is not :request(_) }
   claim old @saved.page is some(before)
     and @saved.page is some(after)

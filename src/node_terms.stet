@@ -372,3 +372,91 @@ pub spec fn has_responded(after: Frame, message: Message, replies: [Message]) ->
     :request(_) | :queued(_) | :hint => true
   }
 }
+
+pub spec fn Frame.last_routed(self, asker: NodeId) -> Int { @saved.routed.get(asker) else 0 }
+
+pub spec fn Frame.has_in_inbox(self, request: Request) -> Bool {
+  any waiting in @saved.inbox { is_same_request(waiting, request) }
+}
+
+// Where a request goes, and what becomes of those that already wait at the node.
+pub spec fn has_routed(before: Frame, after: Frame, message: Message, replies: [Message]) -> Bool {
+  opaque
+  if message.body is :request(request) and request.attempt > before.last_routed(request.from) {
+    return takes_in(before, after, request, message.guess.epoch, replies)
+  }
+
+  identical(after.saved.routed, before.saved.routed)
+    and (every reply in replies { reply.body is not :request(_) })
+    and if is_new_grant(message, before) and message.body is :grant(page) {
+      before.saved.inbox.is_prefix_of(after.saved.inbox)
+        and after.saved.missed.is_empty()
+        and every _, request in before.saved.missed {
+          page.has_dealt_with(request) or after.saved.inbox.has(request)
+        }
+    } else {
+      after.saved.inbox == before.saved.inbox and identical(after.saved.missed, before.saved.missed)
+    }
+}
+
+// A request that's new to a node waits there. It goes on too if the page has left, unless that
+// would take it back.
+spec fn takes_in(
+  before: Frame,
+  after: Frame,
+  request: Request,
+  epoch: Int,
+  replies: [Message],
+) -> Bool {
+  next = after.saved.guess
+  after.last_routed(request.from) == request.attempt
+    and (every other: NodeId {
+      other == request.from
+        or (after.last_routed(other) == before.last_routed(other)
+          and after.saved.missed.get(other) == before.saved.missed.get(other))
+    })
+    and if before.is_owner() or next.epoch <= epoch {
+      before.saved.inbox.is_prefix_of(after.saved.inbox)
+        and after.has_in_inbox(request)
+        and identical(after.saved.missed, before.saved.missed)
+        and replies.is_empty()
+    } else {
+      after.saved.inbox == before.saved.inbox
+        and after.saved.missed.get(request.from) is some(passed)
+        and is_same_request(passed, request)
+        and passed.chase == request.chase + [before.id]
+        and if next.node == request.from or passed.chase.has(next.node) {
+          replies.is_empty()
+        } else {
+          replies.size == 1
+            and replies[0].to == next.node
+            and replies[0].body is :request(sent)
+            and sent == passed
+        }
+    }
+}
+
+// A new request sets out along its node's guess. Those in the inbox stay until the owner deals with
+// them all, as it does before the page leaves.
+pub spec fn has_asked(before: Frame, after: Frame, sent: [Message]) -> Bool {
+  opaque
+  identical(after.saved.routed, before.saved.routed)
+    and (every message in sent {
+      if message.body is :request(request) {
+        request.attempt > before.saved.attempt
+          and request.chase.is_empty()
+          and message.guess == after.saved.guess
+          and message.to == message.guess.node
+      }
+    })
+    and ((after.saved.inbox == before.saved.inbox
+        and after.saved.guess == before.saved.guess
+        and after.is_owner() == before.is_owner())
+      or (before.is_owner()
+        and after.saved.inbox.is_empty()
+        and after.running() is none
+        and after.saved.page is some(page)
+        and every request in before.saved.inbox {
+          request.from == before.id or page.has_dealt_with(request)
+        }))
+}

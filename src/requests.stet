@@ -70,7 +70,7 @@ pub spec fn record_is_right(state: State) -> Bool {
     and every _, frame in state.frames { holds_genuine(frame, state) }
 }
 
-spec fn stays_genuine(before: State, after: State) -> Bool {
+pub spec fn stays_genuine(before: State, after: State) -> Bool {
   (every id: NodeId {
     before.page.last_admitted(id) <= after.page.last_admitted(id)
   })
@@ -95,7 +95,7 @@ pub proof fn restarting_keeps_record(
 ) {
   require record_is_right(before), is_restart(before, after, id)
   require every _, message in in_flight { message_is_genuine(message, before) }
-  claim record_is_right(after)
+  claim record_is_right(after) and stays_genuine(before, after)
   claim every _, message in in_flight { message_is_genuine(message, after) }
 
   prove every other: NodeId { other == id or asker(after, other) == asker(before, other) }
@@ -122,7 +122,7 @@ pub proof fn receiving_keeps_record(
   require every _, other in in_flight { message_is_genuine(other, before) }
   require is_receipt(before, after, message.to)
   require has_listened(before.frames[message.to], after.frames[message.to], message, replies)
-  claim record_is_right(after)
+  claim record_is_right(after) and stays_genuine(before, after)
   claim every _, other in in_flight { message_is_genuine(other, after) }
   claim every reply in replies { message_is_genuine(reply, after) }
 
@@ -149,7 +149,7 @@ pub proof fn acting_keeps_record(
   require record_is_right(before)
   require every _, message in in_flight { message_is_genuine(message, before) }
   require is_action(before, after, id), has_acted(before.frames[id], after.frames[id], output)
-  claim record_is_right(after)
+  claim record_is_right(after) and stays_genuine(before, after)
   claim every _, message in in_flight { message_is_genuine(message, after) }
   claim every message in output.messages { message_is_genuine(message, after) }
 
