@@ -276,6 +276,7 @@ pub fn Frame.act(edit self, now: Tick, timing: Timing) -> Output {
   claim has_kept_faith(old self, self, result)
   claim has_acted(old self, self, result)
   claim has_asked(old self, self, result.messages)
+  claim has_shortened(old self, self, result.messages)
   claim keeps_trying(old self, self, now, result.messages)
 
   // Only the owner changes the page.
@@ -399,6 +400,12 @@ fn Frame.answer_inbox(edit self) -> List<Message> {
     and @saved.page is some(after)
     and records(before, after, old @saved.inbox, result)
   claim every request in old @saved.inbox { @has_answered(request, result) }
+  claim every request in old @saved.inbox {
+    request.access is :write
+      or request.from == @id
+      or shortens(request.chase, @saved.guess, @id, request.from, result)
+  }
+
   claim every message in result {
     @can_vouch_for(message, @saved.guess) and message.body is not :grant(_)
   }
@@ -468,6 +475,7 @@ fn Frame.hand_over(edit self, now: Tick, timing: Timing) -> List<Message> {
 // Tells the nodes that passed a request on where its chase ended.
 fn Frame.shorten_chain(self, request: Request) -> List<Message> {
   claim every message in result { message.body is :hint and message.guess == @saved.guess }
+  claim shortens(request.chase, @saved.guess, @id, request.from, result)
 
   request.chase.filter(id => id != @id and id != request.from).map(id => @message(id, :hint))
 }

@@ -460,3 +460,33 @@ pub spec fn has_asked(before: Frame, after: Frame, sent: [Message]) -> Bool {
           request.from == before.id or page.has_dealt_with(request)
         }))
 }
+
+// Each node that passed a request on is sent a guess that names the page's owner.
+pub spec fn shortens(
+  chase: [NodeId],
+  guess: Guess,
+  sender: NodeId,
+  asker: NodeId,
+  sent: [Message],
+) -> Bool {
+  every id in chase {
+    id == sender
+      or id == asker
+      or any message in sent { message.to == id and message.guess == guess }
+  }
+}
+
+// The owner shortens the chase of each read that it answers, and of the writer that gets the page.
+pub spec fn has_shortened(before: Frame, after: Frame, sent: [Message]) -> Bool {
+  opaque
+  if before.is_owner() and after.running() is none {
+    (every request in before.saved.inbox {
+      request.access is :write
+        or request.from == before.id
+        or shortens(request.chase, before.saved.guess, before.id, request.from, sent)
+    })
+      and if after.saved.page is some(page) and page.owner != before.id {
+        shortens(page.chase, after.saved.guess, before.id, page.owner, sent)
+      }
+  }
+}
