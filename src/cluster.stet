@@ -98,6 +98,10 @@ pub spec fn Cluster.messages(self, ids: [MessageId]) -> [Message] {
   ids.filter_map(id => @in_flight.get(id))
 }
 
+pub spec fn Cluster.lists_new(self, earlier: Map<MessageId, Message>, ids: [MessageId]) -> Bool {
+  every id, _ in @in_flight { earlier.has(id) or ids.has(id) }
+}
+
 // The request is in a message to a node that will take it in, or waits where the page is or is
 // going, or has been dealt with. Or else its node is done with it.
 pub spec fn Cluster.is_pursuing(self, request: Request) -> Bool {
@@ -159,6 +163,9 @@ pub fn Cluster.step(edit self, input: Input, now: Tick) -> Step {
   claim if input is :wake(id) and (old self).frames.get(id) is some(frame) {
     @frames.get(id) is some(woken) and keeps_trying(frame, woken, now, @messages(result.sent))
   }
+
+  // The caller hears of every message that was sent, so that it can deliver it.
+  claim @lists_new(old @in_flight, result.sent)
 
   // No step drops a request. Only the network can, by `forget`.
   claim drops_nothing(old self, self)
@@ -238,7 +245,7 @@ fn Cluster.join(edit self, id: NodeId) {
 }
 
 fn Cluster.begin(edit self, id: NodeId, operation: Operation) {
-  claim drops_nothing(old self, self)
+  claim drops_nothing(old self, self) and identical(@in_flight, old @in_flight)
   claim identical(@page(), (old self).page())
   claim @keeper == old @keeper and @arrived_at() == (old self).arrived_at()
   claim (old self).running(id) is none and @running(id) == operation
@@ -254,7 +261,7 @@ fn Cluster.begin(edit self, id: NodeId, operation: Operation) {
 }
 
 fn Cluster.reboot(edit self, id: NodeId) {
-  claim drops_nothing(old self, self)
+  claim drops_nothing(old self, self) and identical(@in_flight, old @in_flight)
   claim identical(@page(), (old self).page())
   claim @keeper == old @keeper and @arrived_at() == (old self).arrived_at()
   claim every other: NodeId { @running(other) == (old self).running(other) }
@@ -270,6 +277,7 @@ fn Cluster.reboot(edit self, id: NodeId) {
 
 fn Cluster.deliver(edit self, id: MessageId, now: Tick) -> List<MessageId> {
   claim drops_nothing(old self, self)
+  claim @lists_new(old @in_flight, result)
   claim identical(@page(), Page { ..(old self).page(), readers: @page().readers })
   claim every other: NodeId { @running(other) == (old self).running(other) }
   claim @arrived_at() == if @keeper == old @keeper { (old self).arrived_at() } else { now }
@@ -302,6 +310,7 @@ fn Cluster.deliver(edit self, id: MessageId, now: Tick) -> List<MessageId> {
 
 fn Cluster.act(edit self, id: NodeId, now: Tick) -> Step {
   claim drops_nothing(old self, self)
+  claim @lists_new(old @in_flight, result.sent)
   claim @keeper == old @keeper and @arrived_at() == (old self).arrived_at()
   claim runs_once((old self).running(id), @running(id), result.completion)
   claim keeps_trying((old @frames)[id], @frames[id], now, @messages(result.sent))
@@ -361,6 +370,7 @@ fn Cluster.post(edit self, messages: [Message]) -> List<MessageId> {
   claim pursuit.adds(old @in_flight, @in_flight, messages)
   claim identical(self, Cluster { ..old self, in_flight: @in_flight, next_id: @next_id })
   claim identical(@messages(result), messages)
+  claim @lists_new(old @in_flight, result)
 
   var ids = List<MessageId>()
   for at, message in messages {
@@ -379,6 +389,9 @@ fn Cluster.post(edit self, messages: [Message]) -> List<MessageId> {
 // Takes a message off the network. Delivering it doesn't.
 pub fn Cluster.forget(edit self, id: MessageId) {
   claim identical(self, Cluster { ..old self, in_flight: @in_flight })
+  claim every other: MessageId {
+    other == id or identical(@in_flight.get(other), (old @in_flight).get(other))
+  }
 
   _ = @in_flight.swap_remove(id)
 }
