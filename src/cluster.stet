@@ -10,6 +10,8 @@ import ./node {
 import ./pursuit { History, is_alive, is_on_course, trails_are_right }
 import ./requests { message_is_genuine, record_is_right }
 
+part cluster_terms
+
 pub type MessageId = Int
 
 pub type Input = begin(NodeId, Operation) | deliver(MessageId) | wake(NodeId) | reboot(NodeId)
@@ -51,32 +53,6 @@ pub type Cluster {
     is_on_course(message, state_of(@frames, @keeper), @history)
   }
 
-pub spec fn Cluster.value_at(self, address: Int) -> Int {
-  kept_page(@frames, @keeper).cells.get(address) else 0
-}
-
-pub spec fn Cluster.arrived_at(self) -> Tick {
-  if @frames.get(@keeper) is some(frame) { frame.saved.arrived_at } else { 0 }
-}
-
-// The operation that a node has begun on this page, and not yet completed.
-pub spec fn Cluster.running(self, id: NodeId) -> Operation? { @frames.get(id)?.running() }
-
-pub spec fn Cluster.is_only_reader(self, id: NodeId) -> Bool {
-  opaque
-  every other, frame in @frames { other == id or frame.readable() is none }
-}
-
-// The node has nothing of its own to finish, and keeps a writer waiting beyond the limit.
-pub spec fn Cluster.overstays(self, id: NodeId, now: Tick) -> Bool {
-  opaque
-  @frames.get(id) is some(frame)
-    and frame.is_owner()
-    and frame.saved.pending is none
-    and not kept_page(@frames, @keeper).queue.is_empty()
-    and now >= frame.saved.arrived_at + @timing.hold_limit
-}
-
 pub proof fn has_one_owner(cluster: Cluster) {
   claim every id, frame in cluster.frames {
     if frame.is_owner() { id == cluster.keeper }
@@ -92,39 +68,6 @@ pub proof fn never_goes_quiet(cluster: Cluster, id: NodeId) {
 
   state = state_of(cluster.frames, cluster.keeper)
   prove requests.is_recorded(id, state) and requests.is_recorded(cluster.keeper, state)
-}
-
-pub spec fn Cluster.messages(self, ids: [MessageId]) -> [Message] {
-  ids.filter_map(id => @in_flight.get(id))
-}
-
-pub spec fn Cluster.lists_new(self, earlier: Map<MessageId, Message>, ids: [MessageId]) -> Bool {
-  every id, _ in @in_flight { earlier.has(id) or ids.has(id) }
-}
-
-// The request is in a message to a node that will take it in, or waits where the page is or is
-// going, or has been dealt with. Or else its node is done with it.
-pub spec fn Cluster.is_pursuing(self, request: Request) -> Bool {
-  is_alive(request, state_of(@frames, @keeper), @in_flight)
-}
-
-// Each request that was being pursued still is, and so is each one that has been sent since.
-pub spec fn drops_nothing(before: Cluster, after: Cluster) -> Bool {
-  opaque
-  (every request: Request {
-    if before.is_pursuing(request) { after.is_pursuing(request) }
-  })
-    and (every id, message in before.in_flight { identical(after.in_flight.get(id), message) })
-    and every id, message in after.in_flight {
-      if not before.in_flight.has(id) and message.body is :request(request) {
-        after.is_pursuing(request)
-      }
-    }
-}
-
-proof fn drops_nothing_between(first: Cluster, second: Cluster, third: Cluster) {
-  require drops_nothing(first, second), drops_nothing(second, third)
-  claim drops_nothing(first, third)
 }
 
 pub fn Cluster.new(home: NodeId, timing: Timing) -> Cluster {
@@ -160,6 +103,7 @@ pub fn Cluster.step(edit self, input: Input, now: Tick) -> Step {
 
   claim every id: NodeId { id == result.node or @running(id) == (old self).running(id) }
 
+  // A timer that's due sends again, and what it sends is on the network.
   claim if input is :wake(id) and (old self).frames.get(id) is some(frame) {
     @frames.get(id) is some(woken) and keeps_trying(frame, woken, now, @messages(result.sent))
   }
@@ -287,24 +231,17 @@ fn Cluster.deliver(edit self, id: MessageId, now: Tick) -> List<MessageId> {
   edit frame = @frames[message.to]
   replies = frame.receive(message, now)
   if frame.is_owner() { @keeper = message.to }
+  spec after = state_of(@frames, @keeper)
   proof {
-    after = state_of(@frames, @keeper)
     coherence.receiving_keeps_coherence(before, after, @in_flight, message, replies, now)
     requests.receiving_keeps_record(before, after, @in_flight, message, replies)
     pursuit.receiving_keeps_trails(before, after, @in_flight, message, replies, @home, @history)
   }
 
   @history = proof_only(@history.after_receipt(before, replies))
-
   spec in_flight = @in_flight
   sent = @post(replies)
-  proof pursuit.posting_keeps_alive(
-    before,
-    state_of(@frames, @keeper),
-    in_flight,
-    @in_flight,
-    replies,
-  )
+  proof pursuit.posting_keeps_alive(before, after, in_flight, @in_flight, replies)
   sent
 }
 
@@ -333,8 +270,8 @@ fn Cluster.act(edit self, id: NodeId, now: Tick) -> Step {
 
   spec before = state_of(@frames, @keeper)
   output = @frames[id].act(now, @timing)
+  spec after = state_of(@frames, @keeper)
   proof {
-    after = state_of(@frames, @keeper)
     coherence.copies_are_current(before, id)
     coherence.acting_keeps_coherence(before, after, @in_flight, id, output)
     requests.acting_keeps_record(before, after, @in_flight, id, output)
@@ -342,17 +279,10 @@ fn Cluster.act(edit self, id: NodeId, now: Tick) -> Step {
     pursuit.acting_keeps_trails(before, after, @in_flight, id, output, @home, @history)
   }
 
-  @history = proof_only(@history.after_action(before, state_of(@frames, @keeper), id))
-
+  @history = proof_only(@history.after_action(before, after, id))
   spec in_flight = @in_flight
   sent = @post(output.messages)
-  proof pursuit.posting_keeps_alive(
-    before,
-    state_of(@frames, @keeper),
-    in_flight,
-    @in_flight,
-    output.messages,
-  )
+  proof pursuit.posting_keeps_alive(before, after, in_flight, @in_flight, output.messages)
   Step { node: id, sent, completion: output.completion }
 }
 

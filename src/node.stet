@@ -5,7 +5,7 @@
 import ./circles { frame_has_no_circle, has_no_circle, message_has_no_circle }
 import ./messages { Access, Body, Cells, Guess, Message, NodeId, Page, ReadCopy, Request, Tick }
 
-part node_terms
+part node_steps, node_terms
 
 pub type Operation = read(address: Int) | write(address: Int, value: Int)
 
@@ -153,9 +153,11 @@ pub fn Frame.receive(edit self, message: Message, now: Tick) -> List<Message> {
         and (page.has_dealt_with(request) or @saved.inbox.has(request)))
   }
 
+  claim has_responded(self, message, result)
+
+  // The proofs about the whole cluster rest on these.
   claim has_received(old self, self, message, now)
   claim has_learned(old self, self, message)
-  claim has_responded(self, message, result)
   claim has_routed(old self, self, message, result)
   claim has_listened(old self, self, message, result)
   claim if frame_has_no_circle(old self) and message_has_no_circle(message) and message.to == @id {
@@ -273,11 +275,13 @@ pub fn Frame.act(edit self, now: Tick, timing: Timing) -> Output {
   claim @saved.inbox == old @saved.inbox
     or every request in old @saved.inbox { @has_answered(request, result.messages) }
 
+  claim has_shortened(old self, self, result.messages)
+  claim keeps_trying(old self, self, now, result.messages)
+
+  // The proofs about the whole cluster rest on these.
   claim has_kept_faith(old self, self, result)
   claim has_acted(old self, self, result)
   claim has_asked(old self, self, result.messages)
-  claim has_shortened(old self, self, result.messages)
-  claim keeps_trying(old self, self, now, result.messages)
 
   // Only the owner changes the page.
   claim if not (old self).is_owner() {

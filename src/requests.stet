@@ -7,6 +7,8 @@ import ./coherence { State, is_action, is_receipt, is_restart }
 import ./messages { Access, Message, NodeId, Request }
 import ./node { Frame, Output, has_acted, has_listened }
 
+part proofs/requests
+
 // What a node knows of its own latest operation. `access` is none once that has completed.
 pub spec data Asker { ticket: Int, attempt: Int, access: Access?, will_ask: Bool }
 
@@ -68,112 +70,4 @@ pub spec fn record_is_right(state: State) -> Bool {
   opaque
   (every id: NodeId { is_recorded(id, state) })
     and every _, frame in state.frames { holds_genuine(frame, state) }
-}
-
-pub spec fn stays_genuine(before: State, after: State) -> Bool {
-  (every id: NodeId {
-    before.page.last_admitted(id) <= after.page.last_admitted(id)
-  })
-    and every request: Request {
-      if is_genuine(request, before) { is_genuine(request, after) }
-    }
-}
-
-proof fn all_stay_genuine(before: State, after: State, in_flight: Map<Int, Message>) {
-  require stays_genuine(before, after)
-  require every _, message in in_flight { message_is_genuine(message, before) }
-  require every _, frame in after.frames { holds_genuine(frame, before) }
-  claim every _, message in in_flight { message_is_genuine(message, after) }
-  claim every _, frame in after.frames { holds_genuine(frame, after) }
-}
-
-pub proof fn restarting_keeps_record(
-  before: State,
-  after: State,
-  in_flight: Map<Int, Message>,
-  id: NodeId,
-) {
-  require record_is_right(before), is_restart(before, after, id)
-  require every _, message in in_flight { message_is_genuine(message, before) }
-  claim record_is_right(after) and stays_genuine(before, after)
-  claim every _, message in in_flight { message_is_genuine(message, after) }
-
-  prove every other: NodeId { other == id or asker(after, other) == asker(before, other) }
-  prove is_recorded(id, before)
-  prove stays_genuine(before, after)
-  prove every other: NodeId { is_recorded(other, after) } by {
-    prove is_recorded(other, before)
-    cases other == id
-  }
-
-  prove holds_genuine(after.frames[id], before)
-
-  all_stay_genuine(before, after, in_flight)
-}
-
-pub proof fn receiving_keeps_record(
-  before: State,
-  after: State,
-  in_flight: Map<Int, Message>,
-  message: Message,
-  replies: [Message],
-) {
-  require record_is_right(before), message_is_genuine(message, before)
-  require every _, other in in_flight { message_is_genuine(other, before) }
-  require is_receipt(before, after, message.to)
-  require has_listened(before.frames[message.to], after.frames[message.to], message, replies)
-  claim record_is_right(after) and stays_genuine(before, after)
-  claim every _, other in in_flight { message_is_genuine(other, after) }
-  claim every reply in replies { message_is_genuine(reply, after) }
-
-  id = message.to
-  prove every other: NodeId { other == id or asker(after, other) == asker(before, other) }
-  prove stays_genuine(before, after)
-  prove every other: NodeId { is_recorded(other, after) } by {
-    prove is_recorded(other, before)
-    cases other == id
-  }
-
-  prove holds_genuine(before.frames[id], before)
-  prove holds_genuine(after.frames[id], before)
-  all_stay_genuine(before, after, in_flight)
-}
-
-pub proof fn acting_keeps_record(
-  before: State,
-  after: State,
-  in_flight: Map<Int, Message>,
-  id: NodeId,
-  output: Output,
-) {
-  require record_is_right(before)
-  require every _, message in in_flight { message_is_genuine(message, before) }
-  require is_action(before, after, id), has_acted(before.frames[id], after.frames[id], output)
-  claim record_is_right(after) and stays_genuine(before, after)
-  claim every _, message in in_flight { message_is_genuine(message, after) }
-  claim every message in output.messages { message_is_genuine(message, after) }
-
-  prove every other: NodeId { other == id or asker(after, other) == asker(before, other) }
-  prove holds_genuine(before.frames[id], before)
-  prove is_recorded(id, before)
-  prove is_recorded(id, after)
-  prove every other: NodeId { is_recorded(other, after) } by {
-    prove is_recorded(other, before)
-    cases other == id, before.has_page(id)
-  }
-
-  prove every other: NodeId {
-    before.page.last_admitted(other) <= after.page.last_admitted(other)
-  }
-
-  prove every request: Request {
-    if is_genuine(request, before) { is_genuine(request, after) }
-  } by {
-    prove is_recorded(request.from, before)
-    prove is_recorded(request.from, after)
-  }
-
-  prove holds_genuine(after.frames[id], before)
-
-  all_stay_genuine(before, after, in_flight)
 }

@@ -1,0 +1,61 @@
+// The terms that the claims in cluster.stet use. None of this runs.
+part of cluster
+
+pub spec fn Cluster.value_at(self, address: Int) -> Int {
+  kept_page(@frames, @keeper).cells.get(address) else 0
+}
+
+pub spec fn Cluster.arrived_at(self) -> Tick {
+  if @frames.get(@keeper) is some(frame) { frame.saved.arrived_at } else { 0 }
+}
+
+// The operation that a node has begun on this page, and not yet completed.
+pub spec fn Cluster.running(self, id: NodeId) -> Operation? { @frames.get(id)?.running() }
+
+pub spec fn Cluster.is_only_reader(self, id: NodeId) -> Bool {
+  opaque
+  every other, frame in @frames { other == id or frame.readable() is none }
+}
+
+// The node has nothing of its own to finish, and keeps a writer waiting beyond the limit.
+pub spec fn Cluster.overstays(self, id: NodeId, now: Tick) -> Bool {
+  opaque
+  @frames.get(id) is some(frame)
+    and frame.is_owner()
+    and frame.saved.pending is none
+    and not kept_page(@frames, @keeper).queue.is_empty()
+    and now >= frame.saved.arrived_at + @timing.hold_limit
+}
+
+pub spec fn Cluster.messages(self, ids: [MessageId]) -> [Message] {
+  ids.filter_map(id => @in_flight.get(id))
+}
+
+pub spec fn Cluster.lists_new(self, earlier: Map<MessageId, Message>, ids: [MessageId]) -> Bool {
+  every id, _ in @in_flight { earlier.has(id) or ids.has(id) }
+}
+
+// The request is in a message to a node that will take it in, or waits where the page is or is
+// going, or has been dealt with. Or else its node is done with it.
+pub spec fn Cluster.is_pursuing(self, request: Request) -> Bool {
+  is_alive(request, state_of(@frames, @keeper), @in_flight)
+}
+
+// Each request that was being pursued still is, and so is each one that has been sent since.
+pub spec fn drops_nothing(before: Cluster, after: Cluster) -> Bool {
+  opaque
+  (every request: Request {
+    if before.is_pursuing(request) { after.is_pursuing(request) }
+  })
+    and (every id, message in before.in_flight { identical(after.in_flight.get(id), message) })
+    and every id, message in after.in_flight {
+      if not before.in_flight.has(id) and message.body is :request(request) {
+        after.is_pursuing(request)
+      }
+    }
+}
+
+proof fn drops_nothing_between(first: Cluster, second: Cluster, third: Cluster) {
+  require drops_nothing(first, second), drops_nothing(second, third)
+  claim drops_nothing(first, third)
+}
