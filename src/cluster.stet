@@ -163,6 +163,7 @@ pub fn Cluster.step(edit self, input: Input, now: Tick) -> Step {
   spec told = self
   acted = @act(id, now)
   proof {
+    // No part of the step drops a request, so the whole doesn't.
     if input is not :wake(_) { drops_nothing_between(old self, joined, told) }
     drops_nothing_between(old self, told, self)
   }

@@ -73,20 +73,14 @@ pub proof fn receiving_keeps_coherence(
 
   (id, was, frame) = (message.to, before.frames[message.to], after.frames[message.to])
   prove agrees(was, before.page, before.keeper, before.frames)
-  unfold agrees(was, before.page, before.keeper, before.frames)
-  unfold is_sound(message, before.page, before.keeper, before.frames)
-  unfold has_learned(was, frame, message)
   prove if is_new_grant(message, was) {
     message.body is :grant(page) and identical(page, before.page) and before.keeper != id
   }
 
   prove after.frames.get(after.keeper) is some(kept) and identical(kept.saved.page, after.page)
   prove is_receipt(before, after, id)
-  prove stays_sound(before, after) by { cases is_new_grant(message, was) }
   others_stay_sound(before, after, id, in_flight)
-  prove agrees(frame, after.page, after.keeper, after.frames) by {
-    cases is_new_grant(message, was)
-  }
+  prove agrees(frame, after.page, after.keeper, after.frames)
 }
 
 pub proof fn acting_keeps_coherence(
@@ -107,16 +101,13 @@ pub proof fn acting_keeps_coherence(
   (was, frame) = (before.frames[id], after.frames[id])
   prove agrees(was, before.page, before.keeper, before.frames)
   unfold agrees(was, before.page, before.keeper, before.frames)
-  unfold has_kept_faith(was, frame, output)
-  prove is_action(before, after, id)
+
+  // Nobody has heard of the next move yet, so the new owner won't take its grant for a repeat.
   prove if after.page.owner != id {
     known_epoch(before.frames, after.page.owner) <= before.page.epoch
   }
 
-  prove is_placed(after.page, after.keeper, after.frames)
-  prove stays_sound(before, after)
   others_stay_sound(before, after, id, in_flight)
-  prove agrees(frame, after.page, after.keeper, after.frames)
 }
 
 // A page that has no readers can only be read by its owner, even once that has acted.

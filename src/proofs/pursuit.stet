@@ -98,11 +98,8 @@ proof fn delivery_keeps_settled(
   claim is_settled(request, after)
 
   delivery_sees(before, after, message, replies)
-  unfold is_settled(request, before)
-  unfold is_settled(request, after)
   unfold has_routed(before.frames[message.to], after.frames[message.to], message, replies)
   prove after.page.has_dealt_with(request) == before.page.has_dealt_with(request)
-  prove is_settled(request, after) by { cases message.to == before.page.owner }
 }
 
 proof fn delivery_keeps_places(
@@ -120,11 +117,8 @@ proof fn delivery_keeps_places(
   (id, later) = (message.to, history.after_receipt(before, replies))
   delivery_sees(before, after, message, replies)
   prove identical(later.epochs, history.epochs)
-  prove knows_its_place(id, before, history)
   prove knows_its_place(id, after, later)
-  prove every other: NodeId { knows_its_place(other, after, later) } by {
-    prove knows_its_place(other, before, history)
-  }
+  prove every other: NodeId { knows_its_place(other, after, later) }
 
   prove every at: NodeId {
     every from: NodeId { has_seen_rightly(at, from, after) }
@@ -155,11 +149,7 @@ proof fn delivery_moves_on(
 
   (id, was, frame) = (message.to, before.frames[message.to], after.frames[message.to])
   delivery_sees(before, after, message, replies)
-  if is_settled(request, before) {
-    prove has_seen_rightly(before.page.owner, request.from, before)
-    delivery_keeps_settled(before, after, message, replies, request)
-    return
-  }
+  if is_settled(request, before) { return }
 
   unfold has_routed(was, frame, message, replies)
   prove request.attempt > was.last_routed(request.from)
@@ -171,6 +161,7 @@ proof fn delivery_moves_on(
     return
   }
 
+  // The page has left this node, for one that has had it more lately than any on the trail.
   prove knows_its_place(id, before, history)
   next = was.saved.guess
   prove message.guess.epoch <= history.epoch_of(id) < next.epoch <= history.epoch_of(next.node)
@@ -183,6 +174,7 @@ proof fn delivery_moves_on(
   prove identical(history.after_receipt(before, replies).epochs, history.epochs)
 }
 
+// Another message's request keeps its trail, unless it's a copy of the one that has just arrived.
 proof fn delivery_keeps_course(
   before: State,
   after: State,
@@ -200,7 +192,6 @@ proof fn delivery_keeps_course(
   later = history.after_receipt(before, replies)
   delivery_sees(before, after, message, replies)
   prove identical(later.epochs, history.epochs) and identical(later.tickets, history.tickets)
-  unfold is_on_course(other, before, history)
   if other.body is :request(request)
       and carries(other, request, after)
       and not is_settled(request, after) {
@@ -210,7 +201,6 @@ proof fn delivery_keeps_course(
     }
 
     prove carries(other, request, before) and is_latest(request, before)
-    prove has_trail(request, other.guess.epoch, before, history)
     if message.body is :request(arrived)
         and arrived.from == request.from
         and carries(message, arrived, before) {
@@ -219,10 +209,12 @@ proof fn delivery_keeps_course(
       prove if arrived.attempt == request.attempt { not is_settled(arrived, before) }
       prove arrived.attempt < request.attempt
       prove has_seen_rightly(message.to, request.from, before)
+
+      // An older attempt is a repeat to every node on the trail, so it can't replace this one
+      // there.
       prove not request.chase.has(message.to)
     }
 
-    prove later.targets.get(request.from) == other.to
     prove has_trail(request, other.guess.epoch, after, later)
   }
 }
@@ -244,10 +236,6 @@ proof fn reply_is_on_course(
     is_settled(passed, after) or carries(reply, passed, after)
   }
 
-  later = history.after_receipt(before, replies)
-  delivery_keeps_places(before, after, message, replies, home, history)
-  prove knows_its_place(message.to, after, later)
-  prove later.bears_out(reply.guess)
   if reply.body is :request(passed) {
     prove message.body is :request(request)
       and is_same_request(passed, request)
@@ -296,7 +284,6 @@ pub proof fn receiving_keeps_trails(
   claim drops_none(before, after, in_flight, replies)
 
   later = history.after_receipt(before, replies)
-  prove is_delivery(before, after, message, replies)
   delivery_keeps_places(before, after, message, replies, home, history)
   prove every _, other in in_flight { is_on_course(other, after, later) } by {
     delivery_keeps_course(before, after, message, replies, home, history, other)
@@ -338,25 +325,15 @@ proof fn delivery_keeps_alive(
   claim is_alive(request, after, in_flight)
     or any reply in replies { carries(reply, request, after) }
 
-  delivery_sees(before, after, message, replies)
-  unfold is_alive(request, before, in_flight)
-  unfold is_alive(request, after, in_flight)
   if is_settled(request, before) {
-    prove has_seen_rightly(before.page.owner, request.from, before)
     delivery_keeps_settled(before, after, message, replies, request)
   } else if message.body is :request(arrived)
       and arrived.from == request.from
       and arrived.attempt >= request.attempt
       and carries(message, arrived, before) {
     prove is_latest(request, before) and is_genuine(arrived, before)
-    prove history.tickets.get(request.from) == request.ticket
-    prove is_same_request(arrived, request)
     delivery_moves_on(before, after, message, replies, home, history, arrived)
     prove is_settled(arrived, after) == is_settled(request, after)
-  } else {
-    prove every _, other in in_flight {
-      if carries(other, request, before) { carries(other, request, after) }
-    }
   }
 }
 
@@ -403,21 +380,12 @@ proof fn action_keeps_settled(
     is_settled(request, before)
   claim is_settled(request, after)
 
-  action_leaves_trails(before, after, id, output)
   unfold is_settled(request, before)
   unfold is_settled(request, after)
   unfold has_acted(before.frames[id], after.frames[id], output)
   unfold has_asked(before.frames[id], after.frames[id], output.messages)
   prove if is_latest(request, after) { is_latest(request, before) }
-  prove after.page.last_admitted(request.from) >= before.page.last_admitted(request.from)
   prove after.page.last_served(request.from) >= before.page.last_served(request.from)
-  prove if before.page.has_dealt_with(request) { after.page.has_dealt_with(request) }
-  if is_latest(request, after) and before.has_page(id) and before.frames[id].has_in_inbox(request) {
-    prove after.page.has_dealt_with(request)
-      or (after.page.owner == id and after.frames[id].has_in_inbox(request))
-  }
-
-  prove is_settled(request, after) by { cases before.has_page(id) }
 }
 
 proof fn action_keeps_places(
@@ -446,15 +414,7 @@ proof fn action_keeps_places(
   prove knows_its_place(after.page.owner, before, history) and knows_its_place(id, before, history)
   prove every other: NodeId { later.epoch_of(other) >= history.epoch_of(other) }
   prove knows_its_place(id, after, later)
-  prove every other: NodeId { knows_its_place(other, after, later) } by {
-    prove knows_its_place(other, before, history)
-  }
-
-  prove every at: NodeId {
-    every from: NodeId { has_seen_rightly(at, from, after) }
-  } by {
-    prove has_seen_rightly(at, from, before)
-  }
+  prove every other: NodeId { knows_its_place(other, after, later) }
 }
 
 // The page only goes to a node whose write it has recorded.
@@ -482,28 +442,23 @@ proof fn action_keeps_course(
     is_on_course(message, before, history)
   claim is_on_course(message, after, history.after_action(before, after, id))
 
-  later = history.after_action(before, after, id)
   action_leaves_trails(before, after, id, output)
   action_keeps_places(before, after, id, output, home, history)
-  unfold is_on_course(message, before, history)
   if message.body is :request(request) {
     prove is_genuine(request, before) and request.attempt <= asker(before, request.from).attempt
-    prove if request.attempt == asker(after, request.from).attempt {
-      later.tickets.get(request.from) == history.tickets.get(request.from)
-        and later.targets.get(request.from) == history.targets.get(request.from)
-    }
 
     if carries(message, request, after) and not is_settled(request, after) {
       if is_settled(request, before) { action_keeps_settled(before, after, id, output, request) }
       prove is_latest(request, after) and has_trail(request, message.guess.epoch, before, history)
-      unfold has_trail(request, message.guess.epoch, before, history)
       asker_is_behind(request, after)
+
+      // If the page went to a node on the trail, the request would be waiting for it there.
       prove not request.chase.has(after.page.owner)
-      prove has_trail(request, message.guess.epoch, after, later)
     }
   }
 }
 
+// A new request is new to every node, and has an empty trail.
 proof fn sent_is_on_course(
   before: State,
   after: State,
@@ -524,7 +479,6 @@ proof fn sent_is_on_course(
   action_leaves_trails(before, after, id, output)
   action_keeps_places(before, after, id, output, home, history)
   prove knows_its_place(id, before, history) and knows_its_place(id, after, later)
-  prove later.bears_out(message.guess)
   if message.body is :request(request) {
     prove frame.means(message)
     prove request.from == id
@@ -535,14 +489,9 @@ proof fn sent_is_on_course(
       and request.chase.is_empty()
       and message.guess == frame.saved.guess
       and message.to == message.guess.node
-    prove every at: NodeId { routed_at(after, at, id) < request.attempt } by {
-      prove has_seen_rightly(at, id, before)
-    }
+    prove every at: NodeId { routed_at(after, at, id) < request.attempt }
 
-    if not is_settled(request, after) {
-      asker_is_behind(request, after)
-      prove has_trail(request, message.guess.epoch, after, later)
-    }
+    if not is_settled(request, after) { asker_is_behind(request, after) }
   }
 }
 

@@ -30,14 +30,6 @@ pub proof fn restarting_keeps_record(
   claim every _, message in in_flight { message_is_genuine(message, after) }
 
   prove every other: NodeId { other == id or asker(after, other) == asker(before, other) }
-  prove is_recorded(id, before)
-  prove stays_genuine(before, after)
-  prove every other: NodeId { is_recorded(other, after) } by {
-    prove is_recorded(other, before)
-    cases other == id
-  }
-
-  prove holds_genuine(after.frames[id], before)
 
   all_stay_genuine(before, after, in_flight)
 }
@@ -58,15 +50,10 @@ pub proof fn receiving_keeps_record(
   claim every reply in replies { message_is_genuine(reply, after) }
 
   id = message.to
-  prove every other: NodeId { other == id or asker(after, other) == asker(before, other) }
   prove stays_genuine(before, after)
-  prove every other: NodeId { is_recorded(other, after) } by {
-    prove is_recorded(other, before)
-    cases other == id
-  }
+  prove every other: NodeId { is_recorded(other, after) } by { prove is_recorded(other, before) }
 
   prove holds_genuine(before.frames[id], before)
-  prove holds_genuine(after.frames[id], before)
   all_stay_genuine(before, after, in_flight)
 }
 
@@ -88,10 +75,7 @@ pub proof fn acting_keeps_record(
   prove holds_genuine(before.frames[id], before)
   prove is_recorded(id, before)
   prove is_recorded(id, after)
-  prove every other: NodeId { is_recorded(other, after) } by {
-    prove is_recorded(other, before)
-    cases other == id, before.has_page(id)
-  }
+  prove every other: NodeId { is_recorded(other, after) } by { prove is_recorded(other, before) }
 
   prove every other: NodeId {
     before.page.last_admitted(other) <= after.page.last_admitted(other)
@@ -100,11 +84,8 @@ pub proof fn acting_keeps_record(
   prove every request: Request {
     if is_genuine(request, before) { is_genuine(request, after) }
   } by {
-    prove is_recorded(request.from, before)
     prove is_recorded(request.from, after)
   }
-
-  prove holds_genuine(after.frames[id], before)
 
   all_stay_genuine(before, after, in_flight)
 }
