@@ -54,37 +54,74 @@ and then overwrote no other node's value while it had it.
 - **Reboots.** A node that's down misses its messages, and comes back with only its saved state.
   Senders try again, and keep a page until its new owner has saved it.
 
-The nodes' rules are in src/node.stet. src/coherence.stet says why they're safe, and
-src/circles.stet why no chase goes round in circles.
+The nodes' rules are in src/node.stet. src/coherence.stet says why they're safe, src/circles.stet
+why no chase goes round in circles, src/requests.stet why no waiting request is forgotten, and
+src/pursuit.stet why a request reaches the page. Their lemmas are in src/proofs/.
 
 ## What's proved
 
-For any number of nodes, and any order of delays, repeats, losses and reboots:
+For each page, with any number of nodes, and any order of delays, repeats, losses and reboots:
 
+**Reads and writes**
 - A write happens only when no other node has a readable copy of its page.
 - A read returns the latest completed write, or 0 if there's none.
 - A page never has two owners, and some node always has it saved.
-- A writer in a page's queue keeps its place until it gets the page.
+- What completes is the operation that its node began, and it completes at most once. No message or
+  reboot starts, changes or drops an operation.
+
+**No waiting request is lost**
+- No node drops a request that's still wanted. Once it's sent, it's on its way to a node that will
+  take it in, or it waits where the page is or is going, or the page has dealt with it. That lasts
+  until its operation completes, its node asks again, or the network loses the message.
+- The page's record of what it has dealt with is right. It records a write only as that joins the
+  queue, and a read only as that is sent a copy. It's never ahead of what a node has asked.
+- A writer in a page's queue keeps its place until it gets the page. It has only one place, and
+  nobody has one without an unfinished write.
+- The nodes never go quiet while an operation is unfinished. Its node has a timer running, or else
+  its write has a turn coming, and the node that has the page has a timer running.
+- When a timer is due, the node sends its request, its invalidations or the page again. Every
+  invalidation and grant that arrives is answered. An owner with no operation of its own answers
+  all the requests that wait for it, and an operation completes as soon as its node has what it
+  needs.
+
+**Holds**
 - A page doesn't move before its hold is over. A bouncing page's hold grows, and never passes the
   limit. An owner that has had the page that long hands it to a waiting writer in its next step,
   unless its own write is still waiting for invalidations.
+
+**Chases**
 - No message takes a node's guess back to an earlier move, and a request is only passed on along a
   later guess than the one that it came by.
 - No chase names a node twice, counting the node that asks. A request is never sent to that node, or
   to one that its chase already names.
 - A node that passes a request on adds itself to the chase, and trims nothing. It keeps the request
   until another comes from the same node, or the page arrives. Then it takes the request up, unless
-  the page records it as dealt with. That this record is right is only tested.
+  the page has dealt with it.
+- When the owner answers a read or hands the page to a writer, it sends its guess to each other node
+  on that chase. A node takes any newer guess that it's sent, unless that names the node itself.
 
-These are about the nodes and their messages (src/node.stet and src/cluster.stet).
+### Where the proofs stop
+
+They're about the nodes and their messages (src/node.stet and src/cluster.stet), one step at a time.
+They don't say that the simulator delivers the messages or runs the timers, or that the steps ever
+add up to a finished operation. They cover the steps that return, so they don't rule out a panic, as
+when the clock or a counter overflows.
+
+## What's checked as it runs
+
+- A node begins an operation only when it has none running on that page.
+- No operation completes twice, and none is unfinished at a sync or at the end.
 
 ## What's only tested
 
-- That every request reaches the owner, and every operation completes exactly once. Each run also
-  checks this at every sync and at its end.
+- That every operation does complete in the end.
 - That with no reboots, a write among N nodes takes at most N × (hold limit + 8 × max delay) ticks.
   So does a read, if the least and greatest delays are equal.
-- That a printed chase is a path that the request took, and that chases shorten the chains behind
-  them.
-- Reading scripts, mapping addresses to pages, the simulated network and its timers, finding
-  contested pages, and the printed report.
+- That a printed chase is a path that the request took, and that the next chase is shorter for it.
+- The simulated network: the range of its delays, how many messages it repeats and when, and the
+  options that set them.
+- What a scripted reboot loses, that a node that's down does nothing, and how long a node waits
+  before it sends again.
+- The summary, including which pages are contested, which is compared with a slow model on random
+  runs.
+- Reading scripts, mapping addresses to pages, and the printed lines.
