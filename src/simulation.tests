@@ -266,6 +266,24 @@ fn finishes_of(text: Str, settings: Settings) -> List<Finish> {
     .filter_map(event => if event.1 is :finished(finish) { finish } else { none })
 }
 
+fn asked_by(id: NodeId, lines: Str, settings: Settings) -> List<Finish> {
+  finishes_of("nodes 4 pages 1 page-size 1\n{lines}", settings)
+    .filter(finish => finish.node == id and finish.completion.chase != [])
+}
+
+// Node 3's first read is slow enough to ask twice, and so is answered twice.
+test "a read doesn't show the chase of an earlier read that was answered twice" {
+  reads = asked_by(3, "1 read 0 times 3\n2 write 0 1 times 3\n3 read 0 times 3", steady)
+  expect reads.map(read => read.completion.chase) == [[0, 2], [2], [2]]
+}
+
+test "a read after a reboot doesn't show the chase of an earlier read whose copy is repeated" {
+  moves = "1 write 0 1\nsync\n2 write 0 2\nsync\n3 write 0 3\nsync\n"
+  lines = "{moves}1 read 0 times 2\n1 reboot at 7 for 0"
+  reads = asked_by(1, lines, Settings { ..steady, repeat: 100 }).last_items(2)
+  expect reads.map(read => (read.took, read.completion.chase)) == [(6, [2, 3]), (4, [3])]
+}
+
 fn busy_writers(ids: [NodeId], times: Int) -> Text {
   ids.map(id => "{id} write {id} 1 times {times}\n").join("")
 }
