@@ -43,6 +43,7 @@ fn checked_run(script: Script, settings: Settings) -> List<(Tick, Event)> {
   expect Map.of_pairs(pages.values().flat_map(page => page.cells.map((k, v) => (k, v)))) == memory
   expect finished == scripted_operations(script)
   check_chases(events, script.shape)
+  check_chase_times(events, settings)
   check_copies(events, script.shape)
   if script.phases.all(phase => phase.reboots.is_empty()) {
     check_waits(events, script.shape, settings)
@@ -53,22 +54,39 @@ fn checked_run(script: Script, settings: Settings) -> List<(Tick, Event)> {
 
 fn are_distinct(ids: [NodeId]) -> Bool { Set.of(ids).size == ids.size }
 
-// No request reaches a node twice, whether or not it's answered. Each chase that's reported is a
-// path that a request took over the network, hop by hop.
+// No request reaches a node twice, whether or not it's answered. The chase that an operation
+// reports is a path that one of its own requests took over the network, hop by hop.
 fn check_chases(events: [(Tick, Event)], shape: Shape) {
-  var traveled = Set<(Int, List<NodeId>)>()  // a page, and a path that starts at the node that asks
+  var traveled = Set<(Int, Int, List<NodeId>)>()  // a page, a ticket, and a path from the asker
+  var finished = Map<(Int, NodeId), Int>()        // how many operations, by page and node
   for (_, event) in events {
     if event is :arrived(Arrival { page, message, is_lost: false, .. })
         and message.body is :request(request) {
       so_far = [request.from] + request.chase
       expect so_far.last() == message.from
-      expect request.chase.is_empty() or traveled.has((page, so_far))
+      expect request.chase.is_empty() or traveled.has((page, request.ticket, so_far))
       expect are_distinct(so_far + [message.to])
-      traveled.add((page, so_far + [message.to]))
+      traveled.add((page, request.ticket, so_far + [message.to]))
     }
 
-    if event is :finished(Finish { node: id, completion, .. }) and completion.chase != [] {
-      expect traveled.has((shape.page_of(completion.operation.address()), [id] + completion.chase))
+    if event is :finished(Finish { node: id, completion, .. }) {
+      page = shape.page_of(completion.operation.address())
+      finished.increment((page, id))
+      expect completion.chase == []
+        or traveled.has((page, finished[(page, id)], [id] + completion.chase))
+    }
+  }
+}
+
+// An operation lasts long enough for each hop that it reports, and for the answer. A read that had
+// to wait reports a chase.
+fn check_chase_times(events: [(Tick, Event)], settings: Settings) {
+  for (_, event) in events {
+    :finished(Finish { took, completion, .. }) = event else continue
+    if completion.chase != [] {
+      expect took >= (completion.chase.size + 1) * settings.min_delay
+    } else if completion.operation is :read(_) {
+      expect took == 0
     }
   }
 }
