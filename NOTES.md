@@ -33,6 +33,8 @@ SPEC.md is a short brief, so these were decided here. The owner may want otherwi
 - A hold runs from the page's arrival, and a reboot doesn't restart it. A page can stay beyond the
   limit only because nobody wants it, or its owner is down or is finishing a write.
 - An old owner keeps no read copy.
+- A read can be answered more than once. Its node ignores a copy that comes after it has begun
+  another operation on that page, so a read that has to ask always waits for its own answer.
 - A read asks again whenever an invalidation overtakes its copy, so where delays vary, its wait has
   no fixed bound.
 - An unanswered message is sent again after four `--max-delay`s. The wait then doubles, up to 1,024

@@ -117,7 +117,8 @@ when the clock or a counter overflows.
 - That every operation does complete in the end.
 - That with no reboots, a write among N nodes takes at most N × (hold limit + 8 × max delay) ticks.
   So does a read, if the least and greatest delays are equal.
-- That a printed chase is a path that the request took, and that the next chase is shorter for it.
+- That a printed chase is a path that the operation's own request took, and that the next chase is
+  shorter for it.
 - The simulated network: the range of its delays, how many messages it repeats and when, and the
   options that set them.
 - What a scripted reboot loses, that a node that's down does nothing, and how long a node waits

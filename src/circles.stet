@@ -17,7 +17,7 @@ pub spec fn message_has_no_circle(message: Message) -> Bool {
   match message.body {
     :request(request) => has_no_circle(request.from, request.chase + [message.to])
     :grant(page) => page.owner == message.to and page_has_no_circle(page)
-    :share(_, chase) => has_no_circle(message.to, chase)
+    :share(_, answered) => has_no_circle(message.to, answered.chase)
     :accepted(_) | :queued(_) | :invalidate(_) | :invalidated(_) | :hint => true
   }
 }

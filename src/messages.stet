@@ -63,7 +63,7 @@ pub type Body =
   | grant(Page)           // You own the page now.
   | accepted(epoch: Int)  // I've saved the page, so you can let go of it.
   | queued(ticket: Int)   // Your write is in the page's queue, so you can stop asking.
-  | share(ReadCopy, chase: List<NodeId>)
+  | share(ReadCopy, answered: Request)
   | invalidate(version: Int)
   | invalidated(version: Int)  // I'll never again read a copy of this version.
   | hint                       // This only brings the sender's guess, to shorten a chain.

@@ -173,7 +173,7 @@ pub fn Frame.receive(edit self, message: Message, now: Tick) -> List<Message> {
     }
     :accepted(epoch) => @let_go(epoch)
     :queued(ticket) => if ticket == @saved.ticket and not @is_owner() { @volatile.ask_timer = none }
-    :share(shared, chase) => @accept_copy(shared, chase)
+    :share(shared, answered) => @accept_copy(shared, answered)
     :invalidate(version) => {
       @invalidate(version)
       return [@message(message.from, :invalidated(version))]
@@ -230,12 +230,11 @@ fn Frame.let_go(edit self, epoch: Int) {
   if @saved.page is some(page) and page.owner != @id and page.epoch == epoch { @saved.page = none }
 }
 
-fn Frame.accept_copy(edit self, shared: ReadCopy, chase: [NodeId]) {
-  if shared.version < @saved.oldest_valid { return }
+fn Frame.accept_copy(edit self, shared: ReadCopy, answered: Request) {
+  // A read can be answered more than once, and a spare answer mustn't complete a later read.
+  if answered.ticket != @saved.ticket or shared.version < @saved.oldest_valid { return }
   @volatile.read_copy = shared
-  if edit @saved.pending is some(pending) and pending.operation is :read(_) {
-    pending.chase = chase
-  }
+  if edit @saved.pending is some(pending) { pending.chase = answered.chase }
 }
 
 fn Frame.invalidate(edit self, version: Int) {
@@ -444,7 +443,7 @@ fn Frame.share(edit self, request: Request) -> List<Message> {
   }
 
   shared = ReadCopy { version: page.version, cells: page.cells }
-  [@message(request.from, :share(shared, request.chase))] + @shorten_chain(request)
+  [@message(request.from, :share(shared, request))] + @shorten_chain(request)
 }
 
 fn Frame.enqueue(edit self, request: Request) -> List<Message> {

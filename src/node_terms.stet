@@ -60,10 +60,16 @@ pub spec fn Frame.is_overdue(self, now: Tick) -> Bool {
       or (not page.queue.is_empty() and now >= @saved.arrived_at + page.hold))
 }
 
+spec fn is_sent_copy(request: Request, sent: [Message]) -> Bool {
+  any message in sent {
+    message.to == request.from and message.body is :share(_, answered) and answered == request
+  }
+}
+
 // A reader has been sent a copy. A writer has been let into the queue, now or earlier.
 pub spec fn Frame.has_answered(self, request: Request, sent: [Message]) -> Bool {
   request.from == @id or match request.access {
-    :read => any message in sent { message.to == request.from and message.body is :share(_, _) }
+    :read => is_sent_copy(request, sent)
     :write => @saved.page is some(page)
       and page.admitted.get(request.from) is some(ticket)
       and ticket >= request.ticket
@@ -129,7 +135,7 @@ spec fn is_write_by(request: Request, id: NodeId) -> Bool {
   request.from == id and request.access is :write
 }
 
-// A read is recorded only when its node is sent a copy.
+// A read is recorded only when its node is sent a copy in answer to it.
 pub spec fn records_read(
   before: Page,
   after: Page,
@@ -140,11 +146,12 @@ pub spec fn records_read(
   opaque
   (was, attempt) = (before.last_served(id), after.last_served(id))
   attempt == was
-    or (attempt > was
-      and (any request in requests {
-        request.from == id and request.access is :read and request.attempt == attempt
-      })
-      and any message in sent { message.to == id and message.body is :share(_, _) })
+    or (attempt > was and any request in requests {
+      request.from == id
+        and request.access is :read
+        and request.attempt == attempt
+        and is_sent_copy(request, sent)
+    })
 }
 
 // How an owner's step may change the page's record, given the requests that it had to answer.
@@ -235,8 +242,9 @@ pub spec fn has_responded(after: Frame, message: Message, replies: [Message]) ->
     :accepted(epoch) => if after.saved.page is some(page) and page.epoch == epoch {
       page.owner == after.id
     }
-    :share(shared, _) =>
-      shared.version < after.saved.oldest_valid or after.volatile.read_copy is not none
+    :share(shared, answered) => answered.ticket != after.saved.ticket
+      or shared.version < after.saved.oldest_valid
+      or after.volatile.read_copy is not none
     :request(_) | :queued(_) | :hint => true
   }
 }
