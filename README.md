@@ -97,6 +97,8 @@ For each page, with any number of nodes, and any order of delays, repeats, losse
 - A node that passes a request on adds itself to the chase, and trims nothing. It keeps the request
   until another comes from the same node, or the page arrives. Then it takes the request up, unless
   the page has dealt with it.
+- A chase stays whole while its request waits for the owner, or in the queue. An operation reports
+  the chase that came with the page, or with a copy that answers that same operation.
 - When the owner answers a read or hands the page to a writer, it sends its guess to each other node
   on that chase. A node takes any newer guess that it's sent, unless that names the node itself.
 

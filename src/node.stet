@@ -113,6 +113,7 @@ fn Frame.message(self, to: NodeId, take body: Body) -> Message {
 // A node runs one operation at a time.
 pub fn Frame.begin(edit self, operation: Operation) {
   require @saved.pending is none
+  claim @saved.pending == Pending { operation, chase: [] }
 
   @saved.pending = Pending { operation }
   @saved.ticket += 1
@@ -153,7 +154,17 @@ pub fn Frame.receive(edit self, message: Message, now: Tick) -> List<Message> {
         and (page.has_dealt_with(request) or @saved.inbox.has(request)))
   }
 
+  // A chase that ends here gains this node and loses none.
+  claim every waiting in @saved.inbox {
+    (old @saved.inbox).has(waiting)
+      or (any _, missed in old @saved.missed { missed == waiting })
+      or (message.body is :request(request)
+        and is_same_request(waiting, request)
+        and waiting.chase == request.chase + [@id])
+  }
+
   claim has_responded(self, message, result)
+  claim takes_own_chase(old self, self, message)
 
   // The proofs about the whole cluster rest on these.
   claim has_received(old self, self, message, now)
@@ -274,6 +285,7 @@ pub fn Frame.act(edit self, now: Tick, timing: Timing) -> Output {
   claim @saved.inbox == old @saved.inbox
     or every request in old @saved.inbox { @has_answered(request, result.messages) }
 
+  claim keeps_chases(old self, self, result.completion)
   claim has_shortened(old self, self, result.messages)
   claim keeps_trying(old self, self, now, result.messages)
 
@@ -396,6 +408,7 @@ fn Frame.write(edit self, address: Int, value: Int) -> Bool {
 fn Frame.answer_inbox(edit self) -> List<Message> {
   require @is_owner()
   claim only_answered(old self, self)
+  claim every request in @waiting() { (old self).waiting().has(request) }
   claim @saved.page is some(page)
     and every request in old @saved.inbox { request.from == @id or page.has_dealt_with(request) }
   claim every message in result { @means(message) and message.body is not :request(_) }

@@ -249,6 +249,45 @@ pub spec fn has_responded(after: Frame, message: Message, replies: [Message]) ->
   }
 }
 
+// The requests in the node's inbox, and in its page's queue.
+pub spec fn Frame.waiting(self) -> [Request] {
+  if @saved.page is some(page) { page.queue + @saved.inbox } else { @saved.inbox }
+}
+
+// No chase changes while its request waits. The page leaves with that of the writer that gets it,
+// and an operation reports the one that its answer brought.
+pub spec fn keeps_chases(before: Frame, after: Frame, completion: Completion?) -> Bool {
+  opaque
+  (every request in after.waiting() { before.waiting().has(request) })
+    and if before.is_owner() and after.saved.page is some(page) and page.owner != before.id {
+      any request in before.waiting() { request.from == page.owner and request.chase == page.chase }
+    }
+    and if completion is some(done) {
+      before.saved.pending?.chase == done.chase
+    } else {
+      after.saved.pending == before.saved.pending
+    }
+}
+
+// An operation gets its chase only from the page, or from a copy that answers that same operation.
+// No other copy can complete it.
+pub spec fn takes_own_chase(before: Frame, after: Frame, message: Message) -> Bool {
+  opaque
+  if after.saved.pending is some(pending) {
+    if message.body is :grant(page) and is_new_grant(message, before) {
+      pending.chase == page.chase
+    } else if message.body is :share(shared, answered)
+        and answered.ticket == before.saved.ticket
+        and shared.version >= before.saved.oldest_valid {
+      pending.chase == answered.chase
+    } else {
+      before.saved.pending == pending
+        and (after.volatile.read_copy is none
+          or identical(after.volatile.read_copy, before.volatile.read_copy))
+    }
+  }
+}
+
 // Each node that passed a request on is sent a guess that names the page's owner.
 pub spec fn shortens(
   chase: [NodeId],
