@@ -5,7 +5,8 @@ import ./circles { frame_has_no_circle, has_no_circle, message_has_no_circle }
 import ./coherence { agrees, is_placed, is_sound, is_true, kept_page, state_of }
 import ./messages { Guess, Message, NodeId, Page, Request, Tick }
 import ./node {
-  Completion, Frame, Operation, Timing, changed_by, is_write, keeps_trying, keeps_turns, runs_once,
+  Completion, Frame, Operation, Timing, acknowledges, changed_by, is_write, keeps_trying,
+  keeps_turns, runs_once,
 }
 import ./pursuit { History, is_alive, is_on_course, trails_are_right }
 import ./requests { message_is_genuine, record_is_right }
@@ -73,6 +74,7 @@ pub proof fn never_goes_quiet(cluster: Cluster, id: NodeId) {
 pub fn Cluster.new(home: NodeId, timing: Timing) -> Cluster {
   claim every address: Int { result.value_at(address) == 0 }
   claim every id: NodeId { result.running(id) is none }
+  claim result.timing == timing
 
   var frames = Map<NodeId, Frame>()
   frames[home] = Frame(home, home)
@@ -108,6 +110,11 @@ pub fn Cluster.step(edit self, input: Input, now: Tick) -> Step {
     @frames.get(id) is some(woken) and keeps_trying(frame, woken, now, @messages(result.sent))
   }
 
+  // An invalidation or a grant that arrives is answered, and the answer is on the network.
+  claim if input is :deliver(id) and (old @in_flight).get(id) is some(message) {
+    acknowledges(@messages(result.sent), message)
+  }
+
   // The caller hears of every message that was sent, so that it can deliver it.
   claim @lists_new(old @in_flight, result.sent)
 
@@ -141,6 +148,8 @@ pub fn Cluster.step(edit self, input: Input, now: Tick) -> Step {
   // A hold starts when the page arrives, and nothing else restarts it.
   claim @arrived_at() == if @keeper == old @keeper { (old self).arrived_at() } else { now }
 
+  claim @timing == old @timing and keeps_hold(old self, self, now)
+
   // An owner that's free hands the page over once it has had it for the limit, if anyone waits.
   claim @frames.has(result.node)
     and (@page().epoch > (old self).page().epoch or not @overstays(result.node, now))
@@ -166,6 +175,7 @@ pub fn Cluster.step(edit self, input: Input, now: Tick) -> Step {
     // No part of the step drops a request, so the whole doesn't.
     if input is not :wake(_) { drops_nothing_between(old self, joined, told) }
     drops_nothing_between(old self, told, self)
+    replies_stay_sent(told, self, sent, acted.sent)
   }
 
   Step { ..acted, sent: sent + acted.sent }
@@ -223,6 +233,7 @@ fn Cluster.reboot(edit self, id: NodeId) {
 fn Cluster.deliver(edit self, id: MessageId, now: Tick) -> List<MessageId> {
   claim drops_nothing(old self, self)
   claim @lists_new(old @in_flight, result)
+  claim acknowledges(@messages(result), (old @in_flight)[id])
   claim identical(@page(), Page { ..(old self).page(), readers: @page().readers })
   claim every other: NodeId { @running(other) == (old self).running(other) }
   claim @arrived_at() == if @keeper == old @keeper { (old self).arrived_at() } else { now }
@@ -254,6 +265,7 @@ fn Cluster.act(edit self, id: NodeId, now: Tick) -> Step {
   claim keeps_trying((old @frames)[id], @frames[id], now, @messages(result.sent))
   claim every other: NodeId { other == id or @running(other) == (old self).running(other) }
   claim result.node == id and @frames.has(id) and keeps_turns((old self).page(), @page())
+  claim keeps_hold(old self, self, now)
   claim @page().epoch > (old self).page().epoch
     or not (@frames[id].is_overdue(now) or @overstays(id, now))
   claim if result.completion is some(done) and done.operation is :read(address) {

@@ -27,6 +27,18 @@ pub spec fn Cluster.overstays(self, id: NodeId, now: Tick) -> Bool {
     and now >= frame.saved.arrived_at + @timing.hold_limit
 }
 
+// The page leaves only once its hold is over. If it was bouncing, its next hold is longer, or is at
+// the limit. Nothing else changes a hold.
+pub spec fn keeps_hold(before: Cluster, after: Cluster, now: Tick) -> Bool {
+  (was, page) = (kept_page(before.frames, before.keeper), kept_page(after.frames, after.keeper))
+  if page.epoch == was.epoch { return page.hold == was.hold }
+  (stay, timing) = (now - after.arrived_at(), before.timing)
+  stay >= was.hold
+    and if was.epoch > 0 and stay <= was.hold + timing.patience and timing.first_hold > 0 {
+      page.hold > was.hold or page.hold == timing.hold_limit
+    }
+}
+
 pub spec fn Cluster.messages(self, ids: [MessageId]) -> [Message] {
   ids.filter_map(id => @in_flight.get(id))
 }
@@ -58,4 +70,9 @@ pub spec fn drops_nothing(before: Cluster, after: Cluster) -> Bool {
 proof fn drops_nothing_between(first: Cluster, second: Cluster, third: Cluster) {
   require drops_nothing(first, second), drops_nothing(second, third)
   claim drops_nothing(first, third)
+}
+
+proof fn replies_stay_sent(told: Cluster, after: Cluster, replies: [MessageId], more: [MessageId]) {
+  require drops_nothing(told, after)
+  claim every reply in told.messages(replies) { after.messages(replies + more).has(reply) }
 }

@@ -223,10 +223,8 @@ spec fn Frame.can_run(self, operation: Operation) -> Bool {
   }
 }
 
-// A node answers an invalidation or a grant however often it comes, and takes in the answers that
-// it waits for.
-pub spec fn has_responded(after: Frame, message: Message, replies: [Message]) -> Bool {
-  opaque
+// An invalidation or a grant gets its answer, however often it comes.
+pub spec fn acknowledges(replies: [Message], message: Message) -> Bool {
   match message.body {
     :invalidate(version) => any reply in replies {
       reply.to == message.from and reply.body == :invalidated(version)
@@ -234,6 +232,15 @@ pub spec fn has_responded(after: Frame, message: Message, replies: [Message]) ->
     :grant(page) => any reply in replies {
       reply.to == message.from and reply.body == :accepted(page.epoch)
     }
+    else => true
+  }
+}
+
+// A node answers what it has to, and takes in the answers that it waits for.
+pub spec fn has_responded(after: Frame, message: Message, replies: [Message]) -> Bool {
+  opaque
+  match message.body {
+    :invalidate(_) | :grant(_) => acknowledges(replies, message)
     :invalidated(version) => if after.saved.page is some(page)
         and page.owner == after.id
         and page.version == version {
