@@ -6,6 +6,11 @@ expect_text() {
   grep -qF -- "$1" out || { echo "expected '$1', but got: $(tail -n 20 out)"; exit 1; }
 }
 
+# Runs a script that needs about a second. The limit is on processor time, so a busy machine is fine.
+run_briefly() {
+  (ulimit -t 20; exec "$PROGRAM" "$1" --show summary > out) || { echo "$1 failed or was slow"; exit 1; }
+}
+
 # 200,000 operations by 16 nodes, through 400 reboots. Each read is checked against the writes
 # that were printed before it.
 awk 'BEGIN {
@@ -46,6 +51,21 @@ awk '{ gsub(",", "") }
        split("", seen)
        for (i = 13; i <= NF; i += 2) if (seen[$i]++) { print "circle: " $0; exit 1 }
      }' out
+
+# Four nodes work all over a large array, through 20,000 reboots.
+awk 'BEGIN {
+  srand(2)
+  print "nodes 4 pages 50000 page-size 4"
+  for (i = 1; i <= 20000; i++) {
+    for (j = 0; j < 3; j++) {
+      print int(rand() * 4), "write", int(rand() * 200000), i
+      print int(rand() * 4), "read", int(rand() * 200000)
+    }
+    print i % 4, "reboot at", int(rand() * 20), "for", int(rand() * 20) "\nsync"
+  }
+}' > soak
+run_briefly soak
+expect_text '60,000 reads and 60,000 writes'
 
 # Every number at its limit.
 cat > extreme <<'END'
