@@ -67,6 +67,19 @@ awk 'BEGIN {
 run_briefly soak
 expect_text '60,000 reads and 60,000 writes'
 
+# No kind of line gets slower for all the pages and nodes that were used before it. Each is run
+# 50,000 times after 50,000 of both.
+for lines in sync '1 wait 1' '1 write 0 1;2 write 0 2' '1 read 0;2 write 0 2' '1 reboot at 0 for 1'; do
+  awk -v lines="$lines" 'BEGIN {
+    print "nodes 50001 pages 50001 page-size 1"
+    for (i = 1; i <= 50000; i++) print i, "write", i, "1\n1 read", i
+    gsub(";", "\n", lines)
+    for (i = 1; i <= 50000; i++) print "sync\n" lines
+  }' > "many of '$lines'"
+  run_briefly "many of '$lines'"
+  expect_text ' reads and '
+done
+
 # Every number at its limit.
 cat > extreme <<'END'
 nodes 9223372036854775807 pages 1 page-size 9223372036854775807
