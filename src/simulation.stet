@@ -48,7 +48,7 @@ type Machine {
   started_at: Tick? = none,  // when its unfinished operation began
   outages: Int = 0,  // Reboots may overlap, and the node is up when they have all ended.
   is_stalled: Bool = false,  // Its next action came due while it was down.
-  timers: Map<Int, Tick?> = Map(),  // for each page that it has a frame for
+  timers: Map<Int, Tick?> = Map(),  // for each page on which a reboot has something to lose
 }
 
 type Simulation {
@@ -113,7 +113,7 @@ fn Simulation.start(edit self, phase: Phase) {
 
 // A timer that was reset stays on the agenda, but mustn't move the clock.
 fn Simulation.is_canceled(self, next: Scheduled) -> Bool {
-  next.task is :wake(page, id) and @machines[id].timers[page] != next.time
+  next.task is :wake(page, id) and (@machines[id].timers.get(page) else none) != next.time
 }
 
 fn Simulation.perform(edit self, task: Task) {
@@ -152,6 +152,9 @@ fn Simulation.next_action(edit self, id: NodeId) {
 fn Simulation.boot(edit self, id: NodeId) {
   @events.push(:up(id))
   for page in @machine(id).timers.keys() { @step(page, :reboot(id)) }
+
+  // A frame that's idle now has only its saved state, so later reboots skip it until it's used.
+  @machine(id).timers.retain((_, due) => due is not none)
   if @machine(id).is_stalled { @schedule(@now, :next_action(id)) }
 }
 

@@ -167,6 +167,16 @@ test "a reboot loses a node's copy of every page, but not a page that it owns" {
   expect finish_times("2 write 0 1\nsync\n2 reboot at 0 for 0\n2 read 0") == [4, 6]
 }
 
+test "each reboot loses what the node has gained since the one before" {
+  reboot = "2 reboot at 0 for 0\nsync\n"
+  expect finish_times("2 read 0\nsync\n{reboot}{reboot}2 read 0\nsync\n{reboot}2 read 0")
+    == [4, 9, 14]
+
+  // A timer that runs through one reboot still starts afresh at the next.
+  unanswered = "0 reboot at 0 for 50\n1 read 0\n1 reboot at 12 for 0\n1 reboot at 25 for 0"
+  expect request_times(unanswered) == [2, 10, 14, 22, 27, 35, 51]
+}
+
 test "reboots that overlap or touch are one outage" {
   outages = events_of("0 reboot at 5 for 10\n0 reboot at 0 for 5\n0 reboot at 7 for 1")
   expect outages == [(0, :down(0)), (15, :up(0))]
