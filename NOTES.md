@@ -15,6 +15,17 @@ SPEC.md is a short brief, so these were decided here. The owner may want otherwi
   passes it on. If the page comes to one of those before any owner has seen the request, that node
   answers it, and the chase ends there. The hops beyond answered nothing, so like earlier attempts,
   they show only in the messages.
+- **Should a read's wait have a bound?** It has none where delays vary, because a read asks again
+  whenever an invalidation overtakes its copy. Against a writer that never pauses, the slowest of
+  500,000 reads took 13 `--max-delay`s. The other way is for a write to wait until each copy has
+  arrived, which costs more messages and slows writes.
+- **Should work resume as soon as a node is back?** It doesn't. An unanswered message is sent again
+  after four `--max-delay`s, and the wait then doubles, up to 1,024 times that. So an outage of 1,300
+  ticks can hold a read for 2,544. The other way is for a node to announce that it's back.
+- **How large a system is it for?** Any size is accepted, but one chase of 10,000 hops needs about
+  400 MB, and that grows with the square of its length. Each copy and move also copies the page's
+  written cells, so taking turns to fill one page of 65,536 cells takes about 5 seconds. The other
+  ways are to refuse such sizes, or to share paths and cells between messages.
 
 ## Rules that must always hold
 1. A write happens only after every other readable copy of its page is invalidated.
@@ -35,10 +46,6 @@ SPEC.md is a short brief, so these were decided here. The owner may want otherwi
 - An old owner keeps no read copy.
 - A read can be answered more than once. Its node ignores a copy that comes after it has begun
   another operation on that page, so a read that has to ask always waits for its own answer.
-- A read asks again whenever an invalidation overtakes its copy, so where delays vary, its wait has
-  no fixed bound.
-- An unanswered message is sent again after four `--max-delay`s. The wait then doubles, up to 1,024
-  times that, so an operation can finish well after the outage that held it up.
 - A repeated message arrives twice, the second time one more delay later.
 - A node starts its next line one tick after an operation completes. An operation that a reboot
   interrupts carries on afterward.

@@ -30,9 +30,9 @@ Each node runs its own lines in order, at the same time as the others. Cells sta
 
 ## Reading the output
 
-    91  node 1 reads [0] = 5 after 17 ticks, chase 4: 1 > 2 > 3 > 4 > 5
+    88  node 1 reads [0] = 5 after 17 ticks, chase 4: 1 > 2 > 3 > 4 > 5
 
-That read completed at tick 91, and its request took four hops to find the owner. A chase of 0 in
+That read completed at tick 88, and its request took four hops to find the owner. A chase of 0 in
 the summary means that the node didn't have to ask. In a message, `guess 2@5` says that the page's
 fifth move took it to node 2.
 
@@ -109,6 +109,10 @@ They don't say that the simulator delivers the messages or runs the timers, or t
 add up to a finished operation. They cover the steps that return, so they don't rule out a panic, as
 when the clock or a counter overflows.
 
+The rules on chases and read copies say what a node does with a message that it's handed, and what
+it sends. That src/cluster.stet passes copies, hints and answers along, and passes on the chase that
+an operation reports, is only tested.
+
 ## What's checked as it runs
 
 - A node begins an operation only when it has none running on that page.
@@ -117,6 +121,8 @@ when the clock or a counter overflows.
 ## What's only tested
 
 - That every operation does complete in the end.
+- That a bouncing page's hold doubles, and that a quiet stay ends it. The proof would allow a hold
+  that grows by one tick, or never shrinks.
 - That with no reboots, a write among N nodes takes at most N × (hold limit + 8 × max delay) ticks.
   So does a read, if the least and greatest delays are equal.
 - That a printed chase is a path that the operation's own request took, and that the next chase is
@@ -125,6 +131,7 @@ when the clock or a counter overflows.
   options that set them.
 - What a scripted reboot loses, that a node that's down does nothing, and how long a node waits
   before it sends again.
+- That a line of a script doesn't get slower for all the pages and nodes that were used before it.
 - The summary, including which pages are contested, which is compared with a slow model on random
   runs.
 - Reading scripts, mapping addresses to pages, and the printed lines.
