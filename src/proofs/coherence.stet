@@ -100,7 +100,6 @@ pub proof fn acting_keeps_coherence(
 
   (was, frame) = (before.frames[id], after.frames[id])
   prove agrees(was, before.page, before.keeper, before.frames)
-  unfold agrees(was, before.page, before.keeper, before.frames)
 
   // Nobody has heard of the next move yet, so the new owner won't take its grant for a repeat.
   prove if after.page.owner != id {

@@ -156,10 +156,7 @@ proof fn delivery_moves_on(
   prove message.guess.node == id
     and frame.saved.guess == was.saved.guess
     and after.keeper == before.keeper
-  if id == before.page.owner {
-    prove has_caught_up(request, after)
-    return
-  }
+  if id == before.page.owner { return }
 
   // The page has left this node, for one that has had it more lately than any on the trail.
   prove knows_its_place(id, before, history)
@@ -204,11 +201,9 @@ proof fn delivery_keeps_course(
     if message.body is :request(arrived)
         and arrived.from == request.from
         and carries(message, arrived, before) {
-      prove is_genuine(arrived, before) and is_genuine(request, before)
       prove if arrived.attempt == request.attempt { is_same_request(arrived, request) }
       prove if arrived.attempt == request.attempt { not is_settled(arrived, before) }
       prove arrived.attempt < request.attempt
-      prove has_seen_rightly(message.to, request.from, before)
 
       // An older attempt is a repeat to every node on the trail, so it can't replace this one
       // there.
@@ -333,7 +328,6 @@ proof fn delivery_keeps_alive(
       and carries(message, arrived, before) {
     prove is_latest(request, before) and is_genuine(arrived, before)
     delivery_moves_on(before, after, message, replies, home, history, arrived)
-    prove is_settled(arrived, after) == is_settled(request, after)
   }
 }
 

@@ -50,7 +50,6 @@ pub proof fn receiving_keeps_record(
   claim every reply in replies { message_is_genuine(reply, after) }
 
   id = message.to
-  prove stays_genuine(before, after)
   prove every other: NodeId { is_recorded(other, after) } by { prove is_recorded(other, before) }
 
   prove holds_genuine(before.frames[id], before)
