@@ -1,58 +1,73 @@
 # Notes
 
 ## Open questions
-SPEC.md is a short brief, so these were decided here. The owner may want otherwise.
-
-- **What survives a reboot?** Pages that a node owns or is handing over, the requests that wait
-  there, its guesses, its promises to refuse old copies, and its unfinished operation. Read copies
-  and timers don't. A node saves as part of each step, before that step's messages leave, so a
-  reboot falls between steps. The disk is simulated, and nothing is written to a real one.
-- **Does a node always come back?** Yes. Nobody takes over its pages or gives up on its read
-  copies, so operations that need it wait until it's up.
-- **When is a write complete?** At the step in which the owner changes the cell. A read returns the
-  latest such write at the moment that the read completes.
-- **Which path is shown when the page comes back to a request?** A request waits at each node that
-  passes it on. If the page comes to one of those before any owner has seen the request, that node
-  answers it, and the chase ends there. The hops beyond answered nothing, so like earlier attempts,
-  they show only in the messages.
-- **Should a read's wait have a bound?** It has none where delays vary, because a read asks again
-  whenever an invalidation overtakes its copy. Against a writer that never pauses, the slowest of
-  500,000 reads took 13 `--max-delay`s. The other way is for a write to wait until each copy has
-  arrived, which costs more messages and slows writes.
-- **Should work resume as soon as a node is back?** It doesn't. An unanswered message is sent again
-  after four `--max-delay`s, and the wait then doubles, up to 1,024 times that. So an outage of 1,300
-  ticks can hold a read for 2,544. The other way is for a node to announce that it's back.
-- **How large a system is it for?** Any size is accepted, but one chase of 10,000 hops needs about
-  400 MB, and that grows with the square of its length. Each copy and move also copies the page's
-  written cells, so taking turns to fill one page of 65,536 cells takes about 5 seconds. The other
-  ways are to refuse such sizes, or to share paths and cells between messages.
+None.
 
 ## Rules that must always hold
 1. A write happens only after every other readable copy of its page is invalidated.
 2. A read returns the latest completed write.
 3. A page never has two owners, and is never lost, whatever is delayed, repeated or rebooted.
-4. No waiting request is lost: every scripted read and write completes, exactly once.
+4. No waiting request is lost: every scripted operation completes, exactly once. Only a stuck node's
+   remaining lines, and the lines after the sync at which it's stuck, may go undone.
 5. A bouncing page stays longer with each owner, but is never held back beyond the limit.
 6. A chase never visits a node twice, counting the node that asks, and leaves a shorter chain
    behind it.
 7. With no reboots, a write among N nodes takes at most N × (hold limit + 8 × max delay) ticks,
    however busy the others are. So does a read, if the least and greatest delays are equal.
+8. No add is lost or applied twice, and a lock is taken only while its cell holds 0, whatever is
+   delayed, repeated or rebooted.
+9. Every run ends, and no node is called stuck if its cell's latest value would let it go on.
+
+In all of these notes, each read of an await or a lock is a read. Each add, and each try at a lock,
+is a write of the value that it leaves, even if the try fails.
 
 ## Other rules
+**Operations**
+- A write is complete at the step in which the owner changes the cell. A read returns the latest
+  such write at the moment that the read completes.
+- A node starts its next line one tick after an operation completes. An operation that a reboot
+  interrupts carries on afterward.
+- A read's wait has no bound where delays vary, because it asks again whenever an invalidation
+  overtakes its copy.
+- A read can be answered more than once. Its node ignores a copy that comes after it has begun
+  another operation on that page, so a read that has to ask always waits for its own answer.
+- Values are 64-bit integers. A time in a script or an option is at most 1,000,000,000 ticks.
+- A script with a mistake runs nothing.
+
+**Awaits and locks**
+- An await compares signed values, and sees only those that it reads. It misses one that's
+  overwritten before it reads again.
+- A lock is only a cell. Any node can free it, also by an add that makes 0. A node that locks a cell
+  that it already holds waits like any other, and waiters aren't served in any promised order.
+- A node that has read 0 and is down when its try is due makes that try when it's back, without
+  reading again.
+- A stuck node's reboots before the sync still happen, wherever their lines stand.
+
+**Pages and chases**
 - A page is bouncing if it leaves within four `--max-delay`s of the end of its hold. Its first move,
   from its home, doesn't count. The first hold is one `--max-delay`, and one quiet stay resets it to 0.
 - A hold runs from the page's arrival, and a reboot doesn't restart it. A page can stay beyond the
   limit only because nobody wants it, or its owner is down or is finishing a write.
 - An old owner keeps no read copy.
-- A read can be answered more than once. Its node ignores a copy that comes after it has begun
-  another operation on that page, so a read that has to ask always waits for its own answer.
-- A repeated message arrives twice, the second time one more delay later.
-- A node starts its next line one tick after an operation completes. An operation that a reboot
-  interrupts carries on afterward.
-- Reboots of one node that overlap count as one outage.
 - The chase that's shown is the one that was answered. It ends where the request joined the queue,
-  and doesn't count earlier attempts.
+  and doesn't count earlier attempts. If the page comes to a node that passed the request on before
+  any owner has seen it, the chase ends there, and the hops beyond show only in the messages.
 - Only writes decide whether a page is contested. Reading another node's cell doesn't make a move
   related.
-- Values are 64-bit integers. A time in a script or an option is at most 1,000,000,000 ticks.
-- A script with a mistake runs nothing.
+- A system of any size is accepted. A chase's memory grows with the square of its length, and each
+  copy and move copies the page's written cells, so taking turns to fill one page of 65,536 cells
+  takes about 5 seconds.
+
+**The network and reboots**
+- A repeated message arrives twice, the second time one more delay later.
+- An unanswered message is sent again after four `--max-delay`s, and the wait then doubles, up to
+  1,024 times that. A node doesn't announce that it's back, so an outage of 1,300 ticks can hold a
+  read for 2,544.
+- A reboot keeps the pages that a node owns or is handing over, the requests that wait there, its
+  guesses, its promises to refuse old copies, and its unfinished operation, await or lock. It loses
+  read copies and timers.
+- A node saves as part of each step, before that step's messages leave, so a reboot falls between
+  steps. The disk is simulated, and nothing is written to a real one.
+- A node always comes back. Nobody takes over its pages or gives up on its read copies, so
+  operations that need it wait until it's up.
+- Reboots of one node that overlap count as one outage.
