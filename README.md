@@ -19,7 +19,8 @@ run. The exit code is 1 for a mistake in the script, and 2 for a bad option or a
 
     nodes 3 pages 2 page-size 4   # This comes first. Nodes and addresses count from 0.
     1 write 0 42                  # node 1 writes 42 to address 0
-    2 read 0 times 3              # a read or a write can be repeated
+    1 add 0 5                     # in one indivisible step. The sum wraps around at 64 bits.
+    2 read 0 times 3              # a read, a write or an add can be repeated
     2 wait 10                     # ticks
     0 reboot at 5 for 20          # down 5 ticks after the last sync, whatever it's doing
     sync                          # all of the above finishes, and the network goes quiet

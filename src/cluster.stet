@@ -5,8 +5,8 @@ import ./circles { frame_has_no_circle, has_no_circle, message_has_no_circle }
 import ./coherence { agrees, is_placed, is_sound, is_true, kept_page, state_of }
 import ./messages { Guess, Message, NodeId, Page, Request, Tick }
 import ./node {
-  Completion, Frame, Operation, Timing, acknowledges, changed_by, is_write, keeps_trying,
-  keeps_turns, runs_once,
+  Completion, Frame, Operation, Timing, acknowledges, changed_by, follows_from, is_write,
+  keeps_trying, keeps_turns, runs_once,
 }
 import ./pursuit { History, is_alive, is_on_course, trails_are_right }
 import ./requests { message_is_genuine, record_is_right }
@@ -121,17 +121,17 @@ pub fn Cluster.step(edit self, input: Input, now: Tick) -> Step {
   // No step drops a request. Only the network can, by `forget`.
   claim drops_nothing(old self, self)
 
-  // A read returns what the page holds, and only a completed write changes that.
-  claim if result.completion is some(done) and done.operation is :read(address) {
-    done.value == (old self).value_at(address)
+  // An operation works on what the page holds, and only a completed write changes that.
+  claim if result.completion is some(done) {
+    follows_from(done, (old self).value_at(done.operation.address()))
   }
 
   claim every address: Int {
     @value_at(address)
       == if result.completion is some(done)
-          and done.operation is :write(written, value)
-          and written == address {
-            value
+          and is_write(done)
+          and done.operation.address() == address {
+            done.value
           } else {
             (old self).value_at(address)
           }
@@ -268,8 +268,8 @@ fn Cluster.act(edit self, id: NodeId, now: Tick) -> Step {
   claim keeps_hold(old self, self, now)
   claim @page().epoch > (old self).page().epoch
     or not (@frames[id].is_overdue(now) or @overstays(id, now))
-  claim if result.completion is some(done) and done.operation is :read(address) {
-    done.value == (old self).value_at(address)
+  claim if result.completion is some(done) {
+    follows_from(done, (old self).value_at(done.operation.address()))
   }
 
   claim if result.completion is some(done) { has_no_circle(id, done.chase) }

@@ -20,12 +20,17 @@ fn Rig.step(edit self, input: Input) {
   expect @running.swap_remove(step.node) == completion.operation
   expect Set.of([step.node] + completion.chase).size == 1 + completion.chase.size
   @completions.push((step.node, completion))
+  address = completion.operation.address()
+  found = @memory.get(address) else 0
   match completion.operation {
-    :read(address) => expect completion.value == (@memory.get(address) else 0)
-    :write(address, value) => {
-      expect could_read.all(id => id == step.node)
-      @memory[address] = value
-    }
+    :read(_) => expect completion.value == found
+    :write(_, value) => expect completion.value == value
+    :add(_, amount) => expect completion.value == found +% amount
+  }
+
+  if completion.operation is not :read(_) {
+    expect could_read.all(id => id == step.node)
+    @memory[address] = completion.value
   }
 }
 
@@ -77,7 +82,7 @@ fn Rig.settle(edit self) {
   expect pages.map(page => page.cells) == [@memory]
 
   // The page moved once for each write that had to ask for it, and for nothing else.
-  asked = @completions.count(((_, done)) => done.operation is :write(_, _) and done.chase != [])
+  asked = @completions.count(((_, done)) => done.operation is not :read(_) and done.chase != [])
   expect pages[0].epoch == asked
 }
 
@@ -322,12 +327,22 @@ test "a read that has to ask again also waits where it missed the page" {
   expect rig.completions.last() == (2, Completion { operation: :read(0), value: 5, chase: [0] })
 }
 
+test "an add works on the page that it's granted, and not on its node's old copy" {
+  var rig = Rig {}
+  rig.run(2, :read(0))
+  rig.begin(1, :add(0, 5))
+  rig.begin(2, :add(0, 7))
+  rig.settle()
+  expect rig.completions.map(done => done.1.value) == [0, 5, 12]
+}
+
 type FewNodes = Int where 0 <= it <= 3
 type FewCells = Int where 0 <= it <= 1
 
 type Move =
   | read(FewNodes, FewCells)
   | write(FewNodes, FewCells)
+  | add(FewNodes, FewCells, amount: Int)
   | deliver(u8)
   | repeat(u8)
   | lose(u8)
@@ -343,6 +358,7 @@ fn Rig.play(edit self, move: Move, serial: Int) {
   match move {
     :read(id, address) => if not @running.has(id) { @begin(id, :read(address)) }
     :write(id, address) => if not @running.has(id) { @begin(id, :write(address, serial)) }
+    :add(id, address, amount) => if not @running.has(id) { @begin(id, :add(address, amount)) }
     :deliver(choice) => if pick(@undelivered(), choice) is some(id) { @deliver(id) }
     :repeat(choice) => if pick(@delivered, choice) is some(id) { @deliver(id) }
     :lose(choice) => if pick(@undelivered(), choice) is some(id) { @cluster.forget(id) }
@@ -362,13 +378,14 @@ test "the rules hold through a long run in which most messages arrive" (seed: u3
   var rig = Rig {}, rng = random.new(seed)
   for serial in 1..=200 {
     (id, address, choice) = (rng.below(4), rng.below(2), u8(rng.below(256)))
-    move: Move = match rng.below(20) {
+    move: Move = match rng.below(21) {
       0..=1 => :read(id, address)
       2..=3 => :write(id, address)
       4..=5 => :repeat(choice)
       6 => :lose(choice)
       7 => :wake(id)
       8 => :reboot(id)
+      9 => :add(id, address, serial)
       else => :deliver(choice)
     }
 

@@ -47,13 +47,17 @@ test "a run shows values, chases, moves, reboots and contested pages" with scena
   })
 }
 
-// Runs a script that has a sync after each operation, where every message takes one tick.
-fn expect_quiet_run(shape: Str, operations: [Str], hold_limit: Int, expected: Str) {
-  input = "{shape}\n{operations.join("\nsync\n")}\nsync\n"
+// Runs a script where every message takes one tick.
+fn expect_run(input: Str, hold_limit: Int, expected: Str) {
   with_tool(() => {
     expect run_command("--max-delay 1 --repeat 0 --hold-limit {hold_limit}", input: input)
       == CommandResult { stdout: expected }
   })
+}
+
+// The same, with a sync after each operation.
+fn expect_quiet_run(shape: Str, operations: [Str], hold_limit: Int, expected: Str) {
+  expect_run("{shape}\n{operations.join("\nsync\n")}\nsync\n", hold_limit, expected)
 }
 
 test "writes, one at a time, each chase the last writer" with scenarios {
@@ -278,4 +282,47 @@ test "a reader that goes away ends the tool with 141" with scenarios {
     process.close_output()
     expect process.wait_for_exit(1m) == 141
   })
+}
+
+test "an add counts as a write, and its sum wraps around" with scenarios {
+  input = """
+    nodes 3 pages 1 page-size 2
+    1 add 0 5 times 2
+    sync
+    2 add 0 -12
+    sync
+    0 write 1 9223372036854775807
+    0 add 1 1
+    0 read 0
+
+    """
+  expected = """
+         2  page 0 moves from node 0 to node 1
+         2  node 1 adds 5, making [0] = 5 after 2 ticks, chase 1: 1 > 0
+         3  node 1 adds 5, making [0] = 10
+         7  page 0 moves from node 1 to node 2
+         7  node 2 adds -12, making [0] = -2 after 3 ticks, chase 2: 2 > 0 > 1
+        10  page 0 moves from node 2 to node 0
+        10  node 0 writes [1] = 9223372036854775807 after 2 ticks, chase 1: 0 > 2
+        11  node 0 adds 1, making [1] = -9223372036854775808
+        12  node 0 reads [0] = -2
+
+    1 read and 5 writes by tick 12. The longest took 3 ticks.
+    11 messages, 0 repeated. Nodes that were down missed 0.
+
+    chase  operations
+        0           3
+        1           2
+        2           1
+
+    page  owner  moves  longest hold  values
+       0      0      3             0  [0]=-2 [1]=-9223372036854775808
+
+    Page 0 is contested by unrelated writes, which caused 1 of 3 moves.
+      node 0 wrote [1]
+      node 1 wrote [0]
+      node 2 wrote [0]
+
+    """
+  expect_run(input, 0, expected)
 }

@@ -7,11 +7,14 @@ import ./messages { Access, Body, Cells, Guess, Message, NodeId, Page, ReadCopy,
 
 part node_steps, node_terms
 
-pub type Operation = read(address: Int) | write(address: Int, value: Int)
+pub type Operation =
+  | read(address: Int)
+  | write(address: Int, value: Int)
+  | add(address: Int, amount: Int)
 
 pub fn Operation.address(self) -> Int {
   match self {
-    :read(address) | :write(address, _) => address
+    :read(address) | :write(address, _) | :add(address, _) => address
   }
 }
 
@@ -19,7 +22,7 @@ pub fn Operation.access(self) -> Access {
   if self is :read(_) { :read } else { :write }
 }
 
-// An operation that has taken effect, with the value that it read or wrote. Its chase is empty if
+// An operation that has taken effect, with the value that it read or left. Its chase is empty if
 // the node didn't have to ask.
 pub data Completion { operation: Operation, value: Int, chase: List<NodeId> }
 
@@ -270,8 +273,9 @@ pub fn Frame.act(edit self, now: Tick, timing: Timing) -> Output {
   claim @id == old @id and @saved.oldest_valid == old @saved.oldest_valid
   claim identical(@volatile.read_copy, old @volatile.read_copy)
   claim every message in result.messages { @can_vouch_for(message, old @saved.guess) }
-  claim if result.completion is some(done) and done.operation is :read(address) {
-    (old self).readable() is some(cells) and done.value == (cells.get(address) else 0)
+  claim if result.completion is some(done) {
+    (old self).readable() is some(cells)
+      and follows_from(done, cells.get(done.operation.address()) else 0)
   }
 
   claim @saved.arrived_at == old @saved.arrived_at and identical(@saved.missed, old @saved.missed)
@@ -388,13 +392,22 @@ fn Frame.ask(edit self, now: Tick, timing: Timing) -> List<Message> {
 fn Frame.complete(edit self) -> Completion? {
   pending = try @saved.pending
   value = match pending.operation {
-    :read(address) => (try @readable()).get(address) else 0
-    :write(address, value) => if @write(address, value) { value } else { return none }
+    :read(address) => try @read(address)
+    :write(_, value) => value
+    :add(address, amount) => (try @read(address)) +% amount
+  }
+
+  // The cell is read and written in one step, so no other write can come between.
+  if pending.operation.access() is :write and not @write(pending.operation.address(), value) {
+    return none
   }
 
   @saved.pending = none
   Completion { operation: pending.operation, value, chase: pending.chase }
 }
+
+// Returns none if the node has nothing to read from.
+fn Frame.read(self, address: Int) -> Int? { (try @readable()).get(address) else 0 }
 
 // Returns false if the node may not write yet.
 fn Frame.write(edit self, address: Int, value: Int) -> Bool {

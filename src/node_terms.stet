@@ -1,8 +1,18 @@
 // The terms that the claims in node.stet use. None of this runs.
 part of node
 
+// In all of these claims, an add is a write of the value that it leaves.
 pub spec fn is_write(completion: Completion?) -> Bool {
-  completion is some(done) and done.operation is :write(_, _)
+  completion is some(done) and done.operation is not :read(_)
+}
+
+// The operation has the right result for a cell that held `found`.
+pub spec fn follows_from(done: Completion, found: Int) -> Bool {
+  match done.operation {
+    :read(_) => done.value == found
+    :write(_, value) => done.value == value
+    :add(_, amount) => (found + amount - done.value) % (1 << 64) == 0
+  }
 }
 
 // The operation that this node has begun, and not yet completed.
@@ -21,8 +31,9 @@ pub spec fn runs_once(before: Operation?, after: Operation?, completion: Complet
 
 // Only a write changes a page's cells, and it needs a page that has no readers.
 pub spec fn changed_by(before: Page, after: Page, completion: Completion?) -> Bool {
-  if completion is some(done) and done.operation is :write(address, value) {
-    before.readers.is_empty() and after.cells.get(address) == value and every other: Int {
+  if completion is some(done) and is_write(done) {
+    address = done.operation.address()
+    before.readers.is_empty() and after.cells.get(address) == done.value and every other: Int {
       other == address or after.cells.get(other) == before.cells.get(other)
     }
   } else {
@@ -219,7 +230,7 @@ pub spec fn keeps_trying(before: Frame, after: Frame, now: Tick, sent: [Message]
 spec fn Frame.can_run(self, operation: Operation) -> Bool {
   match operation {
     :read(_) => @readable() is not none
-    :write(_, _) => @saved.page is some(page) and page.owner == @id and page.readers.is_empty()
+    else => @saved.page is some(page) and page.owner == @id and page.readers.is_empty()
   }
 }
 

@@ -27,7 +27,12 @@ pub fn event_line(time: Tick, event: Event) -> Text {
 
 fn describe_finish(finish: Finish) -> Text {
   done = finish.completion
-  verb = if done.operation is :read(_) { "reads" } else { "writes" }
+  verb: Text = match done.operation {
+    :read(_) => "reads"
+    :write(_, _) => "writes"
+    :add(_, amount) => "adds {amount}, making"
+  }
+
   var text = "node {finish.node} {verb} [{done.operation.address()}] = {done.value}"
   if finish.took > 0 { text += " after {finish.took.with_noun("tick", "ticks")}" }
   if not done.chase.is_empty() {
@@ -100,7 +105,7 @@ fn Summary.add_finish(edit self, time: Tick, finish: Finish) {
   @chases.increment(finish.completion.chase.size)
   match finish.completion.operation {
     :read(_) => @reads += 1
-    :write(address, _) => {
+    :write(address, _) | :add(address, _) => {
       @writes += 1
       edit contention = @contention.get_or_insert_by(@shape.page_of(address), () => Contention())
       contention.note_write(finish.node, address)

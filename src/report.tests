@@ -51,8 +51,9 @@ fn History.add(edit self, index: Int, time: Tick, event: Event) {
   match event {
     :finished(finish) => {
       @finishes.push((time, finish))
-      if finish.completion.operation is :write(address, value) {
-        @writes.push(Write { index, node: finish.node, address, value })
+      (operation, value) = (finish.completion.operation, finish.completion.value)
+      if operation is not :read(_) {
+        @writes.push(Write { index, node: finish.node, address: operation.address(), value })
       }
     }
     :arrived(arrival) => @arrivals.push(arrival)

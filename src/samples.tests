@@ -3,15 +3,24 @@ import random
 import ./script { Phase, Reboot, Script, Shape }
 import ./simulation { Settings }
 
+fn random_amount(edit rng: random.Rng) -> Int {
+  match rng.below(8) {
+    0 => Int.max_value()
+    1 => Int.min_value()
+    else => rng.between(-3, 3)
+  }
+}
+
 fn random_phase(edit rng: random.Rng, shape: Shape) -> Phase {
   var phase = Phase {}
   for _ in 0..rng.below(60) {
     (id, address) = (rng.below(shape.nodes), rng.below(shape.pages * shape.page_size))
     edit actions = phase.actions.get_or_insert(id, [])
-    match rng.below(10) {
+    match rng.below(12) {
       0..=3 => actions.push(:run(:read(address), rng.between(1, 4)))
       4..=7 => actions.push(:run(:write(address, rng.below(1_000_000)), rng.between(1, 4)))
       8 => actions.push(:wait(rng.below(30)))
+      9..=10 => actions.push(:run(:add(address, random_amount(edit rng)), rng.between(1, 4)))
       else => phase.reboots.push(Reboot { node: id, at: rng.below(150), down_for: rng.below(40) })
     }
   }

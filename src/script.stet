@@ -41,12 +41,20 @@ fn Line.address(self, word: Str, shape: Shape) -> Int {
   @number_in(word, "an address", 0, shape.pages * shape.page_size - 1)
 }
 
+fn Line.value(self, word: Str) -> Int {
+  @number_in(word, "a value", Int.min_value(), Int.max_value())
+}
+
 fn Line.write(self, address: Str, value: Str, shape: Shape) -> Operation {
-  :write(@address(address, shape), @number_in(value, "a value", Int.min_value(), Int.max_value()))
+  :write(@address(address, shape), @value(value))
+}
+
+fn Line.add(self, address: Str, amount: Str, shape: Shape) -> Operation {
+  :add(@address(address, shape), @value(amount))
 }
 
 const shape_form = "a script must begin with 'nodes N pages N page-size N'"
-const action_forms = "expected 'sync', or a node and then 'read ADDRESS [times N]', 'write ADDRESS VALUE [times N]', 'wait TICKS' or 'reboot at TICK for TICKS'"
+const action_forms = "expected 'sync', or a node and then 'read ADDRESS [times N]', 'write ADDRESS VALUE [times N]', 'add ADDRESS AMOUNT [times N]', 'wait TICKS' or 'reboot at TICK for TICKS'"
 
 fn parse_shape(line: Line) -> Shape {
   ["nodes", nodes, "pages", pages, "page-size", size] = line.words else fail line.error(shape_form)
@@ -71,6 +79,9 @@ fn parse_action(line: Line, shape: Shape) -> Action {
     [_, "write", address, value] => :run(line.write(address, value, shape), 1)
     [_, "write", address, value, "times", times] =>
       :run(line.write(address, value, shape), line.count(times, "times"))
+    [_, "add", address, amount] => :run(line.add(address, amount, shape), 1)
+    [_, "add", address, amount, "times", times] =>
+      :run(line.add(address, amount, shape), line.count(times, "times"))
     [_, "wait", ticks] => :wait(line.span(ticks))
     else => fail line.error(action_forms)
   }

@@ -11,6 +11,15 @@ test "a script is split into phases, and each node's actions keep their order" {
   expect script.phases[1] == Phase { reboots: [Reboot { node: 0, at: 2, down_for: 9 }] }
 }
 
+test "an add takes any 64-bit amount, and can be repeated" {
+  script = parse("{header}1 add 11 -9223372036854775808\n1 add 0 5 times 3")
+  expect script.phases[0].actions[1] == [:run(:add(11, Int.min_value()), 1), :run(:add(0, 5), 3)]
+  expect problem_with("{header}0 add 0 9223372036854775808").starts_with("2: a value")
+  expect problem_with("{header}0 add 12 1").starts_with("2: an address")
+  expect problem_with("{header}0 add 0 1 times 0").starts_with("2: times must be")
+  expect problem_with("{header}0 add 0") == "2: {action_forms}"
+}
+
 fn problem_with(text: Str) -> Text {
   _ = parse(text) catch e { return "{e.line}: {e.problem}" }
   "none"

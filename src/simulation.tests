@@ -29,12 +29,17 @@ fn checked_run(script: Script, settings: Settings) -> List<(Tick, Event)> {
       :finished(Finish { node: id, completion, .. }) => {
         expect not down.has(id)
         finished.get_or_insert(id, []).push(completion.operation)
+        address = completion.operation.address()
+        found = memory.get(address) else 0
         match completion.operation {
-          :read(address) => expect completion.value == (memory.get(address) else 0)
-          :write(address, value) => {
-            expect id == (owners.get(address / size) else address / size % script.shape.nodes)
-            memory[address] = value
-          }
+          :read(_) => expect completion.value == found
+          :write(_, value) => expect completion.value == value
+          :add(_, amount) => expect completion.value == found +% amount
+        }
+
+        if completion.operation is not :read(_) {
+          expect id == (owners.get(address / size) else address / size % script.shape.nodes)
+          memory[address] = completion.value
         }
       }
     }
@@ -115,7 +120,7 @@ fn check_copies(events: [(Tick, Event)], shape: Shape) {
 fn check_waits(events: [(Tick, Event)], shape: Shape, settings: Settings) {
   for (_, event) in events {
     :finished(finish) = event else continue
-    if finish.completion.operation is :write(_, _) or settings.min_delay == settings.max_delay {
+    if finish.completion.operation is not :read(_) or settings.min_delay == settings.max_delay {
       expect finish.took <= shape.nodes * (settings.hold_limit + 8 * settings.max_delay)
     }
   }
@@ -338,6 +343,13 @@ test "a request catches a page that moves as fast as it does" {
     expect finish.took <= 72_000
     expect finish.completion.chase.size <= 8
   }
+}
+
+test "four nodes that add at once count to 200, through repeats and reboots" (seed: u32) {
+  adds = [0, 1, 2, 3].map(id => "{id} add 0 1 times 50\n{id} reboot at {20 * id} for {id}\n")
+  settings = Settings { seed, min_delay: 1, max_delay: 5, repeat: 50, hold_limit: 0 }
+  finishes = finishes_of("nodes 4 pages 1 page-size 1\n{adds.join("")}", settings)
+  expect finishes.map(finish => finish.completion.value) == List.filled_by(200, i => i + 1)
 }
 
 test "a node may be listed with nothing to do" {
