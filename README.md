@@ -13,7 +13,8 @@ contest.
     tmp/main examples/bounce.txt --show summary --hold-limit 0   # about 580 without holds
 
 `--help` lists the options for the network's delays, repeats and seed. A seed always gives the same
-run. The exit code is 1 for a mistake in the script, and 2 for a bad option or an unreadable file.
+run. The exit code is 1 for a mistake in the script, 2 for a bad option or an unreadable file, and
+4 if a node is stuck.
 
 ## Scripts
 
@@ -21,6 +22,7 @@ run. The exit code is 1 for a mistake in the script, and 2 for a bad option or a
     1 write 0 42                  # node 1 writes 42 to address 0
     1 add 0 5                     # in one indivisible step. The sum wraps around at 64 bits.
     2 read 0 times 3              # a read, a write or an add can be repeated
+    2 await 0 47                  # reads address 0 until it holds at least 47
     2 wait 10                     # ticks
     0 reboot at 5 for 20          # down 5 ticks after the last sync, whatever it's doing
     sync                          # all of the above finishes, and the network goes quiet
@@ -28,6 +30,13 @@ run. The exit code is 1 for a mistake in the script, and 2 for a bad option or a
 
 Each node runs its own lines in order, at the same time as the others. Cells start at 0, and page
 `p` starts at node `p % nodes`.
+
+A node that finds too little prints `waits on`, and then watches its own copy of the page, while it
+still serves the others. It reads again one tick after that copy is invalidated or it hands the page
+over, or at the tick when it's back from a reboot. So waiting costs no messages and no real time.
+
+If nothing more can happen at a sync or at the end, and some nodes still wait, the run stops there.
+After the summary, it names each *stuck* node, its line and its cell.
 
 ## Reading the output
 

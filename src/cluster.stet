@@ -92,6 +92,11 @@ pub fn Cluster.moves(self) -> Int {
   if page.owner == @keeper { page.epoch } else { page.epoch - 1 }
 }
 
+// Whether a node has the page, or a copy of it, to read without asking.
+pub fn Cluster.can_read(self, id: NodeId) -> Bool {
+  @frames.get(id) is some(frame) and frame.readable() is not none
+}
+
 pub fn Cluster.step(edit self, input: Input, now: Tick) -> Step {
   // A completion is the operation that its node began, and ends it, so it can't come again. No
   // message or reboot starts, changes or drops an operation.

@@ -39,10 +39,12 @@ fn Detail.includes(self, event: simulation.Event) -> Bool {
   }
 }
 
-fn print_run(loaded: Script, options: Options) {
+// Returns true if some node got stuck.
+fn print_run(loaded: Script, options: Options) -> Bool {
+  var is_stuck = false
   io.with_stdout(add => {
     var summary = Summary(loaded.shape), has_printed = false
-    pages = simulation.run(loaded, options.settings(), (time, event) => {
+    outcome = simulation.run(loaded, options.settings(), (time, event) => {
       summary.add(time, event)
       if options.show.includes(event) {
         add(report.event_line(time, event))
@@ -51,8 +53,13 @@ fn print_run(loaded: Script, options: Options) {
     })
 
     if has_printed { add("\n") }
-    add(summary.text(pages))
+    add(summary.text(outcome.pages))
+    is_stuck = not outcome.stuck.is_empty()
+    if is_stuck { add("\n") }
+    for stuck in outcome.stuck { add(report.stuck_line(stuck)) }
   })
+
+  is_stuck
 }
 
 fn main() -> u8 {
@@ -65,6 +72,9 @@ fn main() -> u8 {
     return io.report(1, "pages: line {e.line}: {system.unquoted_line(e.problem)}")
   }
 
-  print_run(loaded, options) catch e { return io.report(3, "pages: output was lost: {e}") }
-  0
+  is_stuck = print_run(loaded, options) catch e {
+    return io.report(3, "pages: output was lost: {e}")
+  }
+
+  if is_stuck { 4 } else { 0 }
 }

@@ -48,10 +48,10 @@ test "a run shows values, chases, moves, reboots and contested pages" with scena
 }
 
 // Runs a script where every message takes one tick.
-fn expect_run(input: Str, hold_limit: Int, expected: Str) {
+fn expect_run(input: Str, hold_limit: Int, expected: Str, exit_code: u8 = 0) {
   with_tool(() => {
     expect run_command("--max-delay 1 --repeat 0 --hold-limit {hold_limit}", input: input)
-      == CommandResult { stdout: expected }
+      == CommandResult { exit_code, stdout: expected }
   })
 }
 
@@ -325,4 +325,51 @@ test "an add counts as a write, and its sum wraps around" with scenarios {
 
     """
   expect_run(input, 0, expected)
+}
+
+test "a repeated await is a mistake, and nothing runs" with scenarios {
+  with_tool(() => {
+    result =
+      run_command("", input: "nodes 2 pages 1 page-size 2\n0 write 0 1\n1 await 0 1 times 2\n")
+    expect result.exit_code == 1 and result.stdout == "" and result.stderr.contains("line 3")
+  })
+}
+
+test "stuck nodes stop the run at a sync, and are listed in order" with scenarios {
+  input = """
+    nodes 3 pages 1 page-size 2
+    2 await 1 1
+    2 write 0 9
+    0 write 0 -5
+    0 await 0 -4
+    sync
+    1 write 1 1
+
+    """
+  expected = """
+         0  node 0 writes [0] = -5
+         1  node 0 waits on [0] = -5
+         2  node 2 waits on [1] = 0 after 2 ticks, chase 1: 2 > 0
+
+    2 reads and 1 write by tick 2. The longest took 2 ticks.
+    2 messages, 0 repeated. Nodes that were down missed 0.
+
+    chase  operations
+        0           2
+        1           1
+
+    page  owner  moves  longest hold  values
+       0      0      0             0  [0]=-5
+
+    No page is contested by unrelated writes.
+
+    Node 0 is stuck at line 5, waiting on [0] = -5.
+    Node 2 is stuck at line 2, waiting on [1] = 0.
+
+    """
+  expect_run(input, 0, expected, exit_code: 4)
+  with_tool(() => {
+    result = run_command("--show summary", input: input)
+    expect result.exit_code == 4 and result.stdout.ends_with("line 2, waiting on [1] = 0.\n")
+  })
 }

@@ -3,7 +3,7 @@ import unicode
 import ./contention { Contention }
 import ./messages { Body, NodeId, Page, Tick }
 import ./script { Shape }
-import ./simulation { Arrival, Event, Finish }
+import ./simulation { Arrival, Event, Finish, Stuck }
 
 pub fn event_line(time: Tick, event: Event) -> Text {
   text = match event {
@@ -25,10 +25,14 @@ pub fn event_line(time: Tick, event: Event) -> Text {
   "{"{time}".pad_start(6)}  {text}\n"
 }
 
+pub fn stuck_line(stuck: Stuck) -> Text {
+  "Node {stuck.node} is stuck at line {stuck.line}, waiting on [{stuck.address}] = {stuck.value}.\n"
+}
+
 fn describe_finish(finish: Finish) -> Text {
   done = finish.completion
   verb: Text = match done.operation {
-    :read(_) => "reads"
+    :read(_) => if finish.must_wait { "waits on" } else { "reads" }
     :write(_, _) => "writes"
     :add(_, amount) => "adds {amount}, making"
   }

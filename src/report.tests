@@ -145,12 +145,12 @@ fn History.summary(self, shape: Shape) -> Text {
 test "the summary of any run agrees with its events" (seed: u32) {
   (script, settings) = random_run(seed)
   var summary = Summary(script.shape), history = History {}, count = 0
-  pages = simulation.run(script, settings, (time, event) => {
+  outcome = simulation.run(script, settings, (time, event) => {
     summary.add(time, event)
     history.add(count, time, event)
     count += 1
   })
 
-  lines = summary.text(pages).lines().map(line => line.words().list().join(" "))
+  lines = summary.text(outcome.pages).lines().map(line => line.words().list().join(" "))
   expect lines.join("\n") + "\n" == history.summary(script.shape)
 }

@@ -1,6 +1,7 @@
 // Reads a script: the shape of the memory, and what each node does. README.md has the format.
 import ./messages { NodeId }
 import ./node { Operation }
+import ./waits { Condition }
 
 // A length of time that the user gives. The limit keeps the clock far from overflowing.
 pub type Span = Int where 0 <= it <= 1_000_000_000
@@ -11,7 +12,7 @@ pub data Shape { nodes: Count, pages: Count, page_size: Count }
 pub fn Shape.page_of(self, address: Int) -> Int { address / @page_size }
 pub fn Shape.home_of(self, page: Int) -> NodeId { page % @nodes }
 
-pub type Action = run(Operation, times: Count) | wait(Span)
+pub type Action = run(Operation, times: Count) | wait(Span) | until(Condition)
 
 // `at` counts from the start of the phase.
 pub data Reboot { node: NodeId, at: Span, down_for: Span }
@@ -54,7 +55,7 @@ fn Line.add(self, address: Str, amount: Str, shape: Shape) -> Operation {
 }
 
 const shape_form = "a script must begin with 'nodes N pages N page-size N'"
-const action_forms = "expected 'sync', or a node and then 'read ADDRESS [times N]', 'write ADDRESS VALUE [times N]', 'add ADDRESS AMOUNT [times N]', 'wait TICKS' or 'reboot at TICK for TICKS'"
+const action_forms = "expected 'sync', or a node and then 'read ADDRESS [times N]', 'write ADDRESS VALUE [times N]', 'add ADDRESS AMOUNT [times N]', 'await ADDRESS VALUE', 'wait TICKS' or 'reboot at TICK for TICKS'"
 
 fn parse_shape(line: Line) -> Shape {
   ["nodes", nodes, "pages", pages, "page-size", size] = line.words else fail line.error(shape_form)
@@ -82,6 +83,11 @@ fn parse_action(line: Line, shape: Shape) -> Action {
     [_, "add", address, amount] => :run(line.add(address, amount, shape), 1)
     [_, "add", address, amount, "times", times] =>
       :run(line.add(address, amount, shape), line.count(times, "times"))
+    [_, "await", address, least] => :until(Condition {
+      line: line.number,
+      address: line.address(address, shape),
+      goal: :at_least(line.value(least)),
+    })
     [_, "wait", ticks] => :wait(line.span(ticks))
     else => fail line.error(action_forms)
   }

@@ -20,6 +20,15 @@ test "an add takes any 64-bit amount, and can be repeated" {
   expect problem_with("{header}0 add 0") == "2: {action_forms}"
 }
 
+test "an await knows its line, and can't be repeated" {
+  script = parse("# A comment\n{header}\n1 await 11 -3")
+  expect script.phases[0].actions[1]
+    == [:until(Condition { line: 4, address: 11, goal: :at_least(-3) })]
+  expect problem_with("{header}0 await 0 1 times 2") == "2: {action_forms}"
+  expect problem_with("{header}0 await 12 1").starts_with("2: an address")
+  expect problem_with("{header}0 await 0 x").starts_with("2: a value")
+}
+
 fn problem_with(text: Str) -> Text {
   _ = parse(text) catch e { return "{e.line}: {e.problem}" }
   "none"

@@ -4,8 +4,9 @@
 import random
 import ./cluster { Cluster, Input, MessageId }
 import ./messages { Message, NodeId, Page, Tick }
-import ./node { Completion, Timing }
+import ./node { Completion, Operation, Timing }
 import ./script { Action, Phase, Script, Shape, Span }
+import ./waits { Wait }
 
 pub type Delay = Int where 1 <= it <= 1_000_000_000
 pub type Percent = Int where 0 <= it <= 100
@@ -26,7 +27,13 @@ fn Settings.timing(self) -> Timing {
 // `is_lost` says that the message found its node down.
 pub data Arrival { page: Int, message: Message, is_repeat: Bool, is_lost: Bool }
 pub data Move { page: Int, from: NodeId, to: NodeId, hold: Tick }
-pub data Finish { node: NodeId, took: Tick, completion: Completion }
+
+pub data Finish {
+  node: NodeId,
+  took: Tick,
+  completion: Completion,
+  must_wait: Bool = false,  // It's a read that found a value that doesn't let its node go on.
+}
 
 pub type Event = arrived(Arrival) | moved(Move) | finished(Finish) | down(NodeId) | up(NodeId)
 
@@ -59,16 +66,19 @@ type Simulation {
   agenda: Heap<Scheduled> = Heap(),
   serial: Int = 0,
   machines: Map<NodeId, Machine> = Map(),
+  waits: Map<NodeId, Wait> = Map(),  // those that have begun and not finished
   clusters: Map<Int, Cluster> = Map(),
   events: List<Event> = [],  // those of the task that's running
 }
 
-// Calls `report` with each event and its time, in order. Returns the pages that were used.
-pub fn run<E>(
-  script: Script,
-  settings: Settings,
-  report: fn(Tick, Event) fails E,
-) -> Map<Int, Page> {
+// A node that waits when nothing more can happen, and its cell's latest value.
+pub data Stuck { node: NodeId, line: Int, address: Int, value: Int }
+
+// The pages that were used, and the stuck nodes in order.
+pub data Outcome { pages: Map<Int, Page>, stuck: List<Stuck> }
+
+// Calls `report` with each event and its time, in order. Stops at a sync where a node is stuck.
+pub fn run<E>(script: Script, settings: Settings, report: fn(Tick, Event) fails E) -> Outcome {
   var simulation = Simulation { shape: script.shape, settings, rng: random.new(settings.seed) }
   for phase in script.phases {
     simulation.start(phase)
@@ -83,9 +93,24 @@ pub fn run<E>(
     for id, _ in phase.actions {
       if simulation.machines[id].started_at is not none { panic("node {id}'s request was lost") }
     }
+
+    if not simulation.waits.is_empty() { break }
   }
 
-  Map.of(simulation.clusters.keys(), number => (number, simulation.clusters[number].page()))
+  Outcome {
+    pages: Map.of(
+      simulation.clusters.keys(),
+      number => (number, simulation.clusters[number].page()),
+    ),
+    stuck: simulation.waits.keys().sorted().map(id => simulation.stuck(id)),
+  }
+}
+
+fn Simulation.stuck(self, id: NodeId) -> Stuck {
+  condition = @waits[id].condition
+  value = @clusters[@shape.page_of(condition.address)].page().cells.get(condition.address) else 0
+  if condition.is_met_by(value) { panic("node {id} missed the write that it waits for") }
+  Stuck { node: id, line: condition.line, address: condition.address, value }
 }
 
 fn Simulation.machine(edit self, id: NodeId) -> edit Machine {
@@ -127,6 +152,10 @@ fn Simulation.perform(edit self, task: Task) {
     :go_down(id) => {
       @machine(id).outages += 1
       if @machine(id).outages == 1 { @events.push(:down(id)) }
+      if edit @waits.get(id) is some(wait) and wait.stage is :watching {
+        wait.stop_watching()
+        @machine(id).is_stalled = true
+      }
     }
     :come_up(id) => {
       @machine(id).outages -= 1
@@ -139,14 +168,23 @@ fn Simulation.next_action(edit self, id: NodeId) {
   edit machine = @machines[id]
   machine.is_stalled = machine.outages > 0
   if machine.is_stalled { return }
+  if @waits.get(id) is some(wait) { return @begin(id, wait.next_operation()) }
   match machine.actions.pop_front() else return {
     :wait(ticks) => @schedule(@now + ticks, :next_action(id))
     :run(operation, times) => {
       if times > 1 { machine.actions.push_front(:run(operation, times - 1)) }
-      machine.started_at = @now
-      @step(@shape.page_of(operation.address()), :begin(id, operation))
+      @begin(id, operation)
+    }
+    :until(condition) => {
+      @waits[id] = Wait(condition)
+      @begin(id, @waits[id].next_operation())
     }
   }
+}
+
+fn Simulation.begin(edit self, id: NodeId, operation: Operation) {
+  @machines[id].started_at = @now
+  @step(@shape.page_of(operation.address()), :begin(id, operation))
 }
 
 fn Simulation.boot(edit self, id: NodeId) {
@@ -179,11 +217,32 @@ fn Simulation.step(edit self, page: Int, input: Input) {
   step = @clusters[page].step(input, @now)
   for id in step.sent { @send(page, id) }
   @set_timer(page, step.node)
-  if step.completion is some(completion) {
-    started_at = @machine(step.node).started_at.take() else panic("an operation completed twice")
-    @events.push(:finished(Finish { node: step.node, took: @now - started_at, completion }))
-    @schedule(@now + 1, :next_action(step.node))
+  if step.completion is some(completion) { @finish(step.node, completion) }
+
+  // This comes last, since an owner can read its page and hand it over in the same step.
+  @watch(page, step.node)
+}
+
+fn Simulation.finish(edit self, id: NodeId, take completion: Completion) {
+  started_at = @machine(id).started_at.take() else panic("an operation completed twice")
+  var finish = Finish { node: id, took: @now - started_at, completion }
+  if edit @waits.get(id) is some(wait) {
+    wait.advance(finish.completion)
+    finish.must_wait = wait.stage is :watching
+    if wait.stage is :done { _ = @waits.swap_remove(id) }
   }
+
+  if not finish.must_wait { @schedule(@now + 1, :next_action(id)) }
+  @events.push(:finished(finish))
+}
+
+// A node that watches this page reads again one tick after its copy has gone.
+fn Simulation.watch(edit self, page: Int, id: NodeId) {
+  edit wait = @waits.get(id) else return
+  if wait.stage is not :watching or @shape.page_of(wait.condition.address) != page { return }
+  if @clusters[page].can_read(id) { return }
+  wait.stop_watching()
+  @schedule(@now + 1, :next_action(id))
 }
 
 fn Simulation.set_timer(edit self, page: Int, id: NodeId) {

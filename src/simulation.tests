@@ -7,7 +7,7 @@ const steady = Settings { seed: 1, min_delay: 2, max_delay: 2, repeat: 0, hold_l
 // Runs a script, and checks its events against one plain array.
 fn checked_run(script: Script, settings: Settings) -> List<(Tick, Event)> {
   var events = List<(Tick, Event)>()
-  pages = run(script, settings, (time, event) => events.push((time, event)))
+  outcome = run(script, settings, (time, event) => events.push((time, event)))
   expect events.map(event => event.0).is_sorted()
 
   var memory = Map<Int, Int>(), owners = Map<Int, NodeId>(), down = Set<NodeId>()
@@ -45,7 +45,8 @@ fn checked_run(script: Script, settings: Settings) -> List<(Tick, Event)> {
     }
   }
 
-  expect Map.of_pairs(pages.values().flat_map(page => page.cells.map((k, v) => (k, v)))) == memory
+  cells = outcome.pages.values().flat_map(page => page.cells.map((k, v) => (k, v)))
+  expect Map.of_pairs(cells) == memory
   expect finished == scripted_operations(script)
   check_chases(events, script.shape)
   check_chase_times(events, settings)
