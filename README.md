@@ -9,6 +9,7 @@ contest.
     tmp/main examples/tour.txt                    # reads, writes and a reboot
     tmp/main examples/tour.txt --show messages    # the same, with every message
     tmp/main examples/chain.txt                   # a long chase shortens the next one
+    tmp/main examples/lock.txt                    # three nodes take turns under a lock
     tmp/main examples/bounce.txt --show summary   # 17 moves a page
     tmp/main examples/bounce.txt --show summary --hold-limit 0   # about 580 without holds
 
@@ -23,6 +24,8 @@ run. The exit code is 1 for a mistake in the script, 2 for a bad option or an un
     1 add 0 5                     # in one indivisible step. The sum wraps around at 64 bits.
     2 read 0 times 3              # a read, a write or an add can be repeated
     2 await 0 47                  # reads address 0 until it holds at least 47
+    2 lock 4                      # reads address 4 until it holds 0, and then tries to set it
+    2 write 4 0                   # any write of 0 frees a lock, and a reboot doesn't
     2 wait 10                     # ticks
     0 reboot at 5 for 20          # down 5 ticks after the last sync, whatever it's doing
     sync                          # all of the above finishes, and the network goes quiet
@@ -31,9 +34,14 @@ run. The exit code is 1 for a mistake in the script, 2 for a bad option or an un
 Each node runs its own lines in order, at the same time as the others. Cells start at 0, and page
 `p` starts at node `p % nodes`.
 
-A node that finds too little prints `waits on`, and then watches its own copy of the page, while it
-still serves the others. It reads again one tick after that copy is invalidated or it hands the page
-over, or at the tick when it's back from a reboot. So waiting costs no messages and no real time.
+If a read of an await or a lock doesn't let its node go on, it prints `waits on`. The node then
+watches its own copy of the page, while it still serves the others. It reads again one tick after
+that copy is invalidated or it hands the page over, or at the tick when it's back from a reboot. So
+waiting costs no messages and no real time.
+
+One tick after a lock reads 0, its node takes the page as a write does. If the cell is still 0, it
+sets it to its own number plus 1. Otherwise it prints `fails to lock`, and goes back to reading.
+Each add and each try counts as a write of the value that it leaves, even a try that fails.
 
 If nothing more can happen at a sync or at the end, and some nodes still wait, the run stops there.
 After the summary, it names each *stuck* node, its line and its cell.

@@ -128,7 +128,7 @@ pub fn Cluster.step(edit self, input: Input, now: Tick) -> Step {
 
   // An operation works on what the page holds, and only a completed write changes that.
   claim if result.completion is some(done) {
-    follows_from(done, (old self).value_at(done.operation.address()))
+    follows_from(done, result.node, (old self).value_at(done.operation.address()))
   }
 
   claim every address: Int {
@@ -274,7 +274,7 @@ fn Cluster.act(edit self, id: NodeId, now: Tick) -> Step {
   claim @page().epoch > (old self).page().epoch
     or not (@frames[id].is_overdue(now) or @overstays(id, now))
   claim if result.completion is some(done) {
-    follows_from(done, (old self).value_at(done.operation.address()))
+    follows_from(done, id, (old self).value_at(done.operation.address()))
   }
 
   claim if result.completion is some(done) { has_no_circle(id, done.chase) }

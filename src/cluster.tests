@@ -26,6 +26,8 @@ fn Rig.step(edit self, input: Input) {
     :read(_) => expect completion.value == found
     :write(_, value) => expect completion.value == value
     :add(_, amount) => expect completion.value == found +% amount
+    :try_lock(_) => expect (completion.value, completion.has_failed)
+      == if found == 0 { (step.node + 1, false) } else { (found, true) }
   }
 
   if completion.operation is not :read(_) {
@@ -336,6 +338,17 @@ test "an add works on the page that it's granted, and not on its node's old copy
   expect rig.completions.map(done => done.1.value) == [0, 5, 12]
 }
 
+test "a try at a taken lock fails, even for its holder, and is still a write" {
+  var rig = Rig {}
+  expect not rig.run(1, :try_lock(0)).has_failed
+  rig.step(:reboot(1))
+  for id in [1, 2] {
+    rig.run(3, :read(0))
+    done = rig.run(id, :try_lock(0))
+    expect done.has_failed and done.value == 2 and rig.readers() == [id]
+  }
+}
+
 type FewNodes = Int where 0 <= it <= 3
 type FewCells = Int where 0 <= it <= 1
 
@@ -343,6 +356,8 @@ type Move =
   | read(FewNodes, FewCells)
   | write(FewNodes, FewCells)
   | add(FewNodes, FewCells, amount: Int)
+  | try_lock(FewNodes, FewCells)
+  | free(FewNodes, FewCells)
   | deliver(u8)
   | repeat(u8)
   | lose(u8)
@@ -359,6 +374,8 @@ fn Rig.play(edit self, move: Move, serial: Int) {
     :read(id, address) => if not @running.has(id) { @begin(id, :read(address)) }
     :write(id, address) => if not @running.has(id) { @begin(id, :write(address, serial)) }
     :add(id, address, amount) => if not @running.has(id) { @begin(id, :add(address, amount)) }
+    :try_lock(id, address) => if not @running.has(id) { @begin(id, :try_lock(address)) }
+    :free(id, address) => if not @running.has(id) { @begin(id, :write(address, 0)) }
     :deliver(choice) => if pick(@undelivered(), choice) is some(id) { @deliver(id) }
     :repeat(choice) => if pick(@delivered, choice) is some(id) { @deliver(id) }
     :lose(choice) => if pick(@undelivered(), choice) is some(id) { @cluster.forget(id) }
@@ -378,7 +395,7 @@ test "the rules hold through a long run in which most messages arrive" (seed: u3
   var rig = Rig {}, rng = random.new(seed)
   for serial in 1..=200 {
     (id, address, choice) = (rng.below(4), rng.below(2), u8(rng.below(256)))
-    move: Move = match rng.below(21) {
+    move: Move = match rng.below(25) {
       0..=1 => :read(id, address)
       2..=3 => :write(id, address)
       4..=5 => :repeat(choice)
@@ -386,6 +403,8 @@ test "the rules hold through a long run in which most messages arrive" (seed: u3
       7 => :wake(id)
       8 => :reboot(id)
       9 => :add(id, address, serial)
+      10 => :try_lock(id, address)
+      11 => :free(id, address)
       else => :deliver(choice)
     }
 

@@ -4,12 +4,14 @@ import server/scenarios { CommandResult, run_command }
 const tour: [u8] = embed "../examples/tour.txt"
 const chain: [u8] = embed "../examples/chain.txt"
 const bounce: [u8] = embed "../examples/bounce.txt"
+const lock: [u8] = embed "../examples/lock.txt"
 
 fn with_tool(scene: fn()) {
   scenarios.run(main, autostart: false, () => {
     scenarios.write_file("tour", tour)
     scenarios.write_file("chain", chain)
     scenarios.write_file("bounce", bounce)
+    scenarios.write_file("lock", lock)
     scene()
   })
 }
@@ -371,5 +373,32 @@ test "stuck nodes stop the run at a sync, and are listed in order" with scenario
   with_tool(() => {
     result = run_command("--show summary", input: input)
     expect result.exit_code == 4 and result.stdout.ends_with("line 2, waiting on [1] = 0.\n")
+  })
+}
+
+test "a node fails to lock a cell that has been set to its own mark" with scenarios {
+  with_tool(() => {
+    input = "nodes 2 pages 1 page-size 1\n1 lock 0\n0 wait 1\n0 write 0 2"
+    result = run_command("--max-delay 1 --repeat 0", input: input)
+    expect result.stdout.contains("node 1 fails to lock [0] = 2 ")
+    expect result.exit_code == 4
+    expect result.stdout.ends_with("\n\nNode 1 is stuck at line 2, waiting on [0] = 2.\n")
+  })
+}
+
+test "in the example, one node at a time has the lock" with scenarios {
+  with_tool(() => {
+    result = run_command("lock --seed {each(1..=10)}")
+    expect result.exit_code == 0 and result.stdout.contains("node 0 reads [2] = 6")
+
+    // Each turn is three lines by one node.
+    marks = [" locks [0]", " making [2]", " writes [0] = 0"]
+    turns = result.stdout.lines().filter(line => marks.any(mark => line.contains(mark)))
+    expect turns.size == 18
+    for turn in turns.chunks(3) {
+      for at, line in turn {
+        expect line.contains(marks[at]) and line.words().get(2) == turn[0].words().get(2)
+      }
+    }
   })
 }

@@ -11,10 +11,11 @@ pub type Operation =
   | read(address: Int)
   | write(address: Int, value: Int)
   | add(address: Int, amount: Int)
+  | try_lock(address: Int)
 
 pub fn Operation.address(self) -> Int {
   match self {
-    :read(address) | :write(address, _) | :add(address, _) => address
+    :read(address) | :write(address, _) | :add(address, _) | :try_lock(address) => address
   }
 }
 
@@ -24,7 +25,13 @@ pub fn Operation.access(self) -> Access {
 
 // An operation that has taken effect, with the value that it read or left. Its chase is empty if
 // the node didn't have to ask.
-pub data Completion { operation: Operation, value: Int, chase: List<NodeId> }
+pub data Completion {
+  operation: Operation,
+  value: Int,
+  chase: List<NodeId>,
+  // It tried a lock that was taken. The value can't say so, since it may be this node's own mark.
+  has_failed: Bool = false,
+}
 
 pub data Output { messages: List<Message>, completion: Completion? }
 
@@ -275,7 +282,7 @@ pub fn Frame.act(edit self, now: Tick, timing: Timing) -> Output {
   claim every message in result.messages { @can_vouch_for(message, old @saved.guess) }
   claim if result.completion is some(done) {
     (old self).readable() is some(cells)
-      and follows_from(done, cells.get(done.operation.address()) else 0)
+      and follows_from(done, @id, cells.get(done.operation.address()) else 0)
   }
 
   claim @saved.arrived_at == old @saved.arrived_at and identical(@saved.missed, old @saved.missed)
@@ -391,10 +398,16 @@ fn Frame.ask(edit self, now: Tick, timing: Timing) -> List<Message> {
 
 fn Frame.complete(edit self) -> Completion? {
   pending = try @saved.pending
+  var has_failed = false
   value = match pending.operation {
     :read(address) => try @read(address)
     :write(_, value) => value
     :add(address, amount) => (try @read(address)) +% amount
+    :try_lock(address) => {
+      found = try @read(address)
+      has_failed = found != 0
+      if has_failed { found } else { @id + 1 }
+    }
   }
 
   // The cell is read and written in one step, so no other write can come between.
@@ -403,7 +416,7 @@ fn Frame.complete(edit self) -> Completion? {
   }
 
   @saved.pending = none
-  Completion { operation: pending.operation, value, chase: pending.chase }
+  Completion { operation: pending.operation, value, chase: pending.chase, has_failed }
 }
 
 // Returns none if the node has nothing to read from.

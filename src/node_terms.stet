@@ -1,17 +1,18 @@
 // The terms that the claims in node.stet use. None of this runs.
 part of node
 
-// In all of these claims, an add is a write of the value that it leaves.
+// In all of these claims, an add or a try at a lock is a write of the value that it leaves.
 pub spec fn is_write(completion: Completion?) -> Bool {
   completion is some(done) and done.operation is not :read(_)
 }
 
-// The operation has the right result for a cell that held `found`.
-pub spec fn follows_from(done: Completion, found: Int) -> Bool {
-  match done.operation {
+// The operation of node `id` has the right result for a cell that held `found`.
+pub spec fn follows_from(done: Completion, id: NodeId, found: Int) -> Bool {
+  done.has_failed == (done.operation is :try_lock(_) and found != 0) and match done.operation {
     :read(_) => done.value == found
     :write(_, value) => done.value == value
     :add(_, amount) => (found + amount - done.value) % (1 << 64) == 0
+    :try_lock(_) => done.value == if found == 0 { id + 1 } else { found }
   }
 }
 

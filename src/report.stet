@@ -35,6 +35,7 @@ fn describe_finish(finish: Finish) -> Text {
     :read(_) => if finish.must_wait { "waits on" } else { "reads" }
     :write(_, _) => "writes"
     :add(_, amount) => "adds {amount}, making"
+    :try_lock(_) => if done.has_failed { "fails to lock" } else { "locks" }
   }
 
   var text = "node {finish.node} {verb} [{done.operation.address()}] = {done.value}"
@@ -109,7 +110,7 @@ fn Summary.add_finish(edit self, time: Tick, finish: Finish) {
   @chases.increment(finish.completion.chase.size)
   match finish.completion.operation {
     :read(_) => @reads += 1
-    :write(address, _) | :add(address, _) => {
+    :write(address, _) | :add(address, _) | :try_lock(address) => {
       @writes += 1
       edit contention = @contention.get_or_insert_by(@shape.page_of(address), () => Contention())
       contention.note_write(finish.node, address)

@@ -1,7 +1,7 @@
 // Reads a script: the shape of the memory, and what each node does. README.md has the format.
 import ./messages { NodeId }
 import ./node { Operation }
-import ./waits { Condition }
+import ./waits { Condition, Goal }
 
 // A length of time that the user gives. The limit keeps the clock far from overflowing.
 pub type Span = Int where 0 <= it <= 1_000_000_000
@@ -54,8 +54,12 @@ fn Line.add(self, address: Str, amount: Str, shape: Shape) -> Operation {
   :add(@address(address, shape), @value(amount))
 }
 
+fn Line.condition(self, address: Str, goal: Goal, shape: Shape) -> Condition {
+  Condition { line: @number, address: @address(address, shape), goal }
+}
+
 const shape_form = "a script must begin with 'nodes N pages N page-size N'"
-const action_forms = "expected 'sync', or a node and then 'read ADDRESS [times N]', 'write ADDRESS VALUE [times N]', 'add ADDRESS AMOUNT [times N]', 'await ADDRESS VALUE', 'wait TICKS' or 'reboot at TICK for TICKS'"
+const action_forms = "expected 'sync', or a node and then 'read ADDRESS [times N]', 'write ADDRESS VALUE [times N]', 'add ADDRESS AMOUNT [times N]', 'await ADDRESS VALUE', 'lock ADDRESS', 'wait TICKS' or 'reboot at TICK for TICKS'"
 
 fn parse_shape(line: Line) -> Shape {
   ["nodes", nodes, "pages", pages, "page-size", size] = line.words else fail line.error(shape_form)
@@ -83,11 +87,9 @@ fn parse_action(line: Line, shape: Shape) -> Action {
     [_, "add", address, amount] => :run(line.add(address, amount, shape), 1)
     [_, "add", address, amount, "times", times] =>
       :run(line.add(address, amount, shape), line.count(times, "times"))
-    [_, "await", address, least] => :until(Condition {
-      line: line.number,
-      address: line.address(address, shape),
-      goal: :at_least(line.value(least)),
-    })
+    [_, "await", address, least] =>
+      :until(line.condition(address, :at_least(line.value(least)), shape))
+    [_, "lock", address] => :until(line.condition(address, :lock, shape))
     [_, "wait", ticks] => :wait(line.span(ticks))
     else => fail line.error(action_forms)
   }

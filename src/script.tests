@@ -29,6 +29,13 @@ test "an await knows its line, and can't be repeated" {
   expect problem_with("{header}0 await 0 x").starts_with("2: a value")
 }
 
+test "a lock knows its line, and can't be repeated" {
+  expect parse("{header}1 lock 11").phases[0].actions[1]
+    == [:until(Condition { line: 2, address: 11, goal: :lock })]
+  expect problem_with("{header}0 lock 0 times 2") == "2: {action_forms}"
+  expect problem_with("{header}0 lock 12").starts_with("2: an address")
+}
+
 fn problem_with(text: Str) -> Text {
   _ = parse(text) catch e { return "{e.line}: {e.problem}" }
   "none"

@@ -35,6 +35,8 @@ fn checked_run(script: Script, settings: Settings) -> List<(Tick, Event)> {
           :read(_) => expect completion.value == found
           :write(_, value) => expect completion.value == value
           :add(_, amount) => expect completion.value == found +% amount
+          :try_lock(_) => expect (completion.value, completion.has_failed)
+            == if found == 0 { (id + 1, false) } else { (found, true) }
         }
 
         if completion.operation is not :read(_) {

@@ -52,3 +52,8 @@ test "an owner that hands the page over in the step of its read still reads agai
   lines = "{bounce}1 wait 2\n1 await 0 1\n2 wait 4\n2 write 0 1"
   expect start_times(1, lines, Settings { ..steady, hold_limit: 3 }) == [0, 14, 21, 22]
 }
+
+test "a lock is tried one tick after a read of 0, or when its node is back" {
+  expect start_times(1, "1 lock 0") == [0, 5]
+  expect start_times(1, "1 lock 0\n1 reboot at 5 for 10") == [0, 15]
+}
