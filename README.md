@@ -54,6 +54,10 @@ That read completed at tick 88, and its request took four hops to find the owner
 the summary means that the node didn't have to ask. In a message, `guess 2@5` says that the page's
 fifth move took it to node 2.
 
+If any await or lock finished, the summary has a row for its cell. Each is one *wait*, even if it
+succeeded at once, and lasts from its first read's start to its last operation's completion. That
+table leaves out the reads and failed locks of a wait that got stuck.
+
 A page is *contested by unrelated writes* (false sharing) if a node took it from an earlier writer,
 and then overwrote no other node's value while it had it.
 

@@ -4,6 +4,7 @@ import ./contention { Contention }
 import ./messages { Body, NodeId, Page, Tick }
 import ./script { Shape }
 import ./simulation { Arrival, Event, Finish, Stuck }
+import ./waits { Tally }
 
 pub fn event_line(time: Tick, event: Event) -> Text {
   text = match event {
@@ -72,6 +73,24 @@ fn describe_body(body: Body) -> Text {
 
 fn joined(numbers: [Int], separator: Str) -> Text { numbers.map(n => "{n}").join(separator) }
 
+// The awaits and locks that have finished on one cell.
+type CellWaits {
+  count: Int = 0,
+  reads: Int = 0,
+  failed_locks: Int = 0,
+  total_ticks: i128 = 0,  // Many nodes wait at once, so this can go far beyond the clock.
+  longest: Tick = 0,
+}
+
+fn CellWaits.add(edit self, tally: Tally, ended_at: Tick) {
+  took = ended_at - tally.started_at
+  @count += 1
+  @reads += tally.reads
+  @failed_locks += tally.failed_locks
+  @total_ticks += took
+  @longest = max(@longest, took)
+}
+
 pub type Summary {
   shape: Shape,
   end: Tick = 0,  // when the last operation completed
@@ -84,6 +103,7 @@ pub type Summary {
   chases: Map<Int, Int> = Map(),  // how many operations had a chase of each length
   contention: Map<Int, Contention> = Map(),
   longest_holds: Map<Int, Tick> = Map(),
+  waits: Map<Int, CellWaits> = Map(),  // by address
 }
 
 pub fn Summary.new(shape: Shape) -> Summary { Summary { shape } }
@@ -116,12 +136,19 @@ fn Summary.add_finish(edit self, time: Tick, finish: Finish) {
       contention.note_write(finish.node, address)
     }
   }
+
+  if finish.ended_wait is some(tally) {
+    @waits.get_or_insert(finish.completion.operation.address(), CellWaits {}).add(tally, time)
+  }
 }
 
 // `pages` has each page that was used, as its last owner has it.
 pub fn Summary.text(self, pages: Map<Int, Page>) -> Text {
   if pages.is_empty() { return "The script has no reads or writes.\n" }
-  [@totals(), @chase_table(), @page_table(pages), @contested_pages()].join("\n")
+  var sections: List<Text> = [@totals(), @chase_table(), @page_table(pages)]
+  if not @waits.is_empty() { sections.push(@wait_table()) }
+  sections.push(@contested_pages())
+  sections.join("\n")
 }
 
 fn Summary.totals(self) -> Text {
@@ -149,6 +176,26 @@ fn Summary.page_table(self, pages: Map<Int, Page>) -> Text {
   }
 
   unicode.format_table(rows, [:right, :right, :right, :right])
+}
+
+fn Summary.wait_table(self) -> Text {
+  var rows: List<List<Text>> = [
+    ["cell", "waits", "reads", "failed locks", "total ticks", "longest"],
+  ]
+  for address in @waits.keys().sorted() {
+    cell = @waits[address]
+    numbers: List<i128> = [
+      address,
+      cell.count,
+      cell.reads,
+      cell.failed_locks,
+      cell.total_ticks,
+      cell.longest,
+    ]
+    rows.push(numbers.map(number => "{number}"))
+  }
+
+  unicode.format_table(rows, [:right, :right, :right, :right, :right, :right])
 }
 
 fn Summary.contested_pages(self) -> Text {

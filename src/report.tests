@@ -36,6 +36,23 @@ test "a line shows a negative value, and a time of any width" {
     == "1234567  node 2 writes [3] = -9 after 1 tick\n"
 }
 
+test "the total of a cell's waits can pass 64 bits" {
+  var summary = Summary(Shape { nodes: 3, pages: 1, page_size: 1 })
+  completion = Completion { operation: :read(0), value: 1, chase: [] }
+  for id in 0..3 {
+    ended_wait = Tally { started_at: 0, reads: 2 }
+    summary.add(9_000_000_000_000_000_000, :finished(Finish {
+      node: id,
+      took: 0,
+      completion,
+      ended_wait,
+    }))
+  }
+
+  expect summary.wait_table().lines()[1]
+    == "   0      3      6             0  27000000000000000000  9000000000000000000"
+}
+
 // The rest of this file is a slow model of the summary. It searches the whole run for each number,
 // where the real one keeps running totals.
 data Write { index: Int, node: NodeId, address: Int, value: Int }

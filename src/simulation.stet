@@ -6,7 +6,7 @@ import ./cluster { Cluster, Input, MessageId }
 import ./messages { Message, NodeId, Page, Tick }
 import ./node { Completion, Operation, Timing }
 import ./script { Action, Phase, Script, Shape, Span }
-import ./waits { Wait }
+import ./waits { Tally, Wait }
 
 pub type Delay = Int where 1 <= it <= 1_000_000_000
 pub type Percent = Int where 0 <= it <= 100
@@ -32,7 +32,8 @@ pub data Finish {
   node: NodeId,
   took: Tick,
   completion: Completion,
-  must_wait: Bool = false,  // It's a read that found a value that doesn't let its node go on.
+  must_wait: Bool = false,    // It's a read that found a value that doesn't let its node go on.
+  ended_wait: Tally? = none,  // It's the last operation of an await or a lock.
 }
 
 pub type Event = arrived(Arrival) | moved(Move) | finished(Finish) | down(NodeId) | up(NodeId)
@@ -176,7 +177,7 @@ fn Simulation.next_action(edit self, id: NodeId) {
       @begin(id, operation)
     }
     :until(condition) => {
-      @waits[id] = Wait(condition)
+      @waits[id] = Wait(condition, @now)
       @begin(id, @waits[id].next_operation())
     }
   }
@@ -229,7 +230,7 @@ fn Simulation.finish(edit self, id: NodeId, take completion: Completion) {
   if edit @waits.get(id) is some(wait) {
     wait.advance(finish.completion)
     finish.must_wait = wait.stage is :watching
-    if wait.stage is :done { _ = @waits.swap_remove(id) }
+    if wait.stage is :done { finish.ended_wait = @waits.swap_remove(id)?.tally }
   }
 
   if not finish.must_wait { @schedule(@now + 1, :next_action(id)) }

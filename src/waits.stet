@@ -2,6 +2,7 @@
 //
 // A node that can't go on watches its own copy of the page. Nobody can write the cell while that
 // copy lasts, so the node misses nothing by not reading again until it has gone.
+import ./messages { Tick }
 import ./node { Completion, Operation }
 
 pub type Goal = at_least(Int) | lock
@@ -19,10 +20,19 @@ pub fn Condition.is_met_by(self, value: Int) -> Bool {
 
 pub type Stage = reading | watching | trying | done
 
-// A node's progress through one await or lock.
-pub type Wait { pub readonly condition: Condition, pub readonly stage: Stage = :reading }
+// What a wait has cost, since its first read began.
+pub data Tally { started_at: Tick, reads: Int = 0, failed_locks: Int = 0 }
 
-pub fn Wait.new(condition: Condition) -> Wait { Wait { condition } }
+// A node's progress through one await or lock.
+pub type Wait {
+  pub readonly condition: Condition,
+  pub readonly stage: Stage = :reading,
+  pub readonly tally: Tally,
+}
+
+pub fn Wait.new(condition: Condition, now: Tick) -> Wait {
+  Wait { condition, tally: Tally { started_at: now } }
+}
 
 pub fn Wait.next_operation(self) -> Operation {
   require @stage is :reading | :trying
@@ -33,8 +43,13 @@ pub fn Wait.next_operation(self) -> Operation {
 // Takes in the result of `next_operation`.
 pub fn Wait.advance(edit self, completion: Completion) {
   if @stage is :trying {
+    if completion.has_failed { @tally.failed_locks += 1 }
     @stage = if completion.has_failed { :reading } else { :done }
-  } else if @condition.is_met_by(completion.value) {
+    return
+  }
+
+  @tally.reads += 1
+  if @condition.is_met_by(completion.value) {
     @stage = if @condition.goal is :lock { :trying } else { :done }
   } else {
     @stage = :watching
