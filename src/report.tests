@@ -1,6 +1,6 @@
 import ./messages { Guess, Message, ReadCopy, Request }
 import ./node { Completion }
-import ./samples { random_run }
+import ./samples { random_cooperation, random_run }
 import ./simulation { Move }
 
 test "each kind of message has its own line" {
@@ -117,6 +117,24 @@ fn History.page_row(self, page: Int, shape: Shape) -> Text {
   "{row}\n"
 }
 
+// simulation.tests checks each tally against the script.
+fn History.wait_rows(self) -> Text {
+  var waits = List<(Int, Tally, Tick)>(), rows = ""
+  for (time, finish) in @finishes {
+    tally = finish.ended_wait else continue
+    waits.push((finish.completion.operation.address(), tally, time - tally.started_at))
+  }
+
+  for address in in_order(waits.map(wait => wait.0)) {
+    here = waits.filter(wait => wait.0 == address)
+    (reads, failed) = (here.sum(wait => wait.1.reads), here.sum(wait => wait.1.failed_locks))
+    ticks = here.map(wait => wait.2)
+    rows += "{address} {here.size} {reads} {failed} {ticks.sum()} {ticks.max() else 0}\n"
+  }
+
+  rows
+}
+
 fn History.overwrites_another(self, write: Write) -> Bool {
   @writes.last_where(each => each.index < write.index and each.address == write.address)
       is some(previous)
@@ -154,13 +172,18 @@ fn History.summary(self, shape: Shape) -> Text {
   }
 
   if contests.is_empty() { contests = "No page is contested by unrelated writes.\n" }
+  var waits = @wait_rows()
+  if not waits.is_empty() {
+    waits = "cell waits reads failed locks total ticks longest\n{waits}\n"
+  }
+
   "{@totals()}\nchase operations\n{@chase_rows()}\n"
-    + "page owner moves longest hold values\n{page_rows}\n{contests}"
+    + "page owner moves longest hold values\n{page_rows}\n{waits}{contests}"
 }
 
 // The tests in main.tests have the exact layout, so this leaves out the padding.
 test "the summary of any run agrees with its events" (seed: u32) {
-  (script, settings) = random_run(seed)
+  (script, settings) = if each(false, true) { random_cooperation(seed) } else { random_run(seed) }
   var summary = Summary(script.shape), history = History {}, count = 0
   outcome = simulation.run(script, settings, (time, event) => {
     summary.add(time, event)

@@ -1,6 +1,6 @@
-import ./node { Operation }
-import ./samples { random_run }
+import ./samples { random_cooperation, random_run }
 import ./script { parse }
+import ./waits { Condition }
 
 const steady = Settings { seed: 1, min_delay: 2, max_delay: 2, repeat: 0, hold_limit: 40 }
 
@@ -11,7 +11,6 @@ fn checked_run(script: Script, settings: Settings) -> List<(Tick, Event)> {
   expect events.map(event => event.0).is_sorted()
 
   var memory = Map<Int, Int>(), owners = Map<Int, NodeId>(), down = Set<NodeId>()
-  var finished = Map<NodeId, List<Operation>>()
   size = script.shape.page_size
   for (_, event) in events {
     match event {
@@ -28,7 +27,6 @@ fn checked_run(script: Script, settings: Settings) -> List<(Tick, Event)> {
       }
       :finished(Finish { node: id, completion, .. }) => {
         expect not down.has(id)
-        finished.get_or_insert(id, []).push(completion.operation)
         address = completion.operation.address()
         found = memory.get(address) else 0
         match completion.operation {
@@ -49,7 +47,8 @@ fn checked_run(script: Script, settings: Settings) -> List<(Tick, Event)> {
 
   cells = outcome.pages.values().flat_map(page => page.cells.map((k, v) => (k, v)))
   expect Map.of_pairs(cells) == memory
-  expect finished == scripted_operations(script)
+  expect outcome.stuck == follow_script(script, events, memory)
+  check_wait_steps(events, script.shape, settings)
   check_chases(events, script.shape)
   check_chase_times(events, settings)
   check_copies(events, script.shape)
@@ -129,18 +128,135 @@ fn check_waits(events: [(Tick, Event)], shape: Shape, settings: Settings) {
   }
 }
 
-fn scripted_operations(script: Script) -> Map<NodeId, List<Operation>> {
-  var operations = Map<NodeId, List<Operation>>()
-  for phase in script.phases {
-    for id, actions in phase.actions {
-      for action in actions {
-        :run(operation, times) = action else continue
-        operations.get_or_insert(id, []).grow_by(times, operation)
-      }
+// Follows a node's await or lock through its next operations. Returns false if they run out first.
+fn follow_wait(condition: Condition, edit finishes: Deque<(Tick, Finish)>) -> Bool {
+  (first_time, first) = finishes.first() else panic("a wait begins with a read")
+  var tally = Tally { started_at: first_time - first.took }
+  while finishes.pop_front() is some((_, reading)) {
+    expect reading.completion.operation == :read(condition.address)
+    tally.reads += 1
+    expect reading.must_wait == is_blocked(condition, reading.completion.value)
+    if not reading.must_wait and condition.goal is :at_least(_) {
+      expect reading.ended_wait == tally
+      return true
+    }
+
+    expect reading.ended_wait is none
+    if reading.must_wait { continue }
+    (_, attempt) = finishes.pop_front() else panic("a read of 0 is followed by a try")
+    expect attempt.completion.operation == :try_lock(condition.address) and not attempt.must_wait
+    if not attempt.completion.has_failed {
+      expect attempt.ended_wait == tally
+      return true
+    }
+
+    expect attempt.ended_wait is none and not finishes.is_empty()
+    tally.failed_locks += 1
+  }
+
+  false
+}
+
+fn is_blocked(condition: Condition, value: Int) -> Bool {
+  if condition.goal is :at_least(least) { value < least } else { value != 0 }
+}
+
+// Each node's operations are just those that its lines call for. Returns the nodes that are stuck.
+fn follow_script(script: Script, events: [(Tick, Event)], memory: Map<Int, Int>) -> List<Stuck> {
+  var finished = Map<NodeId, Deque<(Tick, Finish)>>(), stuck = List<Stuck>()
+  for (time, event) in events {
+    if event is :finished(finish) {
+      finished.get_or_insert(finish.node, Deque()).push_back((time, finish))
     }
   }
 
-  operations
+  for phase in script.phases {
+    for id in phase.actions.keys().sorted() {
+      edit finishes = finished.get_or_insert(id, Deque())
+      for action in phase.actions[id] {
+        match action {
+          :run(operation, times) => for _ in 0..times {
+            (_, finish) = finishes.pop_front() else panic("node {id} left a line undone")
+            expect finish.completion.operation == operation
+            expect not finish.must_wait and finish.ended_wait is none
+          }
+          :until(condition) => if not follow_wait(condition, edit finishes) {
+            value = memory.get(condition.address) else 0
+            expect is_blocked(condition, value)
+            stuck.push(Stuck { node: id, line: condition.line, address: condition.address, value })
+            break
+          }
+          :wait(_) => {}
+        }
+      }
+    }
+
+    if not stuck.is_empty() { break }
+  }
+
+  expect finished.all((_, finishes) => finishes.is_empty())
+  stuck
+}
+
+// The first tick from `time` on at which a node is up.
+fn up_from(time: Tick, id: NodeId, events: [(Tick, Event)]) -> Tick {
+  latest =
+    events.last_where(((at, event)) => at <= time and (event == :down(id) or event == :up(id)))
+  if latest?.1 != :down(id) { return time }
+  events.first_where(((at, event)) => at > time and event == :up(id))?.0
+    else panic("a node comes back")
+}
+
+// When the node that printed `waits on` at `index` is due to read again, if it ever is. Only a
+// grant's arrival is reported, so this takes it that the grant took `delay` ticks.
+fn due_to_read(index: Int, events: [(Tick, Event)], shape: Shape, delay: Tick) -> Tick? {
+  :finished(reading) = events[index].1 else panic("it's a read")
+  (id, page) = (reading.node, reading.completion.operation.address() / shape.page_size)
+  moves = events[..index].count(((_, event)) => event is :moved(move) and move.page == page)
+  writes = events[..index].count(
+    ((_, event)) => event is :finished(Finish { completion, .. })
+      and completion.operation is not :read(_)
+      and completion.operation.address() / shape.page_size == page
+  )
+
+  var times = List<Tick>()
+  for (time, event) in events[index..] {
+    if event == :down(id) { times.push(time) }
+    :arrived(arrival) = event else continue
+    message = arrival.message
+    if arrival.page != page { continue }
+    if message.to == id and message.body == :invalidate(writes) { times.push(time + 1) }
+    if message.from == id and message.body is :grant(granted) and granted.epoch > moves {
+      times.push(time - delay + 1)
+    }
+  }
+
+  times.min()
+}
+
+// Within an await or a lock, each operation starts at just the tick that it should.
+fn check_wait_steps(events: [(Tick, Event)], shape: Shape, settings: Settings) {
+  for index, (time, event) in events {
+    :finished(finish) = event else continue
+    (id, done) = (finish.node, finish.completion)
+    next = events[index + 1..].first_where(
+      ((_, later)) => later is :finished(other) and other.node == id
+    )
+    if finish.must_wait {
+      earliest = due_to_read(index, events, shape, settings.max_delay)
+      latest = due_to_read(index, events, shape, settings.min_delay)
+      expect (next is none) == (latest is none)
+      if next is some((end, :finished(reading))) and (earliest, latest) is (some(low), some(high)) {
+        expect up_from(max(low, time), id, events)
+          <= end - reading.took
+          <= up_from(high, id, events)
+      }
+    } else if next is some((end, :finished(following))) {
+      if done.has_failed or following.completion.operation is :try_lock(_) {
+        expect end - following.took == up_from(time + 1, id, events)
+      }
+    }
+  }
 }
 
 fn events_of(lines: Str, settings: Settings = steady) -> List<(Tick, Event)> {
@@ -364,6 +480,25 @@ test "a node may be listed with nothing to do" {
 test "any script, on any network, acts on one array and runs each operation once" (seed: u32) {
   (script, settings) = random_run(seed)
   expect checked_run(script, settings) == checked_run(script, settings)
+}
+
+test "any script with awaits and locks ends, and only nodes that can't go on are stuck" (
+  seed: u32,
+) {
+  (script, settings) = random_cooperation(seed)
+  _ = checked_run(script, settings)
+}
+
+test "no two nodes are ever inside one lock, through repeats and reboots" (seed: u32) {
+  var text = "nodes 5 pages 2 page-size {each(1, 2)}\n"
+  for id in 0..5 {
+    text += "{id} lock 0\n{id} add 1 1\n{id} add 1 -1\n{id} write 0 0\n".repeat(4)
+    text += "{id} reboot at {30 * id + 10} for {5 * id}\n"
+  }
+
+  settings = Settings { seed, min_delay: 1, max_delay: 5, repeat: 50, hold_limit: each(0, 80) }
+  inside = finishes_of(text, settings).filter(finish => finish.completion.operation == :add(1, 1))
+  expect inside.map(finish => finish.completion.value) == List.filled(20, 1)
 }
 
 // Some nodes write without a pause. The others ask now and then, and so follow old guesses.
