@@ -32,7 +32,7 @@ pub fn stuck_line(stuck: Stuck) -> Text {
 
 fn describe_finish(finish: Finish) -> Text {
   done = finish.completion
-  verb: Text = match done.operation {
+  verb: Str = match done.operation {
     :read(_) => if finish.must_wait { "waits on" } else { "reads" }
     :write(_, _) => "writes"
     :add(_, amount) => "adds {amount}, making"

@@ -54,9 +54,18 @@ fn is_earlier(a: Scheduled, b: Scheduled) -> Bool { (a.time, a.serial) < (b.time
 type Machine {
   actions: Deque<Action> = Deque(),
   started_at: Tick? = none,  // when its unfinished operation began
+  wait: Wait? = none,  // its unfinished await or lock
   outages: Int = 0,  // Reboots may overlap, and the node is up when they have all ended.
   is_stalled: Bool = false,  // Its next action came due while it was down.
   timers: Map<Int, Tick?> = Map(),  // for each page on which a reboot has something to lose
+}
+
+// If the operation is part of an await or a lock, moves that on, and notes in `finish` how it went.
+fn Machine.advance_wait(edit self, edit finish: Finish) {
+  edit wait = @wait else return
+  wait.advance(finish.completion)
+  finish.must_wait = wait.stage is :watching
+  if wait.stage is :done { finish.ended_wait = @wait.take()?.tally }
 }
 
 type Simulation {
@@ -67,7 +76,6 @@ type Simulation {
   agenda: Heap<Scheduled> = Heap(),
   serial: Int = 0,
   machines: Map<NodeId, Machine> = Map(),
-  waits: Map<NodeId, Wait> = Map(),  // those that have begun and not finished
   clusters: Map<Int, Cluster> = Map(),
   events: List<Event> = [],  // those of the task that's running
 }
@@ -81,6 +89,7 @@ pub data Outcome { pages: Map<Int, Page>, stuck: List<Stuck> }
 // Calls `report` with each event and its time, in order. Stops at a sync where a node is stuck.
 pub fn run<E>(script: Script, settings: Settings, report: fn(Tick, Event) fails E) -> Outcome {
   var simulation = Simulation { shape: script.shape, settings, rng: random.new(settings.seed) }
+  var stuck = List<Stuck>()
   for phase in script.phases {
     simulation.start(phase)
     while simulation.agenda.pop(is_earlier) is some(next) {
@@ -93,9 +102,10 @@ pub fn run<E>(script: Script, settings: Settings, report: fn(Tick, Event) fails 
 
     for id, _ in phase.actions {
       if simulation.machines[id].started_at is not none { panic("node {id}'s request was lost") }
+      if simulation.stuck(id) is some(waiter) { stuck.push(waiter) }
     }
 
-    if not simulation.waits.is_empty() { break }
+    if not stuck.is_empty() { break }
   }
 
   Outcome {
@@ -103,12 +113,13 @@ pub fn run<E>(script: Script, settings: Settings, report: fn(Tick, Event) fails 
       simulation.clusters.keys(),
       number => (number, simulation.clusters[number].page()),
     ),
-    stuck: simulation.waits.keys().sorted().map(id => simulation.stuck(id)),
+    stuck: stuck.sorted_by(waiter => waiter.node),
   }
 }
 
-fn Simulation.stuck(self, id: NodeId) -> Stuck {
-  condition = @waits[id].condition
+// Returns none if the node isn't waiting. Call it when nothing more can happen.
+fn Simulation.stuck(self, id: NodeId) -> Stuck? {
+  condition = (try @machines[id].wait).condition
   value = @clusters[@shape.page_of(condition.address)].page().cells.get(condition.address) else 0
   if condition.is_met_by(value) { panic("node {id} missed the write that it waits for") }
   Stuck { node: id, line: condition.line, address: condition.address, value }
@@ -153,7 +164,7 @@ fn Simulation.perform(edit self, task: Task) {
     :go_down(id) => {
       @machine(id).outages += 1
       if @machine(id).outages == 1 { @events.push(:down(id)) }
-      if edit @waits.get(id) is some(wait) and wait.stage is :watching {
+      if edit @machine(id).wait is some(wait) and wait.stage is :watching {
         wait.stop_watching()
         @machine(id).is_stalled = true
       }
@@ -169,22 +180,23 @@ fn Simulation.next_action(edit self, id: NodeId) {
   edit machine = @machines[id]
   machine.is_stalled = machine.outages > 0
   if machine.is_stalled { return }
-  if @waits.get(id) is some(wait) { return @begin(id, wait.next_operation()) }
-  match machine.actions.pop_front() else return {
-    :wait(ticks) => @schedule(@now + ticks, :next_action(id))
-    :run(operation, times) => {
-      if times > 1 { machine.actions.push_front(:run(operation, times - 1)) }
-      @begin(id, operation)
-    }
-    :until(condition) => {
-      @waits[id] = Wait(condition, @now)
-      @begin(id, @waits[id].next_operation())
+  operation = if machine.wait is some(wait) {
+    wait.next_operation()
+  } else {
+    match machine.actions.pop_front() else return {
+      :wait(ticks) => return @schedule(@now + ticks, :next_action(id))
+      :run(operation, times) => {
+        if times > 1 { machine.actions.push_front(:run(operation, times - 1)) }
+        operation
+      }
+      :until(condition) => {
+        machine.wait = Wait(condition, @now)
+        return @next_action(id)
+      }
     }
   }
-}
 
-fn Simulation.begin(edit self, id: NodeId, operation: Operation) {
-  @machines[id].started_at = @now
+  machine.started_at = @now
   @step(@shape.page_of(operation.address()), :begin(id, operation))
 }
 
@@ -211,43 +223,36 @@ fn Simulation.deliver(edit self, page: Int, id: MessageId, is_repeat: Bool) {
 
 // Lets one node take a step, and schedules what follows from it.
 fn Simulation.step(edit self, page: Int, input: Input) {
-  if not @clusters.has(page) {
-    @clusters[page] = Cluster(@shape.home_of(page), @settings.timing())
-  }
-
-  step = @clusters[page].step(input, @now)
+  edit cluster =
+    @clusters.get_or_insert_by(page, () => Cluster(@shape.home_of(page), @settings.timing()))
+  step = cluster.step(input, @now)
+  wake_time = cluster.frames[step.node].wake_time()
   for id in step.sent { @send(page, id) }
-  @set_timer(page, step.node)
-  if step.completion is some(completion) { @finish(step.node, completion) }
+  @set_timer(page, step.node, wake_time)
 
-  // This comes last, since an owner can read its page and hand it over in the same step.
-  @watch(page, step.node)
-}
-
-fn Simulation.finish(edit self, id: NodeId, take completion: Completion) {
-  started_at = @machine(id).started_at.take() else panic("an operation completed twice")
-  var finish = Finish { node: id, took: @now - started_at, completion }
-  if edit @waits.get(id) is some(wait) {
-    wait.advance(finish.completion)
-    finish.must_wait = wait.stage is :watching
-    if wait.stage is :done { finish.ended_wait = @waits.swap_remove(id)?.tally }
+  edit machine = @machines[step.node]
+  var goes_on = false
+  if step.completion is some(completion) {
+    started_at = machine.started_at.take() else panic("an operation completed twice")
+    var finish = Finish { node: step.node, took: @now - started_at, completion }
+    machine.advance_wait(edit finish)
+    goes_on = not finish.must_wait
+    @events.push(:finished(finish))
   }
 
-  if not finish.must_wait { @schedule(@now + 1, :next_action(id)) }
-  @events.push(:finished(finish))
+  // This comes second, since an owner can read its page and hand it over in the same step.
+  if edit machine.wait is some(wait)
+      and wait.stage is :watching
+      and @shape.page_of(wait.condition.address) == page
+      and not @clusters[page].can_read(step.node) {
+    wait.stop_watching()
+    goes_on = true
+  }
+
+  if goes_on { @schedule(@now + 1, :next_action(step.node)) }
 }
 
-// A node that watches this page reads again one tick after its copy has gone.
-fn Simulation.watch(edit self, page: Int, id: NodeId) {
-  edit wait = @waits.get(id) else return
-  if wait.stage is not :watching or @shape.page_of(wait.condition.address) != page { return }
-  if @clusters[page].can_read(id) { return }
-  wait.stop_watching()
-  @schedule(@now + 1, :next_action(id))
-}
-
-fn Simulation.set_timer(edit self, page: Int, id: NodeId) {
-  time = @clusters[page].frames[id].wake_time()
+fn Simulation.set_timer(edit self, page: Int, id: NodeId, time: Tick?) {
   earlier = @machine(id).timers.put(page, time) else none
   if time is some(due) and time != earlier { @schedule(due, :wake(page, id)) }
 }
