@@ -2,8 +2,8 @@
 
 A simulator of distributed shared memory. Several nodes appear to read and write one array. Each
 page of it moves to its latest writer, and a node knows only a page's probable owner. You script the
-reads, writes and reboots, and see the values, the chases, and the pages that unrelated writes
-contest.
+reads, writes, adds, awaits, locks and reboots, and see the values, the chases, the waits, and the
+pages that unrelated writes contest.
 
     stet build
     tmp/main examples/tour.txt                    # reads, writes and a reboot
@@ -78,7 +78,8 @@ and then overwrote no other node's value while it had it.
 
 The nodes' rules are in src/node.stet. src/coherence.stet says why they're safe, src/circles.stet
 why no chase goes round in circles, src/requests.stet why no waiting request is forgotten, and
-src/pursuit.stet why a request reaches the page. Their lemmas are in src/proofs/.
+src/pursuit.stet why a request reaches the page. Their lemmas are in src/proofs/. src/waits.stet
+makes awaits and locks out of those nodes' operations.
 
 ## What's proved
 
@@ -90,6 +91,16 @@ For each page, with any number of nodes, and any order of delays, repeats, losse
 - A page never has two owners, and some node always has it saved.
 - What completes is the operation that its node began, and it completes at most once. No message or
   reboot starts, changes or drops an operation.
+
+**Adds, locks and waits**
+- In this section and the others, an add or a try at a lock is a write, even if the try fails.
+- An add leaves its cell's latest value plus its amount, wrapped to 64 bits, in the one step that
+  completes it. Only a completed write changes a cell, so no add is lost or applied twice.
+- A try at a lock succeeds just when its cell holds 0, and sets it to the node's number plus 1. A try
+  that fails leaves the value as it was.
+- While a node has a page or a copy of it, no other node's step changes a cell or takes that away.
+- Given the results of its operations, an await ends just when it reads enough. A lock goes on to a
+  try just when it reads 0, and ends just when a try succeeds.
 
 **No waiting request is lost**
 - No node drops a request that's still wanted. Once it's sent, it's on its way to a node that will
@@ -126,10 +137,10 @@ For each page, with any number of nodes, and any order of delays, repeats, losse
 
 ### Where the proofs stop
 
-They're about the nodes and their messages (src/node.stet and src/cluster.stet), one step at a time.
-They don't say that the simulator delivers the messages or runs the timers, or that the steps ever
-add up to a finished operation. They cover the steps that return, so they don't rule out a panic, as
-when the clock or a counter overflows.
+They're about the nodes and their messages (src/node.stet, src/cluster.stet and src/waits.stet), one
+step at a time. They don't say that the simulator delivers the messages, runs the timers or wakes a
+waiting node, or that the steps ever add up to a finished operation. They cover the steps that
+return, so they don't rule out a panic, as when the clock or a counter overflows.
 
 The rules on chases and read copies say what a node does with a message that it's handed, and what
 it sends. That src/cluster.stet passes copies, hints and answers along, and passes on the chase that
@@ -139,10 +150,14 @@ an operation reports, is only tested.
 
 - A node begins an operation only when it has none running on that page.
 - No operation completes twice, and none is unfinished at a sync or at the end.
+- No node is called stuck if its cell's latest value would let it go on.
 
 ## What's only tested
 
-- That every operation does complete in the end.
+- That every operation does complete in the end, and that every run ends.
+- That a node begins just the operations that its lines call for, and that only a stuck run leaves
+  any undone. That a waiting node reads again at the right tick, and at no other. Both are compared
+  with a slow model on random runs.
 - That a bouncing page's hold doubles, and that a quiet stay ends it. The proof would allow a hold
   that grows by one tick, or never shrinks.
 - That with no reboots, a write among N nodes takes at most N × (hold limit + 8 × max delay) ticks.
@@ -154,6 +169,6 @@ an operation reports, is only tested.
 - What a scripted reboot loses, that a node that's down does nothing, and how long a node waits
   before it sends again.
 - That a line of a script doesn't get slower for all the pages and nodes that were used before it.
-- The summary, including which pages are contested, which is compared with a slow model on random
-  runs.
+- The summary, including the waits and which pages are contested, which is compared with a slow
+  model on random runs.
 - Reading scripts, mapping addresses to pages, and the printed lines.

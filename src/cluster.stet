@@ -94,6 +94,10 @@ pub fn Cluster.moves(self) -> Int {
 
 // Whether a node has the page, or a copy of it, to read without asking.
 pub fn Cluster.can_read(self, id: NodeId) -> Bool {
+  claim result
+    == (@frames.get(id) is some(frame)
+      and (frame.is_owner() or frame.volatile.read_copy is not none))
+
   @frames.get(id) is some(frame) and frame.readable() is not none
 }
 
@@ -142,6 +146,20 @@ pub fn Cluster.step(edit self, input: Input, now: Tick) -> Step {
           }
   }
 
+  // Nobody takes a lock that's held, or changes whose it is by trying.
+  claim if result.completion is some(done) and done.operation is :try_lock(address) {
+    (old self).value_at(address) == 0
+      or (done.has_failed and @value_at(address) == (old self).value_at(address))
+  }
+
+  // A node that watches its copy misses nothing. Only a step of its own can take that copy away,
+  // and no other node can change a cell first.
+  claim every id: NodeId {
+    if id != result.node and (old self).can_read(id) {
+      @can_read(id) and every address: Int { @value_at(address) == (old self).value_at(address) }
+    }
+  }
+
   // When a write happens, no other node has a copy that it could read.
   claim if is_write(result.completion) { @is_only_reader(result.node) }
 
@@ -187,6 +205,7 @@ pub fn Cluster.step(edit self, input: Input, now: Tick) -> Step {
 }
 
 fn Cluster.join(edit self, id: NodeId) {
+  claim keeps_others_copies(old self, self, id)
   claim drops_nothing(old self, self)
   claim @frames.has(id) and identical(@page(), (old self).page())
   claim identical(@in_flight, old @in_flight)
@@ -205,6 +224,7 @@ fn Cluster.join(edit self, id: NodeId) {
 }
 
 fn Cluster.begin(edit self, id: NodeId, operation: Operation) {
+  claim keeps_others_copies(old self, self, id)
   claim drops_nothing(old self, self) and identical(@in_flight, old @in_flight)
   claim identical(@page(), (old self).page())
   claim @keeper == old @keeper and @arrived_at() == (old self).arrived_at()
@@ -221,6 +241,7 @@ fn Cluster.begin(edit self, id: NodeId, operation: Operation) {
 }
 
 fn Cluster.reboot(edit self, id: NodeId) {
+  claim keeps_others_copies(old self, self, id)
   claim drops_nothing(old self, self) and identical(@in_flight, old @in_flight)
   claim identical(@page(), (old self).page())
   claim @keeper == old @keeper and @arrived_at() == (old self).arrived_at()
@@ -236,6 +257,7 @@ fn Cluster.reboot(edit self, id: NodeId) {
 }
 
 fn Cluster.deliver(edit self, id: MessageId, now: Tick) -> List<MessageId> {
+  claim keeps_others_copies(old self, self, (old @in_flight)[id].to)
   claim drops_nothing(old self, self)
   claim @lists_new(old @in_flight, result)
   claim acknowledges(@messages(result), (old @in_flight)[id])
@@ -263,6 +285,7 @@ fn Cluster.deliver(edit self, id: MessageId, now: Tick) -> List<MessageId> {
 }
 
 fn Cluster.act(edit self, id: NodeId, now: Tick) -> Step {
+  claim keeps_others_copies(old self, self, id)
   claim drops_nothing(old self, self)
   claim @lists_new(old @in_flight, result.sent)
   claim @keeper == old @keeper and @arrived_at() == (old self).arrived_at()

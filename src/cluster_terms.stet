@@ -17,6 +17,13 @@ pub spec fn Cluster.is_only_reader(self, id: NodeId) -> Bool {
   every other, frame in @frames { other == id or frame.readable() is none }
 }
 
+// No node but `id` gains or loses anything to read.
+spec fn keeps_others_copies(before: Cluster, after: Cluster, id: NodeId) -> Bool {
+  every other: NodeId {
+    other == id or after.can_read(other) == before.can_read(other)
+  }
+}
+
 // The node has nothing of its own to finish, and keeps a writer waiting beyond the limit.
 pub spec fn Cluster.overstays(self, id: NodeId, now: Tick) -> Bool {
   opaque

@@ -42,6 +42,16 @@ pub fn Wait.next_operation(self) -> Operation {
 
 // Takes in the result of `next_operation`.
 pub fn Wait.advance(edit self, completion: Completion) {
+  claim @condition == old @condition
+
+  // An await ends just when it reads enough. A lock is tried just when it reads 0, and ends just
+  // when that try succeeds.
+  claim @stage == match (old @stage, @condition.goal) {
+    (:trying, _) => if completion.has_failed { :reading } else { :done }
+    (_, :at_least(least)) => if completion.value < least { :watching } else { :done }
+    (_, :lock) => if completion.value != 0 { :watching } else { :trying }
+  }
+
   if @stage is :trying {
     if completion.has_failed { @tally.failed_locks += 1 }
     @stage = if completion.has_failed { :reading } else { :done }
