@@ -67,9 +67,46 @@ awk 'BEGIN {
 run_briefly soak
 expect_text '60,000 reads and 60,000 writes'
 
+# 16 nodes each take 1,000 turns under one lock, through 400 reboots, and then meet at a barrier.
+awk 'BEGIN {
+  srand(3)
+  print "nodes 16 pages 2 page-size 2"
+  for (i = 0; i < 16000; i++) print i % 16, "lock 0\n" i % 16, "add 2 1\n" i % 16, "write 0 0"
+  for (i = 0; i < 16; i++) print i, "await 2 16000"
+  for (i = 0; i < 400; i++) print i % 16, "reboot at", int(rand() * 300000), "for", int(rand() * 200)
+}' > turns
+"$PROGRAM" turns --repeat 30 > out
+expect_text '[2]=16000'
+awk '$4 == "locks" { if (holder != "") { print "two holders: " $0; exit 1 }; holder = $3 }
+     $4 == "adds" && $3 != holder { print "not the holder: " $0; exit 1 }
+     $4 == "writes" { holder = "" }' out
+
+# 10,000 nodes wait so long for one flag that their total doesn't fit in 64 bits.
+awk 'BEGIN {
+  print "nodes 10001 pages 1 page-size 1"
+  for (i = 1; i <= 10000; i++) print i, "await 0 1"
+  for (i = 1; i <= 1000000; i++) print "0 wait 1000000000"
+  print "0 add 0 1"
+}' > flag
+run_briefly flag
+expect_text '20,000 reads and 1 write'
+expect_text '   0  10000  20000             0  10000000000000'
+
+# 50,000 nodes are stuck.
+awk 'BEGIN {
+  print "nodes 50000 pages 50000 page-size 1"
+  for (i = 49999; i >= 0; i--) print i, "await", (i + 1) % 50000, 1
+}' > stuck
+status=0
+"$PROGRAM" stuck > out || status=$?
+[ "$status" -eq 4 ] || { echo "expected exit code 4, but got $status"; exit 1; }
+[ "$(grep -c ' is stuck ' out)" -eq 50000 ] || { echo "expected 50,000 stuck nodes"; exit 1; }
+expect_text 'Node 49999 is stuck at line 2, waiting on [0] = 0.'
+
 # No kind of line gets slower for all the pages and nodes that were used before it. Each is run
 # 50,000 times after 50,000 of both.
-for lines in sync '1 wait 1' '1 write 0 1;2 write 0 2' '1 read 0;2 write 0 2' '1 reboot at 0 for 1'; do
+for lines in sync '1 wait 1' '1 write 0 1;2 write 0 2' '1 read 0;2 write 0 2' '1 reboot at 0 for 1' \
+  '1 await 0 0;2 add 0 1' '1 lock 0;1 write 0 0;2 lock 0;2 write 0 0'; do
   awk -v lines="$lines" 'BEGIN {
     print "nodes 50001 pages 50001 page-size 1"
     for (i = 1; i <= 50000; i++) print i, "write", i, "1\n1 read", i
@@ -88,9 +125,14 @@ nodes 9223372036854775807 pages 1 page-size 9223372036854775807
 1 write 0 9223372036854775807 times 100
 sync
 2 read 9223372036854775806
+2 add 9223372036854775806 -9223372036854775808
+9223372036854775806 lock 9223372036854775806
+3 await 9223372036854775806 9223372036854775807
 END
 "$PROGRAM" extreme --max-delay 1000000000 --hold-limit 1000000000 > out
 expect_text 'node 2 reads [9223372036854775806] = -9223372036854775808'
+expect_text 'node 9223372036854775806 locks [9223372036854775806] = 9223372036854775807'
+expect_text 'node 3 reads [9223372036854775806] = 9223372036854775807'
 
 # Output that can't be written is an error.
 if [ -w /dev/full ]; then
