@@ -83,6 +83,9 @@ makes awaits and locks out of those nodes' operations.
 
 ## What's proved
 
+From here on, an *operation* is one read or write, and an add or a try at a lock is a write, even if
+the try fails. An await or a lock is a series of operations, and may never finish.
+
 For each page, with any number of nodes, and any order of delays, repeats, losses and reboots:
 
 **Reads and writes**
@@ -93,12 +96,12 @@ For each page, with any number of nodes, and any order of delays, repeats, losse
   reboot starts, changes or drops an operation.
 
 **Adds, locks and waits**
-- In this section and the others, an add or a try at a lock is a write, even if the try fails.
 - An add leaves its cell's latest value plus its amount, wrapped to 64 bits, in the one step that
   completes it. Only a completed write changes a cell, so no add is lost or applied twice.
 - A try at a lock succeeds just when its cell holds 0, and sets it to the node's number plus 1. A try
   that fails leaves the value as it was.
-- While a node has a page or a copy of it, no other node's step changes a cell or takes that away.
+- While a node owns a page or has a read copy, no other node's step changes that page's cells, or
+  leaves the node with nothing to read.
 - Given the results of its operations, an await ends just when it reads enough. A lock goes on to a
   try just when it reads 0, and ends just when a try succeeds.
 

@@ -4,7 +4,7 @@
 import random
 import ./cluster { Cluster, Input, MessageId }
 import ./messages { Message, NodeId, Page, Tick }
-import ./node { Completion, Operation, Timing }
+import ./node { Completion, Timing }
 import ./script { Action, Phase, Script, Shape, Span }
 import ./waits { Tally, Wait }
 
