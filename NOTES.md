@@ -1,7 +1,11 @@
 # Notes
 
 ## Open questions
-None.
+- **Should a lock's hold be able to pass `--hold-limit`?** The ticket for `--hold-locks` says that the
+  hold lasts until the lock is freed. A long turn would then break rules 5 and 7. A lock that's never
+  freed, or whose holder awaits another node's write to that page, would break rule 4. So the limit
+  ends a lock's hold too, and counts from the page's arrival, as for any hold. A node that has already
+  had the page that long gains nothing by the option. Raise the limit to cover longer stays.
 
 ## Rules that must always hold
 1. A write happens only after every other readable copy of its page is invalidated.
@@ -9,7 +13,8 @@ None.
 3. A page never has two owners, and is never lost, whatever is delayed, repeated or rebooted.
 4. No waiting request is lost: every scripted operation completes, exactly once. Only a stuck node's
    remaining lines, and the lines after the sync at which it's stuck, may go undone.
-5. A bouncing page stays longer with each owner, but is never held back beyond the limit.
+5. A bouncing page stays longer with each owner, but is never held back beyond the limit. Nor is a
+   page that's held for a lock.
 6. A chase never visits a node twice, counting the node that asks, and leaves a shorter chain
    behind it.
 7. With no reboots, a write among N nodes takes at most N × (hold limit + 8 × max delay) ticks,
@@ -43,9 +48,21 @@ is a write of the value that it leaves, even if the try fails.
   reading again.
 - A stuck node's reboots before the sync still happen, wherever their lines stand.
 
+**With `--hold-locks`**
+- A successful try at a lock lengthens its node's hold on the page, until the node has freed every
+  lock that it took there during this stay, or has had the page for the limit. A failed try or a plain
+  write lengthens nothing, and `--hold-limit 0` turns these holds off too.
+- A write or an add that leaves 0 frees the lock. After the last one, the page goes to the first
+  waiting writer in that same step, unless its ordinary hold is still running.
+- Meanwhile reads are served, and writers wait in order, even one that would free the lock. A reboot
+  or a sync doesn't end the hold.
+- If the limit takes the page away, its locks stay taken, but don't hold it when it comes back.
+- The output shows only the ordinary hold. The next owner's comes from that and the whole stay.
+
 **Pages and chases**
-- A page is bouncing if it leaves within four `--max-delay`s of the end of its hold. Its first move,
-  from its home, doesn't count. The first hold is one `--max-delay`, and one quiet stay resets it to 0.
+- A page is bouncing if it leaves within four `--max-delay`s of the end of its ordinary hold. Its
+  first move, from its home, doesn't count. The first hold is one `--max-delay`, and one quiet stay
+  resets it to 0.
 - A hold runs from the page's arrival, and a reboot doesn't restart it. A page can stay beyond the
   limit only because nobody wants it, or its owner is down or is finishing a write.
 - An old owner keeps no read copy.
@@ -64,8 +81,8 @@ is a write of the value that it leaves, even if the try fails.
   1,024 times that. A node doesn't announce that it's back, so an outage of 1,300 ticks can hold a
   read for 2,544.
 - A reboot keeps the pages that a node owns or is handing over, the requests that wait there, its
-  guesses, its promises to refuse old copies, and its unfinished operation, await or lock. It loses
-  read copies and timers.
+  guesses, its promises to refuse old copies, the locks for which it holds a page, and its unfinished
+  operation, await or lock. It loses read copies and timers.
 - A node saves as part of each step, before that step's messages leave, so a reboot falls between
   steps. The disk is simulated, and nothing is written to a real one.
 - A node always comes back. Nobody takes over its pages or gives up on its read copies, so
