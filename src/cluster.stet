@@ -22,7 +22,7 @@ pub data Step { node: NodeId, sent: List<MessageId>, completion: Completion? }
 
 pub type Cluster {
   home: NodeId,
-  timing: Timing,
+  pub readonly timing: Timing,
   pub readonly frames: Map<NodeId, Frame>,  // A node gets its frame when it first needs one.
   pub readonly in_flight: Map<MessageId, Message> = Map(),
   next_id: MessageId = 0,
@@ -64,8 +64,9 @@ pub proof fn has_one_owner(cluster: Cluster) {
 // the node that has the page does.
 pub proof fn never_goes_quiet(cluster: Cluster, id: NodeId) {
   require cluster.running(id) is not none
-  claim cluster.frames[id].wake_time() is not none
-    or (cluster.page().turns(id) == 1 and cluster.frames[cluster.keeper].wake_time() is not none)
+  claim cluster.frames[id].wake_time(cluster.timing) is not none
+    or (cluster.page().turns(id) == 1
+      and cluster.frames[cluster.keeper].wake_time(cluster.timing) is not none)
 
   state = state_of(cluster.frames, cluster.keeper)
   prove requests.is_recorded(id, state) and requests.is_recorded(cluster.keeper, state)
@@ -295,7 +296,7 @@ fn Cluster.act(edit self, id: NodeId, now: Tick) -> Step {
   claim result.node == id and @frames.has(id) and keeps_turns((old self).page(), @page())
   claim keeps_hold(old self, self, now)
   claim @page().epoch > (old self).page().epoch
-    or not (@frames[id].is_overdue(now) or @overstays(id, now))
+    or not (@frames[id].is_overdue(now, @timing) or @overstays(id, now))
   claim if result.completion is some(done) {
     follows_from(done, id, (old self).value_at(done.operation.address()))
   }

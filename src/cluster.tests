@@ -64,7 +64,7 @@ fn Rig.next_for(self, id: NodeId) -> MessageId {
 
 // Lets time pass until the node's next timer, if it has one.
 fn Rig.wake(edit self, id: NodeId) {
-  time = @cluster.frames.get(id)?.wake_time() else return
+  time = @cluster.frames.get(id)?.wake_time(@cluster.timing) else return
   @now = max(@now, time)
   @step(:wake(id))
 }
@@ -74,7 +74,9 @@ fn Rig.wake(edit self, id: NodeId) {
 fn Rig.settle(edit self) {
   loop {
     while @undelivered().min() is some(id) { @deliver(id) }
-    timers = @cluster.frames.filter_map((id, frame) => frame.wake_time().map(time => (time, id)))
+    timers = @cluster.frames.filter_map(
+      (id, frame) => frame.wake_time(@cluster.timing).map(time => (time, id))
+    )
     (_, id) = timers.min() else break
     @wake(id)
   }
@@ -235,7 +237,7 @@ test "writers wait out a hold in order, through a reboot, while readers are serv
   rig.now = 2
   rig.step(:reboot(1))
   expect rig.page().queue.map(request => request.from) == [3, 2] and not rig.running.has(0)
-  expect rig.cluster.frames[1].wake_time() == 3
+  expect rig.cluster.frames[1].wake_time(timing) == 3
   rig.settle()
   expect rig.completions.last_items(2).map(done => done.0) == [3, 2]
 }
@@ -250,7 +252,7 @@ test "a writer that's told it's queued stops asking, but still repeats its inval
   rig.deliver(rig.next_for(1))
   queued = rig.next_for(3)
   rig.deliver(queued)
-  expect rig.running.has(3) and rig.cluster.frames[3].wake_time() is none
+  expect rig.running.has(3) and rig.cluster.frames[3].wake_time(timing) is none
 
   rig.deliver(rig.next_for(3))
   rig.cluster.forget(rig.next_for(2))
@@ -349,6 +351,49 @@ test "a try at a taken lock fails, even for its holder, and is still a write" {
   }
 }
 
+fn Rig.new(hold_locks: Bool) -> Rig { Rig { cluster: Cluster(0, Timing { ..timing, hold_locks }) } }
+
+// Begins an operation and delivers all that follows, with no time passing.
+fn Rig.start(edit self, id: NodeId, operation: Operation) {
+  @begin(id, operation)
+  while @undelivered().min() is some(message) { @deliver(message) }
+}
+
+test "a lock keeps its page from writers, but not from readers, until the step that frees it" {
+  var rig = Rig(hold_locks: true)
+  rig.start(1, :try_lock(0))
+  for id in [3, 2] { rig.start(id, :write(1, id)) }
+  rig.start(0, :read(0))
+  rig.step(:reboot(1))
+  rig.start(1, :try_lock(0))
+  rig.start(1, :write(1, 0))
+  expect rig.page().queue.map(request => request.from) == [3, 2] and not rig.running.has(0)
+
+  rig.begin(1, each(Operation.write(0, 0), :add(0, -2)))
+  expect rig.cluster.page().owner == 3
+  rig.settle()
+}
+
+test "a lock that's never freed holds its page until the limit, counted from the page's arrival" {
+  var rig = Rig(hold_locks: true)
+  rig.now = 100
+  rig.run(1, :write(1, 1))
+  rig.now = 110
+  rig.run(1, :try_lock(0))
+  rig.run(2, :write(1, 2))
+  expect rig.now == 100 + timing.hold_limit
+}
+
+test "a lock from an earlier stay doesn't hold the page" {
+  var rig = Rig(hold_locks: true)
+  rig.run(1, :try_lock(0))
+  rig.run(2, :write(1, 2))
+  rig.now = 100
+  expect rig.run(1, :try_lock(0)).has_failed
+  rig.run(2, :write(1, 3))
+  expect rig.now == 100
+}
+
 type FewNodes = Int where 0 <= it <= 3
 type FewCells = Int where 0 <= it <= 1
 
@@ -385,14 +430,14 @@ fn Rig.play(edit self, move: Move, serial: Int) {
 }
 
 test "the rules hold whatever the network does, and every operation completes" (moves: List<Move>) {
-  var rig = Rig {}
+  var rig = Rig(hold_locks: each(false, true))
   for index, move in moves { rig.play(move, index + 1) }
   rig.settle()
 }
 
 // Generated lists are short, and the hard states take a while to reach.
 test "the rules hold through a long run in which most messages arrive" (seed: u32) {
-  var rig = Rig {}, rng = random.new(seed)
+  var rig = Rig(hold_locks: each(false, true)), rng = random.new(seed)
   for serial in 1..=200 {
     (id, address, choice) = (rng.below(4), rng.below(2), u8(rng.below(256)))
     move: Move = match rng.below(25) {

@@ -39,6 +39,7 @@ pub data Timing {
   patience: Tick,    // how long a node waits for an answer before it first sends again
   first_hold: Tick,  // the hold of a page that has just begun to bounce
   hold_limit: Tick,
+  hold_locks: Bool = false,  // whether taking a lock lengthens the hold on its page
 } where hold_limit >= 0
 
 // The hold for a page's next owner, after a stay of `stay` ticks under `hold`. A page that leaves
@@ -51,6 +52,12 @@ pub fn next_hold(hold: Tick, stay: Tick, timing: Timing) -> Tick {
 
   if stay - hold > timing.patience { return 0 }
   min(max(2 * hold, timing.first_hold), timing.hold_limit)
+}
+
+// How long an owner keeps its page from other writers. Even a lock holds it only up to the limit,
+// since the lock may never be freed, or only after one of those writers has had its turn.
+fn whole_hold(page: Page, locks: Set<Int>, timing: Timing) -> Tick {
+  if locks.is_empty() { page.hold } else { max(page.hold, timing.hold_limit) }
 }
 
 const max_backoff = 1024  // in multiples of `patience`
@@ -75,6 +82,8 @@ pub data Saved {
   // The page, if this node owns it, or has handed it over and not yet heard that it arrived.
   page: Page? = none,
   arrived_at: Tick = 0,  // This is saved so that a reboot can't start a hold again.
+  // The locks that it has taken during this stay and not yet freed, if those hold the page.
+  locks: Set<Int> = Set(),
   // The node refuses copies of earlier versions. One can arrive after its own invalidation.
   oldest_valid: Int = 0,
   pending: Pending? = none,
@@ -321,7 +330,7 @@ pub fn Frame.act(edit self, now: Tick, timing: Timing) -> Output {
         after.owner == @id
           and after.hold == before.hold
           and @saved.guess == old @saved.guess
-          and not @is_overdue(now)
+          and not @is_overdue(now, timing)
       } else {
         after.epoch == before.epoch + 1
           and now >= @saved.arrived_at + before.hold
@@ -333,6 +342,7 @@ pub fn Frame.act(edit self, now: Tick, timing: Timing) -> Output {
   }
 
   completion = @complete()
+  if timing.hold_locks and completion is some(done) { @track_locks(done) }
   var messages = List<Message>()
 
   // While the owner's write waits for invalidations, new readers would keep it waiting for ever.
@@ -347,7 +357,7 @@ pub fn Frame.act(edit self, now: Tick, timing: Timing) -> Output {
 }
 
 // When `act` next has something to do, if no input comes first.
-pub fn Frame.wake_time(self) -> Tick? {
+pub fn Frame.wake_time(self, timing: Timing) -> Tick? {
   // A node wakes to ask again, and to send the page again.
   claim if @saved.pending is not none and @volatile.ask_timer is some(timer) {
     result is some(time) and time <= timer.due
@@ -359,7 +369,7 @@ pub fn Frame.wake_time(self) -> Tick? {
 
   // An owner that keeps a writer waiting wakes when the hold ends.
   claim if @is_owner() and @saved.pending is none and @saved.page is some(page) {
-    page.queue.is_empty() or result == @saved.arrived_at + page.hold
+    page.queue.is_empty() or result == @hold_ends_at(page, timing)
   }
 
   var times = List<Tick>()
@@ -368,7 +378,7 @@ pub fn Frame.wake_time(self) -> Tick? {
     if page.owner != @id {
       times.push(@volatile.grant_timer.due)
     } else if @saved.pending is none and not page.queue.is_empty() {
-      times.push(@saved.arrived_at + page.hold)
+      times.push(@saved.arrived_at + whole_hold(page, @saved.locks, timing))
     }
   }
 
@@ -417,6 +427,14 @@ fn Frame.complete(edit self) -> Completion? {
 
   @saved.pending = none
   Completion { operation: pending.operation, value, chase: pending.chase, has_failed }
+}
+
+fn Frame.track_locks(edit self, done: Completion) {
+  match done.operation {
+    :try_lock(address) if not done.has_failed => @saved.locks.add(address)
+    :write(address, _) | :add(address, _) if done.value == 0 => @saved.locks.swap_remove(address)
+    else => {}
+  }
 }
 
 // Returns none if the node has nothing to read from.
@@ -501,7 +519,7 @@ fn Frame.enqueue(edit self, request: Request) -> List<Message> {
 fn Frame.hand_over(edit self, now: Tick, timing: Timing) -> List<Message> {
   edit page = @saved.page else panic("only the owner hands a page over")
   stay = now - @saved.arrived_at
-  if page.queue.is_empty() or stay < page.hold { return [] }
+  if page.queue.is_empty() or stay < whole_hold(page, @saved.locks, timing) { return [] }
 
   // Leaving home is no bounce.
   if page.epoch > 0 { page.hold = next_hold(page.hold, stay, timing) }
@@ -510,6 +528,7 @@ fn Frame.hand_over(edit self, now: Tick, timing: Timing) -> List<Message> {
   page.epoch += 1
   page.chase = next.chase
   @saved.guess = Guess { node: page.owner, epoch: page.epoch }
+  @saved.locks = Set()
   @volatile.grant_timer = Retry {}
   @shorten_chain(next)
 }

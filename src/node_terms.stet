@@ -63,13 +63,20 @@ pub spec fn keeps_turns(before: Page, after: Page) -> Bool {
   }
 }
 
+// A hold ends when its time is up. If locks hold the page, it runs on until the limit.
+pub spec fn Frame.hold_ends_at(self, page: Page, timing: Timing) -> Tick {
+  ordinary = @saved.arrived_at + page.hold
+  if @saved.locks.is_empty() { return ordinary }
+  max(ordinary, @saved.arrived_at + timing.hold_limit)
+}
+
 // The owner has nothing of its own to finish, and yet keeps a request waiting that it shouldn't.
-pub spec fn Frame.is_overdue(self, now: Tick) -> Bool {
+pub spec fn Frame.is_overdue(self, now: Tick, timing: Timing) -> Bool {
   @saved.page is some(page)
     and page.owner == @id
     and @saved.pending is none
     and (not @saved.inbox.is_empty()
-      or (not page.queue.is_empty() and now >= @saved.arrived_at + page.hold))
+      or (not page.queue.is_empty() and now >= @hold_ends_at(page, timing)))
 }
 
 spec fn is_sent_copy(request: Request, sent: [Message]) -> Bool {

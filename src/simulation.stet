@@ -226,7 +226,7 @@ fn Simulation.step(edit self, page: Int, input: Input) {
   edit cluster =
     @clusters.get_or_insert_by(page, () => Cluster(@shape.home_of(page), @settings.timing()))
   step = cluster.step(input, @now)
-  wake_time = cluster.frames[step.node].wake_time()
+  wake_time = cluster.frames[step.node].wake_time(cluster.timing)
   for id in step.sent { @send(page, id) }
   @set_timer(page, step.node, wake_time)
 
