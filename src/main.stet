@@ -13,7 +13,8 @@ data Options {
   min_delay: Delay = 1,        // the fewest ticks that a message takes
   max_delay: Delay = 5,        // the most ticks that a message takes
   repeat: Percent = 10,        // the percentage of messages that arrive twice
-  hold_limit: Span = 80,       // the longest hold on a bouncing page, or 0 for no holds
+  hold_limit: Span = 80,       // the longest hold on a page, or 0 for no holds
+  hold_locks: Bool,            // a lock's holder keeps the page, up to --hold-limit
   show: Detail = :operations,  // how much to print
 } where min_delay <= max_delay, "--min-delay is above --max-delay"
 
@@ -28,6 +29,7 @@ fn Options.settings(self) -> Settings {
     max_delay: @max_delay,
     repeat: @repeat,
     hold_limit: @hold_limit,
+    hold_locks: @hold_locks,
   }
 }
 

@@ -17,11 +17,17 @@ pub data Settings {
   max_delay: Delay,
   repeat: Percent,  // the chance that a message arrives twice
   hold_limit: Span,
+  hold_locks: Bool = false,
 } where min_delay <= max_delay
 
 // A node waits for two of the slowest round trips before it sends again.
 fn Settings.timing(self) -> Timing {
-  Timing { patience: 4 * @max_delay, first_hold: @max_delay, hold_limit: @hold_limit }
+  Timing {
+    patience: 4 * @max_delay,
+    first_hold: @max_delay,
+    hold_limit: @hold_limit,
+    hold_locks: @hold_locks,
+  }
 }
 
 // `is_lost` says that the message found its node down.
