@@ -1,5 +1,6 @@
 // Random scripts and networks, for the tests of the simulation and of its report.
 import random
+import ./messages { NodeId }
 import ./script { Action, Phase, Reboot, Script, Shape }
 import ./simulation { Settings }
 import ./waits { Condition }
@@ -91,4 +92,54 @@ pub fn random_cooperation(seed: u32) -> (Script, Settings) {
   settings = random_settings(edit rng, seed)
   min_delay = if rng.below(2) == 0 { settings.max_delay } else { 1 }
   (Script { shape, phases }, Settings { ..settings, min_delay })
+}
+
+// A turn under one lock or two. Some outlast the limit, and some never free their lock.
+fn random_turn(edit rng: random.Rng, id: NodeId, cells: Int, line: Int) -> List<Action> {
+  addresses =
+    Set.of([rng.below(cells), rng.below(cells)]).keys().first_items(rng.between(1, 2)).sorted()
+  var actions = addresses.map(address => Action.until(Condition { line, address, goal: :lock }))
+  for address in addresses {
+    actions.push(:wait(rng.below(30)))
+    match rng.below(16) {
+      0 => {}
+      1..=3 => actions.push(:run(:add(address, -(id + 1)), 1))
+      4..=5 => actions.extend([Action.run(:write(address, 1), 1), :run(:add(address, -1), 1)])
+      else => actions.push(:run(:write(address, 0), 1))
+    }
+  }
+
+  actions
+}
+
+fn locking_phase(edit rng: random.Rng, shape: Shape, first_line: Int, reboots: Bool) -> Phase {
+  var phase = Phase {}
+  cells = shape.pages * shape.page_size
+  for line in first_line..first_line + rng.below(25) {
+    (id, address) = (rng.below(shape.nodes), rng.below(cells))
+    edit actions = phase.actions.get_or_insert(id, [])
+    match rng.below(10) {
+      0..=4 => actions.append(random_turn(edit rng, id, cells, line))
+      5..=6 => actions.push(:run(:write(address, if rng.below(8) == 0 { id + 1 } else { 0 }), 1))
+      7 => actions.push(:run(:read(address), 1))
+      else => if reboots {
+        phase.reboots.push(Reboot { node: id, at: rng.below(200), down_for: rng.below(40) })
+      }
+    }
+  }
+
+  phase
+}
+
+// A script in which nodes keep locks for a while, with `--hold-locks`.
+pub fn random_locking(seed: u32) -> (Script, Settings) {
+  var rng = random.new(seed)
+  shape = Shape { nodes: rng.between(2, 6), pages: rng.between(1, 2), page_size: rng.between(1, 3) }
+  reboots = rng.below(2) == 0
+  phases = [2, 100].map(first_line => locking_phase(edit rng, shape, first_line, reboots))
+  settings = random_settings(edit rng, seed)
+  (
+    Script { shape, phases },
+    Settings { ..settings, hold_limit: 30 * rng.below(5), hold_locks: true },
+  )
 }

@@ -1,4 +1,4 @@
-import ./samples { random_cooperation, random_run }
+import ./samples { random_cooperation, random_locking, random_run }
 import ./script { parse }
 import ./waits { Condition }
 
@@ -496,7 +496,8 @@ test "no two nodes are ever inside one lock, through repeats and reboots" (seed:
     text += "{id} reboot at {30 * id + 10} for {5 * id}\n"
   }
 
-  settings = Settings { seed, min_delay: 1, max_delay: 5, repeat: 50, hold_limit: each(0, 80) }
+  (hold_limit, hold_locks) = each((0, false), (80, false), (80, true))
+  settings = Settings { seed, min_delay: 1, max_delay: 5, repeat: 50, hold_limit, hold_locks }
   inside = finishes_of(text, settings).filter(finish => finish.completion.operation == :add(1, 1))
   expect inside.map(finish => finish.completion.value) == List.filled(20, 1)
 }
@@ -533,4 +534,118 @@ test "however busy the writers are, no chase circles and no request waits too lo
 
   shape = Shape { nodes, pages: 1, page_size: nodes }
   _ = checked_run(Script { shape, phases: [busy_phase(edit rng, nodes, max_delay)] }, settings)
+}
+
+// A slow model of a page's stay with one owner, which goes by the events.
+type Stay { owner: NodeId, arrived_at: Tick = 0, hold: Tick = 0, locks: List<Int> = [] }
+
+fn Stay.note(edit self, done: Completion, settings: Settings) {
+  address = done.operation.address()
+  if settings.hold_locks and done.operation is :try_lock(_) and not done.has_failed {
+    @locks.push(address)
+  }
+
+  if done.operation is not :read(_) and done.value == 0 { @locks.retain(held => held != address) }
+}
+
+fn Stay.is_held_at(self, time: Tick, settings: Settings) -> Bool {
+  time < @arrived_at + @hold or (@locks != [] and time < @arrived_at + settings.hold_limit)
+}
+
+fn Stay.next_hold(self, left_at: Tick, settings: Settings) -> Tick {
+  if left_at > @arrived_at + @hold + 4 * settings.max_delay { return 0 }
+  min(if @hold == 0 { settings.max_delay } else { 2 * @hold }, settings.hold_limit)
+}
+
+// Whether the page's owner is up, has no write to finish there, and has a writer waiting.
+fn Simulation.could_hand_over(self, page: Int, owner: NodeId) -> Bool {
+  cluster = @clusters.get(page) else return false
+  cluster.frames[owner].saved.pending is none
+    and (cluster.page().queue != [] or cluster.frames[owner].saved.inbox != [])
+    and (@machines.get(owner)?.outages else 0) == 0
+}
+
+// Runs a script one task at a time. No page leaves while it's held, or is kept once it isn't.
+fn check_holds(script: Script, settings: Settings) {
+  shape = script.shape
+  var simulation = Simulation { shape, settings, rng: random.new(settings.seed) }
+  var stays =
+    Map.of(List.filled_by(shape.pages, i => i), page => (page, Stay { owner: page % shape.nodes }))
+  for phase in script.phases {
+    simulation.start(phase)
+    while simulation.agenda.pop(is_earlier) is some(next) {
+      if simulation.is_canceled(next) { continue }
+
+      // At the end of the tick before this one, any page that could have gone was still held.
+      for page, stay in stays {
+        if next.time > simulation.now and simulation.could_hand_over(page, stay.owner) {
+          expect stay.is_held_at(next.time - 1, settings)
+        }
+      }
+
+      now = next.time
+      simulation.now = now
+      simulation.perform(next.task)
+      for event in replace(edit simulation.events, []) {
+        if event is :moved(move) {
+          stays[move.page] = Stay { owner: move.to, arrived_at: now, hold: move.hold }
+        }
+
+        if event is :finished(Finish { completion, .. }) and completion.operation is not :read(_) {
+          stays[completion.operation.address() / shape.page_size].note(completion, settings)
+        }
+      }
+
+      for number, cluster in simulation.clusters {
+        page = cluster.page()
+        stay = stays.get(number) else continue
+        if page.owner == stay.owner { continue }
+        expect not stay.is_held_at(now, settings)
+        expect page.hold == if page.epoch == 1 { 0 } else { stay.next_hold(now, settings) }
+        _ = stays.swap_remove(number)
+      }
+    }
+
+    if simulation.machines.any((_, machine) => machine.wait is not none) { break }
+  }
+}
+
+test "a page is held just as long as its ordinary hold and its locks call for" (seed: u32) {
+  (script, settings) = random_locking(seed)
+  check_holds(script, Settings { ..settings, hold_locks: each(true, false) })
+}
+
+test "locks that hold pages break no other rule, even if they're never freed" (seed: u32) {
+  (script, settings) = if each(true, false) {
+    random_locking(seed)
+  } else {
+    random_cooperation(seed)
+  }
+
+  _ = checked_run(script, Settings { ..settings, hold_locks: true })
+}
+
+test "a lock's hold ends at the limit, so that the writes which wait for it aren't lost" {
+  holder = each(
+    "1 lock 0",                            // It's never freed,
+    "1 lock 0\n1 wait 500\n1 write 0 0",   // or it's freed late,
+    "1 lock 0\n1 await 1 7\n1 write 0 0",  // or only after the write that waits,
+    "1 lock 0\n1 reboot at 20 for 5",      // and a reboot doesn't start the limit again.
+  )
+  events = events_of("{holder}\n2 wait 10\n2 write 1 7", Settings { ..steady, hold_locks: true })
+  moves = events.filter(event => event.1 is :moved(_)).map(event => event.0)
+  expect moves[..2] == [9, 9 + steady.hold_limit + steady.max_delay]
+}
+
+test "two holders that each write to the other's page both finish" {
+  lines = "0 lock 0\n0 write 5 1\n0 write 0 0\n1 lock 4\n1 write 1 1\n1 write 4 0"
+  events = events_of(lines, Settings { ..steady, hold_locks: true })
+  expect events.count(event => event.1 is :finished(_)) == 8
+}
+
+test "with a hold limit of 0, locks hold nothing" (seed: u32) {
+  (script, settings) = random_locking(seed)
+  unheld = Settings { ..settings, hold_limit: 0 }
+  expect checked_run(script, unheld)
+    == checked_run(script, Settings { ..unheld, hold_locks: false })
 }
