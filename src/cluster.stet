@@ -5,8 +5,8 @@ import ./circles { frame_has_no_circle, has_no_circle, message_has_no_circle }
 import ./coherence { agrees, is_placed, is_sound, is_true, kept_page, state_of }
 import ./messages { Guess, Message, NodeId, Page, Request, Tick }
 import ./node {
-  Completion, Frame, Operation, Timing, acknowledges, changed_by, follows_from, is_write,
-  keeps_trying, keeps_turns, runs_once,
+  Completion, Frame, Operation, Timing, acknowledges, changed_by, follows_from, holds_page,
+  is_write, keeps_trying, keeps_turns, runs_once,
 }
 import ./pursuit { History, is_alive, is_on_course, trails_are_right }
 import ./requests { message_is_genuine, record_is_right }
@@ -42,6 +42,13 @@ pub type Cluster {
     is_sound(message, kept_page(@frames, @keeper), @keeper, @frames)
   }
   claim every id, _ in @in_flight { id < @next_id }
+  // A lock holds the page only under `hold_locks`, only with its owner, and only while it's taken.
+  claim every _, frame in @frames {
+    frame.saved.locks.is_empty() or (@timing.hold_locks and frame.is_owner())
+  }
+  claim every address in @frames[@keeper].saved.locks {
+    (kept_page(@frames, @keeper).cells.get(address) else 0) != 0
+  }
   // No request is ever sent to a node where it has already been.
   claim every _, message in @in_flight { message_has_no_circle(message) }
   claim every _, frame in @frames { frame_has_no_circle(frame) }
@@ -173,10 +180,15 @@ pub fn Cluster.step(edit self, input: Input, now: Tick) -> Step {
   claim @arrived_at() == if @keeper == old @keeper { (old self).arrived_at() } else { now }
 
   claim @timing == old @timing and keeps_hold(old self, self, now)
+  claim holds_for_locks(old self, self, result.completion, now)
 
   // An owner that's free hands the page over once it has had it for the limit, if anyone waits.
   claim @frames.has(result.node)
     and (@page().epoch > (old self).page().epoch or not @overstays(result.node, now))
+
+  // It does so in the very step that frees its last lock, unless its ordinary hold is still
+  // running.
+  claim @page().epoch > (old self).page().epoch or not @frames[result.node].is_overdue(now, @timing)
 
   id = match input {
     :begin(id, _) | :wake(id) | :reboot(id) => id
@@ -207,6 +219,7 @@ pub fn Cluster.step(edit self, input: Input, now: Tick) -> Step {
 
 fn Cluster.join(edit self, id: NodeId) {
   claim keeps_others_copies(old self, self, id)
+  claim has_same_locks(old self, self)
   claim drops_nothing(old self, self)
   claim @frames.has(id) and identical(@page(), (old self).page())
   claim identical(@in_flight, old @in_flight)
@@ -226,6 +239,7 @@ fn Cluster.join(edit self, id: NodeId) {
 
 fn Cluster.begin(edit self, id: NodeId, operation: Operation) {
   claim keeps_others_copies(old self, self, id)
+  claim has_same_locks(old self, self)
   claim drops_nothing(old self, self) and identical(@in_flight, old @in_flight)
   claim identical(@page(), (old self).page())
   claim @keeper == old @keeper and @arrived_at() == (old self).arrived_at()
@@ -243,6 +257,7 @@ fn Cluster.begin(edit self, id: NodeId, operation: Operation) {
 
 fn Cluster.reboot(edit self, id: NodeId) {
   claim keeps_others_copies(old self, self, id)
+  claim has_same_locks(old self, self)
   claim drops_nothing(old self, self) and identical(@in_flight, old @in_flight)
   claim identical(@page(), (old self).page())
   claim @keeper == old @keeper and @arrived_at() == (old self).arrived_at()
@@ -259,6 +274,7 @@ fn Cluster.reboot(edit self, id: NodeId) {
 
 fn Cluster.deliver(edit self, id: MessageId, now: Tick) -> List<MessageId> {
   claim keeps_others_copies(old self, self, (old @in_flight)[id].to)
+  claim has_same_locks(old self, self)
   claim drops_nothing(old self, self)
   claim @lists_new(old @in_flight, result)
   claim acknowledges(@messages(result), (old @in_flight)[id])
@@ -294,7 +310,7 @@ fn Cluster.act(edit self, id: NodeId, now: Tick) -> Step {
   claim keeps_trying((old @frames)[id], @frames[id], now, @messages(result.sent))
   claim every other: NodeId { other == id or @running(other) == (old self).running(other) }
   claim result.node == id and @frames.has(id) and keeps_turns((old self).page(), @page())
-  claim keeps_hold(old self, self, now)
+  claim keeps_hold(old self, self, now) and holds_for_locks(old self, self, result.completion, now)
   claim @page().epoch > (old self).page().epoch
     or not (@frames[id].is_overdue(now, @timing) or @overstays(id, now))
   claim if result.completion is some(done) {

@@ -46,6 +46,33 @@ pub spec fn keeps_hold(before: Cluster, after: Cluster, now: Tick) -> Bool {
     }
 }
 
+// Whether the lock at `address` holds the page with its owner.
+pub spec fn Cluster.is_held_for(self, address: Int) -> Bool {
+  @frames.get(@keeper) is some(frame) and frame.saved.locks.has(address)
+}
+
+spec fn has_same_locks(before: Cluster, after: Cluster) -> Bool {
+  every address: Int { after.is_held_for(address) == before.is_held_for(address) }
+}
+
+// A lock holds the page from the try that takes it until it's freed, unless the page leaves first,
+// which it can only do at the limit.
+pub spec fn holds_for_locks(
+  before: Cluster,
+  after: Cluster,
+  completion: Completion?,
+  now: Tick,
+) -> Bool {
+  opaque
+  (was, page) = (kept_page(before.frames, before.keeper), kept_page(after.frames, after.keeper))
+  has_left = page.epoch != was.epoch
+  every address: Int {
+    holds = holds_page(address, before.is_held_for(address), completion, before.timing)
+    after.is_held_for(address) == (holds and not has_left)
+      and if holds and has_left { now >= after.arrived_at() + before.timing.hold_limit }
+  }
+}
+
 pub spec fn Cluster.messages(self, ids: [MessageId]) -> [Message] {
   ids.filter_map(id => @in_flight.get(id))
 }

@@ -149,6 +149,7 @@ pub fn Frame.receive(edit self, message: Message, now: Tick) -> List<Message> {
   claim @running() == (old self).running()
   claim @saved.guess.epoch >= old @saved.guess.epoch
   claim (old @saved.inbox).is_prefix_of(@saved.inbox)
+  claim identical(@saved.locks, old @saved.locks)
   claim every reply in result {
     reply.from == @id and reply.guess == @saved.guess and match reply.body {
       // A request is only passed on along a later guess than the one that it came by. Its chase
@@ -305,6 +306,7 @@ pub fn Frame.act(edit self, now: Tick, timing: Timing) -> Output {
   claim @saved.inbox == old @saved.inbox
     or every request in old @saved.inbox { @has_answered(request, result.messages) }
 
+  claim keeps_locks(old self, self, result.completion, now, timing)
   claim keeps_chases(old self, self, result.completion)
   claim has_shortened(old self, self, result.messages)
   claim keeps_trying(old self, self, now, result.messages)
@@ -430,10 +432,11 @@ fn Frame.complete(edit self) -> Completion? {
 }
 
 fn Frame.track_locks(edit self, done: Completion) {
-  match done.operation {
-    :try_lock(address) if not done.has_failed => @saved.locks.add(address)
-    :write(address, _) | :add(address, _) if done.value == 0 => @saved.locks.swap_remove(address)
-    else => {}
+  if done.operation is :read(_) { return }
+  if done.value == 0 {
+    @saved.locks.swap_remove(done.operation.address())
+  } else if done.operation is :try_lock(address) and not done.has_failed {
+    @saved.locks.add(address)
   }
 }
 

@@ -63,6 +63,35 @@ pub spec fn keeps_turns(before: Page, after: Page) -> Bool {
   }
 }
 
+// Whether the lock at `address` holds its page after `completion`, given whether it did before.
+// Only a successful try starts that, and only a write or an add that leaves 0 ends it.
+pub spec fn holds_page(address: Int, did: Bool, completion: Completion?, timing: Timing) -> Bool {
+  done = completion else return did
+  if not timing.hold_locks or done.operation.address() != address { return did }
+  match done.operation {
+    :read(_) => did
+    :try_lock(_) => (did or not done.has_failed) and done.value != 0
+    :write(_, _) | :add(_, _) => did and done.value != 0
+  }
+}
+
+// The page leaves before the limit only if no lock holds it, and no lock holds it once it has left.
+pub spec fn keeps_locks(
+  before: Frame,
+  after: Frame,
+  completion: Completion?,
+  now: Tick,
+  timing: Timing,
+) -> Bool {
+  opaque
+  has_left = before.is_owner() and after.saved.page?.epoch != before.saved.page?.epoch
+  every address: Int {
+    holds = holds_page(address, before.saved.locks.has(address), completion, timing)
+    after.saved.locks.has(address) == (holds and not has_left)
+      and if holds and has_left { now >= before.saved.arrived_at + timing.hold_limit }
+  }
+}
+
 // A hold ends when its time is up. If locks hold the page, it runs on until the limit.
 pub spec fn Frame.hold_ends_at(self, page: Page, timing: Timing) -> Tick {
   ordinary = @saved.arrived_at + page.hold
