@@ -8,7 +8,7 @@ expect_text() {
 
 # Runs a script that needs about a second. The limit is on processor time, so a busy machine is fine.
 run_briefly() {
-  (ulimit -t 20; exec "$PROGRAM" "$1" --show summary > out) || { echo "$1 failed or was slow"; exit 1; }
+  (ulimit -t 20; exec "$PROGRAM" "$@" --show summary > out) || { echo "$1 failed or was slow"; exit 1; }
 }
 
 # 200,000 operations by 16 nodes, through 400 reboots. Each read is checked against the writes
@@ -75,11 +75,28 @@ awk 'BEGIN {
   for (i = 0; i < 16; i++) print i, "await 2 16000"
   for (i = 0; i < 400; i++) print i % 16, "reboot at", int(rand() * 300000), "for", int(rand() * 200)
 }' > turns
-"$PROGRAM" turns --repeat 30 > out
-expect_text '[2]=16000'
-awk '$4 == "locks" { if (holder != "") { print "two holders: " $0; exit 1 }; holder = $3 }
-     $4 == "adds" && $3 != holder { print "not the holder: " $0; exit 1 }
-     $4 == "writes" { holder = "" }' out
+for option in '' --hold-locks; do
+  "$PROGRAM" turns --repeat 30 $option > out
+  expect_text '[2]=16000'
+  awk '$4 == "locks" { if (holder != "") { print "two holders: " $0; exit 1 }; holder = $3 }
+       $4 == "adds" && $3 != holder { print "not the holder: " $0; exit 1 }
+       $4 == "writes" { holder = "" }' out
+done
+
+# One node holds a page for 300,000 locks at once, and a writer waits until it has freed the last.
+awk 'BEGIN {
+  print "nodes 2 pages 1 page-size 300000"
+  for (i = 0; i < 300000; i++) print "0 lock", i
+  for (i = 0; i < 300000; i++) print "0 write", i, 0
+  print "1 wait 5\n1 write 0 7"
+}' > locks
+run_briefly locks --hold-locks --hold-limit 1000000000 --max-delay 1
+expect_text '300,000 reads and 600,001 writes by tick 900000.'
+
+# A lock that's never freed holds its page for the greatest limit, and no longer.
+printf 'nodes 2 pages 1 page-size 2\n0 lock 0\nsync\n1 write 1 7\n' > unfreed
+run_briefly unfreed --hold-locks --hold-limit 1000000000 --max-delay 1
+expect_text '1 read and 2 writes by tick 1000000001.'
 
 # 10,000 nodes wait so long for one flag that their total doesn't fit in 64 bits.
 awk 'BEGIN {
@@ -129,10 +146,12 @@ sync
 9223372036854775806 lock 9223372036854775806
 3 await 9223372036854775806 9223372036854775807
 END
-"$PROGRAM" extreme --max-delay 1000000000 --hold-limit 1000000000 > out
-expect_text 'node 2 reads [9223372036854775806] = -9223372036854775808'
-expect_text 'node 9223372036854775806 locks [9223372036854775806] = 9223372036854775807'
-expect_text 'node 3 reads [9223372036854775806] = 9223372036854775807'
+for option in '' --hold-locks; do
+  "$PROGRAM" extreme --max-delay 1000000000 --hold-limit 1000000000 $option > out
+  expect_text 'node 2 reads [9223372036854775806] = -9223372036854775808'
+  expect_text 'node 9223372036854775806 locks [9223372036854775806] = 9223372036854775807'
+  expect_text 'node 3 reads [9223372036854775806] = 9223372036854775807'
+done
 
 # Output that can't be written is an error.
 if [ -w /dev/full ]; then
