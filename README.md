@@ -12,6 +12,8 @@ pages that unrelated writes contest.
     tmp/main examples/lock.txt                    # three nodes take turns under a lock
     tmp/main examples/bounce.txt --show summary   # 17 moves a page
     tmp/main examples/bounce.txt --show summary --hold-limit 0   # about 580 without holds
+    tmp/main examples/contest.txt --max-delay 1 --repeat 0                # ends at tick 740
+    tmp/main examples/contest.txt --max-delay 1 --repeat 0 --hold-locks   # ends at tick 262
 
 `--help` lists the options for the network's delays, repeats and seed. A seed always gives the same
 run. The exit code is 1 for a mistake in the script, 2 for a bad option or an unreadable file, and
@@ -45,6 +47,22 @@ Each add and each try counts as a write of the value that it leaves, even a try 
 
 If nothing more can happen at a sync or at the end, and some nodes still wait, the run stops there.
 After the summary, it names each *stuck* node, its line and its cell.
+
+## Letting a lock's holder keep its page
+
+A node that takes a contested lock soon loses the page to nodes whose tries can only fail, and then
+queues behind them just to free the lock. With `--hold-locks`, it keeps the page from other writers
+until it has freed every lock that it took there during this stay. Reads are still served. The
+output shows only the ordinary hold.
+
+That's useful when several nodes want one lock at once, and each keeps it for longer than a few
+messages take. It delays writes to the page's other cells, so give such a lock a page of its own.
+
+**`--hold-limit` ends this hold too,** so that a lock that's never freed can't keep a writer waiting
+for ever. The limit counts from the page's arrival, and not from the lock. So the option does nothing
+for a node that has already had the page that long, or whose ordinary hold is at the limit. Set the
+limit above the longest stay that you want to protect. With a limit of 20, the 30-tick turns of
+examples/contest.txt end at tick 829.
 
 ## Reading the output
 
@@ -86,7 +104,8 @@ makes awaits and locks out of those nodes' operations.
 From here on, an *operation* is one read or write, and an add or a try at a lock is a write, even if
 the try fails. An await or a lock is a series of operations, and may never finish.
 
-For each page, with any number of nodes, and any order of delays, repeats, losses and reboots:
+For each page, with any number of nodes, with or without `--hold-locks`, and with any order of
+delays, repeats, losses and reboots:
 
 **Reads and writes**
 - A write happens only when no other node has a readable copy of its page.
@@ -123,7 +142,13 @@ For each page, with any number of nodes, and any order of delays, repeats, losse
 **Holds**
 - A page doesn't move before its hold is over. A bouncing page's hold grows, and never passes the
   limit. An owner that has had the page that long hands it to a waiting writer in its next step,
-  unless its own write is still waiting for invalidations.
+  unless its own write is still waiting for invalidations. That's so even if it has a lock there.
+- With `--hold-locks`, a successful try starts a lock's hold, and nothing else does. It lasts until
+  that node's write or add leaves 0 in the cell, whatever arrives or reboots, or until the page
+  leaves. While any lock holds the page, it can't leave before the limit.
+- Once no lock holds the page and its ordinary hold is over, an owner with no unfinished operation
+  there hands it to the first waiting writer in that same step.
+- A lock holds a page only with its owner, only while its cell isn't 0, and never without the option.
 
 **Chases**
 - No message takes a node's guess back to an earlier move, and a request is only passed on along a
@@ -163,6 +188,8 @@ an operation reports, is only tested.
   with a slow model on random runs.
 - That a bouncing page's hold doubles, and that a quiet stay ends it. The proof would allow a hold
   that grows by one tick, or never shrinks.
+- That `--hold-locks` reaches the nodes, and that a page leaves at just the tick when its hold ends.
+  That tick, and the next owner's hold, are compared with a slow model on random runs.
 - That with no reboots, a write among N nodes takes at most N × (hold limit + 8 × max delay) ticks.
   So does a read, if the least and greatest delays are equal.
 - That a printed chase is a path that the operation's own request took, and that the next chase is

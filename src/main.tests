@@ -5,6 +5,7 @@ const tour: [u8] = embed "../examples/tour.txt"
 const chain: [u8] = embed "../examples/chain.txt"
 const bounce: [u8] = embed "../examples/bounce.txt"
 const lock: [u8] = embed "../examples/lock.txt"
+const contest: [u8] = embed "../examples/contest.txt"
 
 fn with_tool(scene: fn()) {
   scenarios.run(main, autostart: false, () => {
@@ -12,6 +13,7 @@ fn with_tool(scene: fn()) {
     scenarios.write_file("chain", chain)
     scenarios.write_file("bounce", bounce)
     scenarios.write_file("lock", lock)
+    scenarios.write_file("contest", contest)
     scene()
   })
 }
@@ -1015,5 +1017,18 @@ test "the help lists --hold-locks, which takes no value" with scenarios {
       .contains("\n  --hold-locks    a lock's holder keeps the page")
     expect run_command("--hold-locks lock").exit_code == 0
     expect run_command("--hold-locks=1 lock").exit_code == 2
+  })
+}
+
+test "--hold-locks speeds up a contested lock, if its turns fit in the limit" with scenarios {
+  with_tool(() => {
+    for (options, end) in [
+      ("", 740),
+      ("--hold-locks", 262),
+      ("--hold-locks --hold-limit 20", 829),
+    ] {
+      output = run_command("contest --max-delay 1 --repeat 0 {options}").stdout
+      expect output.contains(" writes by tick {end}.")
+    }
   })
 }
