@@ -125,27 +125,29 @@ delays, repeats, losses and reboots:
   try just when it reads 0, and ends just when a try succeeds.
 
 **No waiting request is lost**
-- No node drops a request that's still wanted. Once it's sent, it's on its way to a node that will
-  take it in, or it waits where the page is or is going, or the page has dealt with it. That lasts
-  until its operation completes, its node asks again, or the network loses the message.
-- The page's record of what it has dealt with is right. It records a write only as that joins the
-  queue, and a read only as that is sent a copy. It's never ahead of what a node has asked.
+- No node drops a request that's still wanted, unless it judges the request *dealt with*. That should
+  mean that a write has joined the page's queue, or a read has been sent a copy. That nodes judge
+  this rightly is only tested. The network may still lose a request.
+- The page's record, which they judge by, is right. It records a write only as that joins the queue,
+  and a read only as that is sent a copy.
 - A writer in a page's queue keeps its place until it gets the page. It has only one place, and
   nobody has one without an unfinished write.
-- The nodes never go quiet while an operation is unfinished. Its node has a timer running, or else
-  its write has a turn coming, and the node that has the page has a timer running.
-- When a timer is due, the node sends its request, its invalidations or the page again. Every
-  invalidation and grant that arrives is answered. An owner with no operation of its own answers
-  all the requests that wait for it, and an operation completes as soon as its node has what it
-  needs.
+- While an operation is unfinished, a timer is running for it: at its own node, or, for a write that
+  waits its turn, at the node that has the page.
+- When a timer is due, the node sends its request, its invalidations or the page again. A node
+  acknowledges every invalidation and every page that it receives.
+- An owner with no operation of its own answers all the requests that wait for it, and an operation
+  completes as soon as its node has what it needs.
 
 **Holds**
-- A page doesn't move before its hold is over. A bouncing page's hold grows, and never passes the
-  limit. An owner that has had the page that long hands it to a waiting writer in its next step,
-  unless its own write is still waiting for invalidations. That's so even if it has a lock there.
+- A page doesn't move before its hold is over. A bouncing page's hold grows with each move, up to
+  the limit.
+- The limit counts from the page's arrival. Once it's reached, the owner hands the page to a waiting
+  writer in its next step, even if it has a lock there. Only its own write, waiting for
+  invalidations, can put that off.
 - With `--hold-locks`, a successful try starts a lock's hold, and nothing else does. It lasts until
   that node's write or add leaves 0 in the cell, whatever arrives or reboots, or until the page
-  leaves. While any lock holds the page, it can't leave before the limit.
+  leaves. While any lock holds the page, the page can't leave before the limit.
 - Once no lock holds the page and its ordinary hold is over, an owner with no unfinished operation
   there hands it to the first waiting writer in that same step.
 - A lock holds a page only with its owner, only while its cell isn't 0, and never without the option.
@@ -156,8 +158,8 @@ delays, repeats, losses and reboots:
 - No chase names a node twice, counting the node that asks. A request is never sent to that node, or
   to one that its chase already names.
 - A node that passes a request on adds itself to the chase, and trims nothing. It keeps the request
-  until another comes from the same node, or the page arrives. Then it takes the request up, unless
-  the page has dealt with it.
+  until the asker sends another, or the page arrives. If the page arrives, it takes the request up,
+  unless it judges it dealt with.
 - A chase stays whole while its request waits for the owner, or in the queue. An operation reports
   the chase that came with the page, or with a copy that answers that same operation.
 - When the owner answers a read or hands the page to a writer, it sends its guess to each other node
@@ -166,9 +168,12 @@ delays, repeats, losses and reboots:
 ### Where the proofs stop
 
 They're about the nodes and their messages (src/node.stet, src/cluster.stet and src/waits.stet), one
-step at a time. They don't say that the simulator delivers the messages, runs the timers or wakes a
-waiting node, or that the steps ever add up to a finished operation. They cover the steps that
-return, so they don't rule out a panic, as when the clock or a counter overflows.
+step at a time. In a *step*, one node starts an operation, receives a message, wakes for a timer or
+reboots, and then does all that it can. A reboot never interrupts a step or damages what was saved.
+
+They don't say that the simulator delivers the messages, runs the timers or wakes a waiting node, or
+that the steps ever add up to a finished operation. Nor do they rule out running out of memory, or a
+panic, as when the clock or a counter overflows.
 
 The rules on chases and read copies say what a node does with a message that it's handed, and what
 it sends. That src/cluster.stet passes copies, hints and answers along, and passes on the chase that
@@ -188,8 +193,10 @@ an operation reports, is only tested.
   with a slow model on random runs.
 - That a bouncing page's hold doubles, and that a quiet stay ends it. The proof would allow a hold
   that grows by one tick, or never shrinks.
-- That `--hold-locks` reaches the nodes, and that a page leaves at just the tick when its hold ends.
-  That tick, and the next owner's hold, are compared with a slow model on random runs.
+- That the nodes get the right settings: `--hold-limit`, `--hold-locks`, and how soon a page has to
+  leave to count as bouncing.
+- That a page leaves at just the tick when its hold ends. That tick, and the next owner's hold, are
+  compared with a slow model on random runs.
 - That with no reboots, a write among N nodes takes at most N × (hold limit + 8 × max delay) ticks.
   So does a read, if the least and greatest delays are equal.
 - That a printed chase is a path that the operation's own request took, and that the next chase is
