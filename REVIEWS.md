@@ -72,3 +72,73 @@ README.md or NOTES.md names each of these gaps, so they aren't counted as bugs.
    1. A real polling node could miss it too, and the run does report it.
 4. **Should a node announce that it's back?** After `0 reboot at 0 for 1300`, `1 read 0` takes 2,544
    ticks. So a reboot can seem to cost nearly twice what it does.
+
+## 2027-01-08, second review, of commit 280315f
+
+Two more bugs, again in what a run costs. I found no wrong value, lost operation or panic. The code
+hasn't changed since the review above, so its bugs and questions are still open, and the numbers here
+go on from them.
+
+### Tried
+- 20,000 random scripts with `--show messages`, with up to 25 nodes, delays up to 1,000, every message
+  repeated, and crowded, overlapping and zero-length reboots. A separate checker followed the messages.
+  No write happened before each copy's invalidation was acknowledged, every guess named the right
+  move, just the messages to nodes that were down were lost, and the totals added up. The three
+  `--show` levels agreed.
+- The ticket's "prints what it does today, as fast". Each of those runs without `--hold-locks` printed
+  the same as a build of bb121b1, and two large runs took about as long. All 19 given cases pass, and
+  the numbers that README.md gives for its examples are right.
+- Bad, repeated and misspelled options, odd ways to write a number, control characters in a mistake,
+  and closed input and output. All were fine.
+- Large runs: one very wide row among 50,000 in the summary, 10,000 nodes that chase down one chain at
+  once, a write after 100,000 readers, and the longest outage at each stage of a move.
+
+### Bug 3: one write takes minutes if its node goes down while a large page is on its way
+
+    awk 'BEGIN {
+      print "nodes 2 pages 1 page-size 65536"
+      for (i = 0; i < 65536; i++) print "0 write", i, 1
+      print "sync\n1 write 0 2\n1 reboot at 1 for 1000000000"
+    }' | tmp/main --show summary --max-delay 1
+
+**Right:** about a second. NOTES.md says that each copy and move costs the page's written cells, but
+here there are two nodes, one move and no read copy. With `0 reboot at 0 for 1000000000` as the last
+line, the write waits as long, there are as many messages (244,000), and it takes 0.2 seconds.
+
+**Seen:** the values are right, but it takes over three minutes, or 40 seconds with the default delays.
+With 4,096 cells it takes 5 seconds. Unlike bug 1, it needs no readers, and memory stays under 20 MB.
+
+### Bug 4: a busy page gets slower for every node that has ever read it
+
+    awk -v earlier=100000 'BEGIN {
+      print "nodes 100000 pages 1 page-size 1"
+      for (i = 0; i < earlier; i++) print i, "read 0\nsync\n0 write 0 0\nsync"
+      print "1 add 0 1 times 50000\n2 add 0 1 times 50000\n3 await 0 100000"
+    }' | tmp/main --show summary --hold-limit 0
+
+**Right:** about a second. README.md says that a line "doesn't get slower for all the pages and nodes
+that were used before it". The earlier readers' copies are all gone. Their lines alone take 0.6
+seconds, and with `earlier=0` the last three lines take 0.4.
+
+**Seen:** 14 seconds, or 7 with `earlier=50000`. Unlike bug 2, only three nodes ever write the page.
+With the default hold limit it takes 2 seconds, and with `--max-delay 1 --repeat 0` it doesn't slow
+down. It takes tens of thousands of nodes to notice.
+
+### For the owner to decide
+README.md or NOTES.md names each of these, so they aren't counted as bugs.
+
+5. **Should a page that's truly shared be called contested by unrelated writes?** Let nodes 0 and 1
+   each run `add 0 1` and `add 1 1`, in turn, 500 times, on one page of two cells. With
+   `--hold-limit 0`, the summary blames unrelated writes for 99 of 1,196 moves, and then lists both
+   nodes as writing `[0] [1]`. Add `--max-delay 1 --repeat 0`, and no page is contested. Both follow
+   README.md's definition, but the verdict comes from the timing, and neither node has a cell of its own.
+6. **Should false sharing between a writer and a reader be reported?** On one page of two cells, run
+   `0 write 0 1 times 1000`, `0 write 1 1` and `1 await 1 1`. That takes 2,472 messages and 4,626 ticks,
+   against 5 and 1,014 with a page for each cell. The summary says "No page is contested by unrelated
+   writes", since only moves count.
+7. **Is filling a large page by turns fast enough?** NOTES.md says that 65,536 cells take about 5
+   seconds. With two nodes writing alternate cells, I measured 45 with a sync after each write, and 33
+   with no syncs and `--hold-limit 0`. The commit that gave that figure is as slow here.
+8. **Should there be a cheap way to script a dead node?** Waiting nodes keep sending for the whole
+   outage. After `0 reboot at 0 for 1000000000`, one read by each of 999 nodes takes 49 million messages
+   and 32 seconds.
