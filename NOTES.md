@@ -1,11 +1,9 @@
 # Notes
 
 ## Open questions
-- **Should a lock's hold be able to pass `--hold-limit`?** The ticket for `--hold-locks` says that the
-  hold lasts until the lock is freed. A long turn would then break rules 5 and 7. A lock that's never
-  freed, or whose holder awaits another node's write to that page, would break rule 4. So the limit
-  ends a lock's hold too, and counts from the page's arrival, as for any hold. A node that has already
-  had the page that long gains nothing by the option. Raise the limit to cover longer stays.
+- **Does a long chase break rule 12?** A line still pays for the messages that it causes: a hop for
+  each stale guess, and an invalidation for each copy that's still out. Earlier nodes can leave many
+  of either. The ticket has those messages print as before, so the rule is taken to be about all else.
 
 ## Rules that must always hold
 1. A write happens only after every other readable copy of its page is invalidated.
@@ -22,6 +20,9 @@
 8. No add is lost or applied twice, and a lock is taken only while its cell holds 0, whatever is
    delayed, repeated or rebooted.
 9. Every run ends, and no node is called stuck if its cell's latest value would let it go on.
+10. With one cell to a page, no page is ever called contested.
+11. Memory doesn't grow with the length of an outage.
+12. A line doesn't get slower for all the nodes that used its page before it.
 
 In all of these notes, each read of an await or a lock is a read. Each add, and each try at a lock,
 is a write of the value that it leaves, even if the try fails.
@@ -56,6 +57,7 @@ is a write of the value that it leaves, even if the try fails.
   waiting writer in that same step, unless its ordinary hold is still running.
 - Meanwhile reads are served, and writers wait in order, even one that would free the lock. A reboot
   or a sync doesn't end the hold.
+- The limit counts from the page's arrival, as for any hold, and not from the lock.
 - If the limit takes the page away, its locks stay taken, but don't hold it when it comes back.
 - The output shows only the ordinary hold. The next owner's comes from that and the whole stay.
 
@@ -69,8 +71,12 @@ is a write of the value that it leaves, even if the try fails.
 - The chase that's shown is the one that was answered. It ends where the request joined the queue,
   and doesn't count earlier attempts. If the page comes to a node that passed the request on before
   any owner has seen it, the chase ends there, and the hops beyond show only in the messages.
-- Only writes decide whether a page is contested. Reading another node's cell doesn't make a move
-  related.
+- Only writes decide whether a move is unrelated. Reading another node's cell doesn't make it related.
+- A page with a needless copy is contested too. Whether a node knows a cell is judged just before each
+  read of it completes. A write's chase ends the reads that count for a copy, as a read's does, and a
+  reboot or a sync doesn't.
+- A write makes other nodes forget its cell even if it leaves the same value, as a failed try does. An
+  add or a try isn't listed among the cells that its node read.
 - A system of any size is accepted. A chase's memory grows with the square of its length, and each
   copy and move copies the page's written cells, so taking turns to fill one page of 65,536 cells
   takes about 5 seconds.
