@@ -76,8 +76,24 @@ If any await or lock finished, the summary has a row for its cell. Each is one *
 succeeded at once, and lasts from its first read's start to its last operation's completion. That
 table leaves out the reads and failed locks of a wait that got stuck.
 
-A page is *contested by unrelated writes* (false sharing) if a node took it from an earlier writer,
-and then overwrote no other node's value while it had it.
+A page is *contested by unrelated writes* (false sharing) if it had an unrelated move or a needless
+copy. With one cell to a page, there are none of either.
+
+- A move is *unrelated* if a node took the page from an earlier writer, and then overwrote no other
+  node's value while it had it.
+- A node *knows* a cell if it has read or written it since it last went down, and since any other
+  node last wrote it.
+- A read with a chase fetches one copy. That's *needless* if the node already knows each cell that it
+  reads on that page, from that read until its next chase there.
+- Each read of an await or a lock counts as a read, and each add and each try as a write.
+
+The summary then lists the cells that each node wrote on that page. For each node that fetched a
+needless copy, it also lists every cell that the node read there.
+
+    Page 0 is contested by unrelated writes, which caused 2 of 4 moves and 1 needless copy.
+      node 1 wrote [0]
+      node 3 wrote [1]
+      node 2 read [0]
 
 ## How it works
 
@@ -207,5 +223,5 @@ an operation reports, is only tested.
   before it sends again.
 - That a line of a script doesn't get slower for all the pages and nodes that were used before it.
 - The summary, including the waits and which pages are contested, which is compared with a slow
-  model on random runs.
+  model on random runs. That no page of one cell is called contested is tested on random runs too.
 - Reading scripts, mapping addresses to pages, and the printed lines.

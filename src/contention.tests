@@ -2,10 +2,11 @@
 // them were unrelated.
 fn counts(writes: [(NodeId, Int)]) -> (Int, Int) {
   var contention = Contention(), owner = 0
-  for (writer, address) in writes {
-    if writer != owner { contention.note_move() }
+  for index, (writer, address) in writes {
+    has_chased = writer != owner
+    if has_chased { contention.note_move() }
     owner = writer
-    contention.note_write(writer, address)
+    contention.note_write(Use { serial: index + 1, node: writer, address, has_chased })
   }
 
   (contention.moves, contention.unrelated_moves)

@@ -1,6 +1,6 @@
 // Turns a simulation's events into the lines that the user reads, and adds them up for a summary.
 import unicode
-import ./contention { Contention }
+import ./contention { Contention, Use }
 import ./messages { Body, NodeId, Page, Tick }
 import ./script { Shape }
 import ./simulation { Arrival, Event, Finish, Stuck }
@@ -102,6 +102,7 @@ pub type Summary {
   losses: Int = 0,
   chases: Map<Int, Int> = Map(),  // how many operations had a chase of each length
   contention: Map<Int, Contention> = Map(),
+  down_after: Map<NodeId, Int> = Map(),  // how many operations had completed when it last went down
   longest_holds: Map<Int, Tick> = Map(),
   waits: Map<Int, CellWaits> = Map(),  // by address
 }
@@ -120,7 +121,8 @@ pub fn Summary.add(edit self, time: Tick, event: Event) {
       if arrival.is_repeat { @repeats += 1 } else { @messages += 1 }
       if arrival.is_lost { @losses += 1 }
     }
-    :down(_) | :up(_) => {}
+    :down(id) => @down_after[id] = @reads + @writes
+    :up(_) => {}
   }
 }
 
@@ -128,17 +130,23 @@ fn Summary.add_finish(edit self, time: Tick, finish: Finish) {
   @end = time
   @longest_wait = max(@longest_wait, finish.took)
   @chases.increment(finish.completion.chase.size)
-  match finish.completion.operation {
-    :read(_) => @reads += 1
-    :write(address, _) | :add(address, _) | :try_lock(address) => {
+  address = finish.completion.operation.address()
+  has_chased = not finish.completion.chase.is_empty()
+  use = Use { serial: @reads + @writes + 1, node: finish.node, address, has_chased }
+  edit contention = @contention.get_or_insert_by(@shape.page_of(address), () => Contention())
+  match finish.completion.operation.access() {
+    :read => {
+      @reads += 1
+      contention.note_read(use, @down_after.get(finish.node) else 0)
+    }
+    :write => {
       @writes += 1
-      edit contention = @contention.get_or_insert_by(@shape.page_of(address), () => Contention())
-      contention.note_write(finish.node, address)
+      contention.note_write(use)
     }
   }
 
   if finish.ended_wait is some(tally) {
-    @waits.get_or_insert(finish.completion.operation.address(), CellWaits {}).add(tally, time)
+    @waits.get_or_insert(address, CellWaits {}).add(tally, time)
   }
 }
 
@@ -199,16 +207,40 @@ fn Summary.wait_table(self) -> Text {
 }
 
 fn Summary.contested_pages(self) -> Text {
-  var text = ""
-  for number in @contention.keys().sorted() {
-    page = @contention[number]
-    if page.unrelated_moves == 0 { continue }
-    moves = "{page.unrelated_moves.with_commas()} of {page.moves.with_noun("move", "moves")}"
-    text += "Page {number} is contested by unrelated writes, which caused {moves}.\n"
-    for id in page.written_by.keys().sorted() {
-      text += "  node {id} wrote [{joined(page.written_by[id].keys().sorted(), "] [")}]\n"
+  text = @contention.keys()
+    .sorted()
+    .map(number => describe_contest(number, @contention[number]))
+    .join("")
+  if text.is_empty() { "No page is contested by unrelated writes.\n" } else { text }
+}
+
+// This is empty for a page that isn't contested.
+fn describe_contest(number: Int, page: Contention) -> Text {
+  var costs = List<Text>()
+  if page.unrelated_moves > 0 {
+    costs.push("{page.unrelated_moves.with_commas()} of {page.moves.with_noun("move", "moves")}")
+  }
+
+  copies = page.needless_copies()
+  if copies > 0 {
+    costs.push(copies.with_noun("needless copy", "needless copies"))
+  }
+
+  if costs.is_empty() { return "" }
+
+  var text = "Page {number} is contested by unrelated writes, which caused {costs.join(" and ")}.\n"
+  for id in page.written_by.keys().sorted() {
+    text += "  node {id} wrote {describe_cells(page.written_by[id].keys())}\n"
+  }
+
+  for id in page.readers.keys().sorted() {
+    reader = page.readers[id]
+    if reader.needless_copies > 0 {
+      text += "  node {id} read {describe_cells(reader.last_reads.keys())}\n"
     }
   }
 
-  if text.is_empty() { "No page is contested by unrelated writes.\n" } else { text }
+  text
 }
+
+fn describe_cells(addresses: [Int]) -> Text { "[{joined(addresses.sorted(), "] [")}]" }

@@ -1,6 +1,7 @@
 import ./messages { Guess, Message, ReadCopy, Request }
 import ./node { Completion }
-import ./samples { random_cooperation, random_run }
+import ./samples { random_cooperation, random_locking, random_run }
+import ./script { Script }
 import ./simulation { Move }
 
 test "each kind of message has its own line" {
@@ -56,12 +57,16 @@ test "the total of a cell's waits can pass 64 bits" {
 // The rest of this file is a slow model of the summary. It searches the whole run for each number,
 // where the real one keeps running totals.
 data Write { index: Int, node: NodeId, address: Int, value: Int }
+data Read { index: Int, node: NodeId, address: Int, has_chased: Bool }
 
 data History {
   finishes: List<(Tick, Finish)> = [],
   arrivals: List<Arrival> = [],
   moves: List<(Int, Move)> = [],  // Like a write, each has its index among the events.
   writes: List<Write> = [],
+  reads: List<Read> = [],
+  chases: List<(Int, NodeId, Int)> = [],  // an index, a node and an address
+  downs: List<(Int, NodeId)> = [],
 }
 
 fn History.add(edit self, index: Int, time: Tick, event: Event) {
@@ -69,13 +74,18 @@ fn History.add(edit self, index: Int, time: Tick, event: Event) {
     :finished(finish) => {
       @finishes.push((time, finish))
       (operation, value) = (finish.completion.operation, finish.completion.value)
-      if operation is not :read(_) {
-        @writes.push(Write { index, node: finish.node, address: operation.address(), value })
+      (id, address, has_chased) = (finish.node, operation.address(), finish.completion.chase != [])
+      if has_chased { @chases.push((index, id, address)) }
+      if operation is :read(_) {
+        @reads.push(Read { index, node: id, address, has_chased })
+      } else {
+        @writes.push(Write { index, node: id, address, value })
       }
     }
     :arrived(arrival) => @arrivals.push(arrival)
     :moved(move) => @moves.push((index, move))
-    :down(_) | :up(_) => {}
+    :down(id) => @downs.push((index, id))
+    :up(_) => {}
   }
 }
 
@@ -102,6 +112,9 @@ fn History.of_page(self, page: Int, shape: Shape) -> History {
   History {
     moves: @moves.filter(move => move.1.page == page),
     writes: @writes.filter(write => write.address / shape.page_size == page),
+    reads: @reads.filter(reading => reading.address / shape.page_size == page),
+    chases: @chases.filter(chase => chase.2 / shape.page_size == page),
+    downs: @downs,
   }
 }
 
@@ -148,14 +161,56 @@ fn History.is_unrelated(self, start: Int) -> Bool {
     and not @writes.any(write => start < write.index < end and @overwrites_another(write))
 }
 
+// The node has read or written the cell since it last went down, and since any other node last
+// wrote it.
+fn History.knows(self, reading: Read) -> Bool {
+  Read { index: now, node: id, address, .. } = reading
+  earlier = @reads
+      .filter(each => each.node == id and each.address == address)
+      .map(each => each.index)
+    + @writes.filter(each => each.node == id and each.address == address).map(each => each.index)
+  latest = earlier.filter(index => index < now).max() else return false
+  not @downs.any(down => latest < down.0 < now and down.1 == id)
+    and not @writes.any(
+      write => latest < write.index < now and write.address == address and write.node != id
+    )
+}
+
+// The read fetched a copy, and its node knew each cell that it read until its next chase.
+fn History.is_needless(self, fetch: Read) -> Bool {
+  if not fetch.has_chased { return false }
+  end = @chases.first_where(chase => chase.0 > fetch.index and chase.1 == fetch.node)?.0
+    else Int.max_value()
+  @reads
+    .filter(reading => reading.node == fetch.node and fetch.index <= reading.index < end)
+    .all(reading => @knows(reading))
+}
+
+fn cell_list(addresses: [Int]) -> Text {
+  in_order(addresses).map(address => " [{address}]").join("")
+}
+
 fn History.contest(self, page: Int) -> Text {
   unrelated = @moves.count(move => @is_unrelated(move.0))
-  if unrelated == 0 { return "" }
-  moves = @moves.size.with_noun("move", "moves")
-  var text = "Page {page} is contested by unrelated writes, which caused {unrelated} of {moves}.\n"
+  needless = @reads.filter(reading => @is_needless(reading))
+  moves = "{unrelated} of {@moves.size.with_noun("move", "moves")}"
+  copies = "{needless.size} needless {if needless.size == 1 { "copy" } else { "copies" }}"
+  caused = match (unrelated, needless.size) {
+    (0, 0) => return ""
+    (_, 0) => moves
+    (0, _) => copies
+    else => "{moves} and {copies}"
+  }
+
+  var text = "Page {page} is contested by unrelated writes, which caused {caused}.\n"
   for id in in_order(@writes.map(write => write.node)) {
-    addresses = in_order(@writes.filter(write => write.node == id).map(write => write.address))
-    text += "node {id} wrote{addresses.map(address => " [{address}]").join("")}\n"
+    own = @writes.filter(write => write.node == id)
+    text += "node {id} wrote{cell_list(own.map(write => write.address))}\n"
+  }
+
+  for id in in_order(needless.map(reading => reading.node)) {
+    own = @reads.filter(reading => reading.node == id)
+    text += "node {id} read{cell_list(own.map(reading => reading.address))}\n"
   }
 
   text
@@ -193,4 +248,21 @@ test "the summary of any run agrees with its events" (seed: u32) {
 
   lines = summary.text(outcome.pages).lines().map(line => line.words().list().join(" "))
   expect lines.join("\n") + "\n" == history.summary(script.shape)
+}
+
+test "with one cell to a page, no page is ever called contested" (seed: u32) {
+  (script, settings) = match each(0..3) {
+    0 => random_run(seed)
+    1 => random_cooperation(seed)
+    else => random_locking(seed)
+  }
+
+  shape = Shape { ..script.shape, pages: script.shape.pages * script.shape.page_size, page_size: 1 }
+  var summary = Summary(shape)
+  _ = simulation.run(
+    Script { ..script, shape },
+    settings,
+    (time, event) => summary.add(time, event),
+  )
+  expect summary.contested_pages() == "No page is contested by unrelated writes.\n"
 }
