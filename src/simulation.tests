@@ -649,3 +649,16 @@ test "with a hold limit of 0, locks hold nothing" (seed: u32) {
   expect checked_run(script, unheld)
     == checked_run(script, Settings { ..unheld, hold_locks: false })
 }
+
+test "requests that wait out a long outage are answered once, and in the order that they came" {
+  outage = "1 read 0\nsync\n1 reboot at 0 for 100000\n0 write 0 2\n3 read 0\n2 read 0"
+  answered = events_of(outage)
+    .filter_map(
+      ((_, event)) => if event is :arrived(arrival) and arrival.message.body is :share(_, _) {
+        arrival.message.to
+      } else {
+        none
+      }
+    )
+  expect answered == [1, 3, 2]
+}
