@@ -1,5 +1,5 @@
 import ./samples { random_cooperation, random_locking, random_run }
-import ./script { parse }
+import ./script { Reboot, parse }
 import ./waits { Condition }
 
 const steady = Settings { seed: 1, min_delay: 2, max_delay: 2, repeat: 0, hold_limit: 40 }
@@ -661,4 +661,35 @@ test "requests that wait out a long outage are answered once, and in the order t
       }
     )
   expect answered == [1, 3, 2]
+}
+
+// Runs on to the first moment after `time` at which no message is on its way. Returns how many
+// requests and timers are being kept then.
+fn Simulation.kept_after(edit self, time: Tick) -> Int {
+  while @now < time or @clusters.any((_, cluster) => not cluster.in_flight.is_empty()) {
+    next = @agenda.pop(is_earlier) else break
+    if @is_canceled(next) { continue }
+    @now = next.time
+    @perform(next.task)
+    @events.clear()
+  }
+
+  saved = @clusters.values().flat_map(cluster => cluster.frames.map((_, frame) => frame.saved))
+  @agenda.size
+    + saved.sum(each => each.inbox.size + each.missed.size + (each.page?.queue.size else 0))
+}
+
+test "whichever node is down, and whoever waits for it, nothing piles up meanwhile" (seed: u32) {
+  (script, settings) = if each(false, true) { random_cooperation(seed) } else { random_run(seed) }
+  var rng = random.new(seed), phase = copy script.phases[0]
+  for _ in 0..each(1, 2) {
+    (id, at) = (rng.below(script.shape.nodes), rng.below(100))
+    phase.reboots.push(Reboot { node: id, at, down_for: 1_000_000_000 })
+  }
+
+  var simulation = Simulation { shape: script.shape, settings, rng }
+  simulation.start(phase)
+  longest_retry = 1024 * 4 * settings.max_delay
+  early = simulation.kept_after(10 * longest_retry)
+  expect simulation.kept_after(30 * longest_retry) <= early
 }
