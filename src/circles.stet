@@ -27,6 +27,6 @@ pub spec fn frame_has_no_circle(frame: Frame) -> Bool {
   (frame.saved.guess.node != frame.id or frame.is_owner())  // so a node never asks itself
     and if frame.saved.page is some(page) { page_has_no_circle(page) }
     and if frame.saved.pending is some(pending) { has_no_circle(frame.id, pending.chase) }
-    and every request in frame.saved.inbox { has_no_circle(request.from, request.chase) }
+    and every request in frame.saved.inbox.items() { has_no_circle(request.from, request.chase) }
     and every _, request in frame.saved.missed { has_no_circle(request.from, request.chase) }
 }

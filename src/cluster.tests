@@ -121,7 +121,7 @@ test "a request that overtakes the page waits for it" {
   rig.begin(2, :write(0, 2))
   for _ in 0..2 { rig.deliver(rig.next_for(0)) }
   rig.deliver(rig.cluster.next_id - 1)
-  expect rig.cluster.frames[1].saved.inbox.size == 1
+  expect rig.cluster.frames[1].saved.inbox.requests().size == 1
   rig.settle()
   expect rig.completions.map(done => done.0) == [1, 2]
 }

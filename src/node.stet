@@ -3,6 +3,7 @@
 // A frame sees only its own state and its messages. Give it an input, then call `act`, and send
 // the messages that both return. Call `act` again at `wake_time`.
 import ./circles { frame_has_no_circle, has_no_circle, message_has_no_circle }
+import ./inbox { Inbox }
 import ./messages { Access, Body, Cells, Guess, Message, NodeId, Page, ReadCopy, Request, Tick }
 
 part node_steps, node_terms
@@ -90,7 +91,7 @@ pub data Saved {
   ticket: Int = 0,  // of the latest operation
   attempt: Int = 0,
   // Requests whose chase has ended here, since this node has the page or is about to get it.
-  inbox: List<Request> = [],
+  inbox: Inbox = Inbox(),
   // Each node's newest request that came after the page had left. It waits here as well as going
   // on, since a page that busy writers pass round moves as fast as a request can follow.
   missed: Map<NodeId, Request> = Map(),
@@ -148,7 +149,7 @@ pub fn Frame.reboot(edit self) {
 pub fn Frame.receive(edit self, message: Message, now: Tick) -> List<Message> {
   claim @running() == (old self).running()
   claim @saved.guess.epoch >= old @saved.guess.epoch
-  claim (old @saved.inbox).is_prefix_of(@saved.inbox)
+  claim @saved.inbox.covers_all(old @saved.inbox)
   claim identical(@saved.locks, old @saved.locks)
   claim every reply in result {
     reply.from == @id and reply.guess == @saved.guess and match reply.body {
@@ -171,12 +172,12 @@ pub fn Frame.receive(edit self, message: Message, now: Tick) -> List<Message> {
     @saved.missed.get(asker) == request
       or (message.body is :request(newer) and newer.from == asker and @saved.missed.has(asker))
       or (message.body is :grant(page)
-        and (page.has_dealt_with(request) or @saved.inbox.has(request)))
+        and (page.has_dealt_with(request) or @saved.inbox.covers(request)))
   }
 
   // A chase that ends here gains this node and loses none.
-  claim every waiting in @saved.inbox {
-    (old @saved.inbox).has(waiting)
+  claim every waiting in @saved.inbox.items() {
+    (old @saved.inbox).items().has(waiting)
       or (any _, missed in old @saved.missed { missed == waiting })
       or (message.body is :request(request)
         and is_same_request(waiting, request)
@@ -229,7 +230,7 @@ fn Frame.route(edit self, request: Request, epoch: Int) -> List<Message> {
 
   arrived = Request { ..request, chase: request.chase + [@id] }
   if @is_owner() or @saved.guess.epoch <= epoch {
-    @saved.inbox.push(arrived)
+    @saved.inbox.add(arrived)
     return []
   }
 
@@ -249,7 +250,7 @@ fn Frame.accept_page(edit self, page: Page, now: Tick) {
   @saved.arrived_at = now
   @volatile.ask_timer = Retry {}
   if edit @saved.pending is some(pending) { pending.chase = page.chase }
-  @saved.inbox.append(@saved.missed.values().filter(request => not page.has_dealt_with(request)))
+  @saved.inbox.add_all(@saved.missed.values().filter(request => not page.has_dealt_with(request)))
   @saved.missed = Map()
 
   // The page came for a write, so this node's own read copy has to go too.
@@ -303,8 +304,8 @@ pub fn Frame.act(edit self, now: Tick, timing: Timing) -> Output {
   }
 
   // A request leaves the inbox only by being answered.
-  claim @saved.inbox == old @saved.inbox
-    or every request in old @saved.inbox { @has_answered(request, result.messages) }
+  claim identical(@saved.inbox, old @saved.inbox)
+    or every request in (old @saved.inbox).items() { @has_answered(request, result.messages) }
 
   claim keeps_locks(old self, self, result.completion, now, timing)
   claim keeps_chases(old self, self, result.completion)
@@ -456,14 +457,16 @@ fn Frame.answer_inbox(edit self) -> List<Message> {
   require @is_owner()
   claim only_answered(old self, self)
   claim every request in @waiting() { (old self).waiting().has(request) }
-  claim @saved.page is some(page)
-    and every request in old @saved.inbox { request.from == @id or page.has_dealt_with(request) }
+  claim @saved.page is some(page) and every request in (old @saved.inbox).items() {
+    request.from == @id or page.has_dealt_with(request)
+  }
+
   claim every message in result { @means(message) and message.body is not :request(_) }
   claim old @saved.page is some(before)
     and @saved.page is some(after)
-    and records(before, after, old @saved.inbox, result)
-  claim every request in old @saved.inbox { @has_answered(request, result) }
-  claim every request in old @saved.inbox {
+    and records(before, after, (old @saved.inbox).items(), result)
+  claim every request in (old @saved.inbox).items() { @has_answered(request, result) }
+  claim every request in (old @saved.inbox).items() {
     request.access is :write
       or request.from == @id
       or shortens(request.chase, @saved.guess, @id, request.from, result)
@@ -478,7 +481,7 @@ fn Frame.answer_inbox(edit self) -> List<Message> {
   }
 
   var messages = List<Message>()
-  requests = replace(edit @saved.inbox, [])
+  requests = replace(edit @saved.inbox, Inbox()).requests()
   for at, request in requests {
     invariant old @saved.page is some(before)
       and @saved.page is some(after)

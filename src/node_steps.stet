@@ -11,11 +11,11 @@ pub spec fn has_acted(before: Frame, after: Frame, output: Output) -> Bool {
     and after.saved.attempt >= before.saved.attempt
     and (after.volatile.ask_timer is none) == (before.volatile.ask_timer is none)
     and identical(after.saved.missed, before.saved.missed)
-    and (after.saved.inbox == before.saved.inbox or after.saved.inbox.is_empty())
+    and (identical(after.saved.inbox, before.saved.inbox) or after.saved.inbox.items().is_empty())
     and (every message in output.messages { after.means(message) })
     and if before.saved.page is some(was) and was.owner == before.id {
       after.saved.page is some(page)
-        and records(was, page, before.saved.inbox, output.messages)
+        and records(was, page, before.saved.inbox.items(), output.messages)
         and (page.owner == was.owner or after.running() is none)
     } else {
       identical(after.saved.page, before.saved.page)
@@ -48,7 +48,7 @@ pub spec fn has_listened(
           and ticket == after.saved.ticket
           and not after.is_owner())
     }
-    and (every request in after.saved.inbox { came_from(request, before, message) })
+    and (every request in after.saved.inbox.items() { came_from(request, before, message) })
     and (every _, request in after.saved.missed { came_from(request, before, message) })
     and every reply in replies {
       reply.body is not :queued(_)
@@ -59,7 +59,7 @@ pub spec fn has_listened(
 }
 
 pub spec fn came_from(request: Request, frame: Frame, message: Message) -> Bool {
-  frame.saved.inbox.has(request)
+  frame.saved.inbox.items().has(request)
     or (any _, missed in frame.saved.missed { missed == request })
     or (message.body is :request(arrived) and is_same_request(request, arrived))
 }
@@ -136,10 +136,6 @@ pub spec fn has_kept_faith(before: Frame, after: Frame, output: Output) -> Bool 
 
 pub spec fn Frame.last_routed(self, asker: NodeId) -> Int { @saved.routed.get(asker) else 0 }
 
-pub spec fn Frame.has_in_inbox(self, request: Request) -> Bool {
-  any waiting in @saved.inbox { is_same_request(waiting, request) }
-}
-
 // Where a request goes, and what becomes of those that already wait at the node.
 pub spec fn has_routed(before: Frame, after: Frame, message: Message, replies: [Message]) -> Bool {
   opaque
@@ -150,13 +146,14 @@ pub spec fn has_routed(before: Frame, after: Frame, message: Message, replies: [
   identical(after.saved.routed, before.saved.routed)
     and (every reply in replies { reply.body is not :request(_) })
     and if is_new_grant(message, before) and message.body is :grant(page) {
-      before.saved.inbox.is_prefix_of(after.saved.inbox)
+      after.saved.inbox.covers_all(before.saved.inbox)
         and after.saved.missed.is_empty()
         and every _, request in before.saved.missed {
-          page.has_dealt_with(request) or after.saved.inbox.has(request)
+          page.has_dealt_with(request) or after.saved.inbox.covers(request)
         }
     } else {
-      after.saved.inbox == before.saved.inbox and identical(after.saved.missed, before.saved.missed)
+      identical(after.saved.inbox, before.saved.inbox)
+        and identical(after.saved.missed, before.saved.missed)
     }
 }
 
@@ -177,12 +174,12 @@ spec fn takes_in(
           and after.saved.missed.get(other) == before.saved.missed.get(other))
     })
     and if before.is_owner() or next.epoch <= epoch {
-      before.saved.inbox.is_prefix_of(after.saved.inbox)
-        and after.has_in_inbox(request)
+      after.saved.inbox.covers_all(before.saved.inbox)
+        and after.saved.inbox.covers(request)
         and identical(after.saved.missed, before.saved.missed)
         and replies.is_empty()
     } else {
-      after.saved.inbox == before.saved.inbox
+      identical(after.saved.inbox, before.saved.inbox)
         and after.saved.missed.get(request.from) is some(passed)
         and is_same_request(passed, request)
         and passed.chase == request.chase + [before.id]
@@ -210,14 +207,14 @@ pub spec fn has_asked(before: Frame, after: Frame, sent: [Message]) -> Bool {
           and message.to == message.guess.node
       }
     })
-    and ((after.saved.inbox == before.saved.inbox
+    and ((identical(after.saved.inbox, before.saved.inbox)
         and after.saved.guess == before.saved.guess
         and after.is_owner() == before.is_owner())
       or (before.is_owner()
-        and after.saved.inbox.is_empty()
+        and after.saved.inbox.items().is_empty()
         and after.running() is none
         and after.saved.page is some(page)
-        and every request in before.saved.inbox {
+        and every request in before.saved.inbox.items() {
           request.from == before.id or page.has_dealt_with(request)
         }))
 }

@@ -104,7 +104,7 @@ pub spec fn Frame.is_overdue(self, now: Tick, timing: Timing) -> Bool {
   @saved.page is some(page)
     and page.owner == @id
     and @saved.pending is none
-    and (not @saved.inbox.is_empty()
+    and (not @saved.inbox.items().is_empty()
       or (not page.queue.is_empty() and now >= @hold_ends_at(page, timing)))
 }
 
@@ -161,7 +161,12 @@ spec fn only_answered(before: Frame, after: Frame) -> Bool {
     and after.saved.page is some(page)
     and after.id == before.id
     and identical(after.volatile, before.volatile)
-    and identical(after.saved, Saved { ..before.saved, page: after.saved.page, inbox: [] })
+    and identical(after.saved, Saved {
+      ..before.saved,
+      page: after.saved.page,
+      inbox: after.saved.inbox,
+    })
+    and after.saved.inbox.items().is_empty()
     and has_same_contents(was, page)
     and (page.owner, page.epoch, page.hold) == (was.owner, was.epoch, was.hold)
     and was.queue.is_prefix_of(page.queue)
@@ -306,7 +311,7 @@ pub spec fn has_responded(after: Frame, message: Message, replies: [Message]) ->
 
 // The requests in the node's inbox, and in its page's queue.
 pub spec fn Frame.waiting(self) -> [Request] {
-  if @saved.page is some(page) { page.queue + @saved.inbox } else { @saved.inbox }
+  if @saved.page is some(page) { page.queue + @saved.inbox.items() } else { @saved.inbox.items() }
 }
 
 // No chase changes while its request waits. The page leaves with that of the writer that gets it,
@@ -362,7 +367,7 @@ pub spec fn shortens(
 pub spec fn has_shortened(before: Frame, after: Frame, sent: [Message]) -> Bool {
   opaque
   if before.is_owner() and after.running() is none {
-    (every request in before.saved.inbox {
+    (every request in before.saved.inbox.items() {
       request.access is :write
         or request.from == before.id
         or shortens(request.chase, before.saved.guess, before.id, request.from, sent)

@@ -78,7 +78,7 @@ spec fn is_latest(request: Request, state: State) -> Bool {
 spec fn has_caught_up(request: Request, state: State) -> Bool {
   owner = state.page.owner
   state.page.has_dealt_with(request)
-    or (state.frames.get(owner) is some(frame) and frame.has_in_inbox(request))
+    or (state.frames.get(owner) is some(frame) and frame.saved.inbox.covers(request))
     or (not state.has_page(owner) and waits_at(request, state, owner))
 }
 
@@ -138,7 +138,7 @@ spec fn knows_its_place(id: NodeId, state: State, history: History) -> Bool {
     }
     and if state.frames.get(id) is some(frame) {
       history.bears_out(frame.saved.guess)
-        and (id == state.page.owner or frame.saved.inbox.is_empty())
+        and (id == state.page.owner or frame.saved.inbox.items().is_empty())
     }
 }
 

@@ -62,7 +62,7 @@ pub spec fn message_is_genuine(message: Message, state: State) -> Bool {
 
 pub spec fn holds_genuine(frame: Frame, state: State) -> Bool {
   opaque
-  (every request in frame.saved.inbox { is_genuine(request, state) })
+  (every request in frame.saved.inbox.items() { is_genuine(request, state) })
     and every _, request in frame.saved.missed { is_genuine(request, state) }
 }
 
