@@ -40,6 +40,15 @@ pub data Page {
   served: Frozen<Map<NodeId, Int>> = Frozen.of(Map()),
 }
 
+// A page is sent at each move, and again and again while its next owner is down. So all that can
+// grow in it has to be shared with its copies, and not copied.
+pub fn Page.snapshot(self) -> Page {
+  claim identical(result, self)
+  claim never allocates
+
+  self
+}
+
 // Whether an owner has dealt with this request, or with a later one from the same node.
 pub fn Page.has_dealt_with(self, request: Request) -> Bool {
   (@admitted.get(request.from) is some(ticket) and request.ticket <= ticket)

@@ -391,7 +391,7 @@ pub fn Frame.wake_time(self, timing: Timing) -> Tick? {
 fn Frame.send_grant(edit self, now: Tick, timing: Timing) -> List<Message> {
   page = @saved.page else return []
   if page.owner == @id or not @volatile.grant_timer.fire(now, timing) { return [] }
-  [@message(page.owner, :grant(page))]
+  [@message(page.owner, :grant(page.snapshot()))]
 }
 
 // Asks for what the pending operation lacks: a copy, the page, or its readers' invalidation.

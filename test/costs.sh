@@ -11,10 +11,10 @@ expect_quick() {
   script=$1 text=$2
   shift 2
   if ! (ulimit -t 20; exec "$PROGRAM" "$script" "$@" --show summary > out); then
-    echo "'$script' failed or was slow"
+    printf '%s failed or was slow\n' "$script"
     failed=1
   elif ! grep -qF -- "$text" out; then
-    echo "'$script' should print '$text', but got: $(head -n 2 out)"
+    printf '%s should print %s\n' "$script" "$text"
     failed=1
   fi
 }
@@ -49,5 +49,33 @@ awk 'BEGIN {
   print "1 add 0 1 times 150000\n2 add 0 1 times 150000\n3 await 0 300000"
 }' > readers
 expect_quick readers '[0]=300000' --hold-limit 0
+
+# However 100,000 nodes have used a page, no kind of line is slower for it. Nor is the longest outage
+# of the node that the page is going to. Takes the lines that each node N ran, and any options.
+expect_quick_after() {
+  past=$1
+  shift
+  awk -v past="$past" 'BEGIN {
+    print "nodes 100000 pages 1 page-size 100000"
+    count = split(past, parts, "N")
+    for (i = 99999; i > 0; i--) {
+      lines = parts[1]
+      for (j = 2; j <= count; j++) lines = lines i parts[j]
+      print lines
+    }
+    print "sync\n1 read 0\nsync\n1 write 0 0\n1 reboot at 1 for 1000000000"
+    for (i = 1; i <= 10000; i++) {
+      print "sync\n1 write 1 1 times 10\n2 add 2 1 times 10\n3 read 1\n4 await 2", 10 * i
+      print "5 lock 0\n5 write 0 0\n3 reboot at 5 for 1"
+    }
+  }' > "after $past"
+  expect_quick "after $past" '[2]=100000' "$@"
+}
+
+expect_quick_after 'N write 0 0\nsync\n0 write 0 0\nsync' --hold-limit 0
+expect_quick_after 'N write N 0\nsync\n0 write 0 0\nsync' --hold-limit 0
+expect_quick_after 'N read 0\nsync\n0 write 0 0\nsync' --hold-limit 0
+expect_quick_after 'N read N' --hold-limit 0 --max-delay 1
+expect_quick_after 'N add N 0' --hold-locks
 
 exit $failed
