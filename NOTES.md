@@ -79,9 +79,7 @@ is a write of the value that it leaves, even if the try fails.
   reboot or a sync doesn't.
 - A write makes other nodes forget its cell even if it leaves the same value, as a failed try does. An
   add or a try isn't listed among the cells that its node read.
-- A system of any size is accepted. A chase's memory grows with the square of its length, and each
-  copy and move copies the page's written cells, so taking turns to fill one page of 65,536 cells
-  takes about 5 seconds.
+- A system of any size is accepted. A chase's memory grows with the square of its length.
 
 **The network and reboots**
 - A repeated message arrives twice, the second time one more delay later.

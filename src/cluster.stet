@@ -47,7 +47,7 @@ pub type Cluster {
     frame.saved.locks.is_empty() or (@timing.hold_locks and frame.is_owner())
   }
   claim every address in @frames[@keeper].saved.locks {
-    (kept_page(@frames, @keeper).cells.get(address) else 0) != 0
+    (kept_page(@frames, @keeper).cells.at(address) else 0) != 0
   }
   // No request is ever sent to a node where it has already been.
   claim every _, message in @in_flight { message_has_no_circle(message) }

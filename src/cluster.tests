@@ -83,7 +83,7 @@ fn Rig.settle(edit self) {
 
   expect @running.is_empty()
   pages = @cluster.frames.values().filter_map(frame => frame.saved.page)
-  expect pages.map(page => page.cells) == [@memory]
+  expect pages.map(page => Map.of_pairs(page.cells.entries())) == [@memory]
 
   // The page moved once for each write that had to ask for it, and for nothing else.
   asked = @completions.count(((_, done)) => done.operation is not :read(_) and done.chase != [])

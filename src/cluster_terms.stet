@@ -2,7 +2,7 @@
 part of cluster
 
 pub spec fn Cluster.value_at(self, address: Int) -> Int {
-  kept_page(@frames, @keeper).cells.get(address) else 0
+  kept_page(@frames, @keeper).cells.at(address) else 0
 }
 
 pub spec fn Cluster.arrived_at(self) -> Tick {

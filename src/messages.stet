@@ -1,10 +1,11 @@
 // What nodes say to each other about one page.
+import ./shared_map { SharedMap }
 
 pub type NodeId = Int
 pub type Tick = Int
 
 // The cells of a page that have been written, by address. The others hold 0.
-pub type Cells = Map<Int, Int>
+pub type Cells = SharedMap<Int>
 
 // A page's probable owner. A page's epoch counts its moves, so this says that the page's move
 // number `epoch` took it to `node`. That stays true for good, and the higher epoch is the better
@@ -28,7 +29,7 @@ pub data Page {
   owner: NodeId,
   epoch: Int = 0,
   version: Int = 0,  // how many writes it has had
-  cells: Cells = Map(),
+  cells: Cells = :empty,
   readers: List<NodeId> = [],  // the nodes that may have a read copy, or get one
   queue: List<Request> = [],   // the writers that wait for the page, in order
   chase: List<NodeId> = [],    // the chase that won the page for this owner

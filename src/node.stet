@@ -293,7 +293,7 @@ pub fn Frame.act(edit self, now: Tick, timing: Timing) -> Output {
   claim every message in result.messages { @can_vouch_for(message, old @saved.guess) }
   claim if result.completion is some(done) {
     (old self).readable() is some(cells)
-      and follows_from(done, @id, cells.get(done.operation.address()) else 0)
+      and follows_from(done, @id, cells.at(done.operation.address()) else 0)
   }
 
   claim @saved.arrived_at == old @saved.arrived_at and identical(@saved.missed, old @saved.missed)
@@ -448,7 +448,7 @@ fn Frame.read(self, address: Int) -> Int? { (try @readable()).get(address) else 
 fn Frame.write(edit self, address: Int, value: Int) -> Bool {
   edit page = @saved.page else return false
   if page.owner != @id or not page.readers.is_empty() { return false }
-  page.cells[address] = value
+  page.cells.put(address, value)
   page.version += 1
   true
 }

@@ -34,8 +34,8 @@ pub spec fn runs_once(before: Operation?, after: Operation?, completion: Complet
 pub spec fn changed_by(before: Page, after: Page, completion: Completion?) -> Bool {
   if completion is some(done) and is_write(done) {
     address = done.operation.address()
-    before.readers.is_empty() and after.cells.get(address) == done.value and every other: Int {
-      other == address or after.cells.get(other) == before.cells.get(other)
+    before.readers.is_empty() and after.cells.at(address) == done.value and every other: Int {
+      other == address or after.cells.at(other) == before.cells.at(other)
     }
   } else {
     has_same_contents(before, after)

@@ -178,7 +178,7 @@ fn Summary.page_table(self, pages: Map<Int, Page>) -> Text {
   var rows: List<List<Text>> = [["page", "owner", "moves", "longest hold", "values"]]
   for number in pages.keys().sorted() {
     page = pages[number]
-    values = page.cells.keys().sorted().map(address => "[{address}]={page.cells[address]}")
+    values = page.cells.entries().sorted().map(((address, value)) => "[{address}]={value}")
     hold = @longest_holds.get(number) else 0
     rows.push(["{number}", "{page.owner}", "{page.epoch}", "{hold}", values.join(" ")])
   }

@@ -12,7 +12,7 @@ test "each kind of message has its own line" {
     (:grant(Page { owner: 2, readers: [4, 5], queue: [request] }), "grant, 1 queued"),
     (:accepted(5), "grant accepted"),
     (:queued(8), "already queued"),
-    (:share(ReadCopy { version: 6, cells: Map() }, request), "copy of version 6"),
+    (:share(ReadCopy { version: 6, cells: :empty }, request), "copy of version 6"),
     (:invalidate(6), "invalidate version 6"),
     (:invalidated(6), "version 6 invalidated"),
     (:hint, "hint"),

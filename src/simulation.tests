@@ -45,7 +45,7 @@ fn checked_run(script: Script, settings: Settings) -> List<(Tick, Event)> {
     }
   }
 
-  cells = outcome.pages.values().flat_map(page => page.cells.map((k, v) => (k, v)))
+  cells = outcome.pages.values().flat_map(page => page.cells.entries())
   expect Map.of_pairs(cells) == memory
   expect outcome.stuck == follow_script(script, events, memory)
   check_wait_steps(events, script.shape, settings)
