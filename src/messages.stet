@@ -35,10 +35,9 @@ pub data Page {
   chase: List<NodeId> = [],    // the chase that won the page for this owner
   hold: Tick = 0,              // how long this owner keeps it from other writers
   // Each writer's last ticket to join the queue, so that a repeat doesn't move the page again.
-  admitted: Map<NodeId, Int> = Map(),
+  admitted: SharedMap<Int> = :empty,
   // Each reader's last attempt to be sent a copy. A ticket won't do, as one read may need several.
-  // It's frozen so that a move doesn't have to copy all the readers that there have ever been.
-  served: Frozen<Map<NodeId, Int>> = Frozen.of(Map()),
+  served: SharedMap<Int> = :empty,
 }
 
 // A page is sent at each move, and again and again while its next owner is down. So all that can
@@ -58,8 +57,8 @@ pub fn Page.has_dealt_with(self, request: Request) -> Bool {
       and request.attempt <= attempt)
 }
 
-pub spec fn Page.last_admitted(self, id: NodeId) -> Int { @admitted.get(id) else 0 }
-pub spec fn Page.last_served(self, id: NodeId) -> Int { @served.get(id) else 0 }
+pub spec fn Page.last_admitted(self, id: NodeId) -> Int { @admitted.at(id) else 0 }
+pub spec fn Page.last_served(self, id: NodeId) -> Int { @served.at(id) else 0 }
 
 // How often a node appears among the page's owner and the writers in its queue.
 pub spec fn Page.turns(self, id: NodeId) -> Int {

@@ -501,9 +501,7 @@ fn Frame.answer_inbox(edit self) -> List<Message> {
 fn Frame.share(edit self, request: Request) -> List<Message> {
   edit page = @saved.page else panic("only the owner shares a page")
   page.readers.push_unique(request.from)
-  if not page.has_dealt_with(request) {
-    page.served.edit_value(served => { served[request.from] = request.attempt })
-  }
+  if not page.has_dealt_with(request) { page.served.put(request.from, request.attempt) }
 
   shared = ReadCopy { version: page.version, cells: page.cells }
   [@message(request.from, :share(shared, request))] + @shorten_chain(request)
@@ -515,7 +513,7 @@ fn Frame.enqueue(edit self, request: Request) -> List<Message> {
     return [@message(request.from, :queued(request.ticket))]
   }
 
-  page.admitted[request.from] = request.ticket
+  page.admitted.put(request.from, request.ticket)
   page.queue.push(request)
   []
 }

@@ -119,7 +119,7 @@ pub spec fn Frame.has_answered(self, request: Request, sent: [Message]) -> Bool 
   request.from == @id or match request.access {
     :read => is_sent_copy(request, sent)
     :write => @saved.page is some(page)
-      and page.admitted.get(request.from) is some(ticket)
+      and page.admitted.at(request.from) is some(ticket)
       and ticket >= request.ticket
   }
 }
