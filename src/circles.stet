@@ -9,7 +9,7 @@ pub spec fn has_no_circle(asker: NodeId, chase: [NodeId]) -> Bool {
 
 pub spec fn page_has_no_circle(page: Page) -> Bool {
   has_no_circle(page.owner, page.chase)
-    and every request in page.queue { has_no_circle(request.from, request.chase) }
+    and every request in page.queue.items() { has_no_circle(request.from, request.chase) }
 }
 
 pub spec fn message_has_no_circle(message: Message) -> Bool {

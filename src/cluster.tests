@@ -212,6 +212,11 @@ fn Rig.page(self) -> Page {
   owners[0].saved.page else panic("an owner has its page")
 }
 
+fn Rig.queued(self) -> List<NodeId> {
+  var queue = copy @page().queue
+  List.filled_by(queue.size(), _ => queue.pop().from)
+}
+
 test "a bouncing page's hold doubles up to the limit, and a quiet stay ends it" {
   var rig = Rig {}, holds = List<Tick>()
   for turn in 0..7 {
@@ -236,7 +241,7 @@ test "writers wait out a hold in order, through a reboot, while readers are serv
 
   rig.now = 2
   rig.step(:reboot(1))
-  expect rig.page().queue.map(request => request.from) == [3, 2] and not rig.running.has(0)
+  expect rig.queued() == [3, 2] and not rig.running.has(0)
   expect rig.cluster.frames[1].wake_time(timing) == 3
   rig.settle()
   expect rig.completions.last_items(2).map(done => done.0) == [3, 2]
@@ -367,7 +372,7 @@ test "a lock keeps its page from writers, but not from readers, until the step t
   rig.step(:reboot(1))
   rig.start(1, :try_lock(0))
   rig.start(1, :write(1, 0))
-  expect rig.page().queue.map(request => request.from) == [3, 2] and not rig.running.has(0)
+  expect rig.queued() == [3, 2] and not rig.running.has(0)
 
   rig.begin(1, each(Operation.write(0, 0), :add(0, -2)))
   expect rig.cluster.page().owner == 3

@@ -30,7 +30,7 @@ pub spec fn Cluster.overstays(self, id: NodeId, now: Tick) -> Bool {
   @frames.get(id) is some(frame)
     and frame.is_owner()
     and frame.saved.pending is none
-    and not kept_page(@frames, @keeper).queue.is_empty()
+    and not kept_page(@frames, @keeper).queue.items().is_empty()
     and now >= frame.saved.arrived_at + @timing.hold_limit
 }
 

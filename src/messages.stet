@@ -1,5 +1,6 @@
 // What nodes say to each other about one page.
 import ./shared_map { SharedMap }
+import ./shared_queue { SharedQueue }
 
 pub type NodeId = Int
 pub type Tick = Int
@@ -31,9 +32,9 @@ pub data Page {
   version: Int = 0,  // how many writes it has had
   cells: Cells = :empty,
   readers: List<NodeId> = [],  // the nodes that may have a read copy, or get one
-  queue: List<Request> = [],   // the writers that wait for the page, in order
-  chase: List<NodeId> = [],    // the chase that won the page for this owner
-  hold: Tick = 0,              // how long this owner keeps it from other writers
+  queue: SharedQueue<Request> = SharedQueue.new(),  // the writers that wait for the page, in order
+  chase: List<NodeId> = [],  // the chase that won the page for this owner
+  hold: Tick = 0,  // how long this owner keeps it from other writers
   // Each writer's last ticket to join the queue, so that a repeat doesn't move the page again.
   admitted: SharedMap<Int> = :empty,
   // Each reader's last attempt to be sent a copy. A ticket won't do, as one read may need several.
@@ -62,7 +63,7 @@ pub spec fn Page.last_served(self, id: NodeId) -> Int { @served.at(id) else 0 }
 
 // How often a node appears among the page's owner and the writers in its queue.
 pub spec fn Page.turns(self, id: NodeId) -> Int {
-  Int(@owner == id) + @queue.count(request => request.from == id)
+  Int(@owner == id) + @queue.items().count(request => request.from == id)
 }
 
 pub data ReadCopy { version: Int, cells: Cells }

@@ -372,7 +372,7 @@ pub fn Frame.wake_time(self, timing: Timing) -> Tick? {
 
   // An owner that keeps a writer waiting wakes when the hold ends.
   claim if @is_owner() and @saved.pending is none and @saved.page is some(page) {
-    page.queue.is_empty() or result == @hold_ends_at(page, timing)
+    page.queue.items().is_empty() or result == @hold_ends_at(page, timing)
   }
 
   var times = List<Tick>()
@@ -527,7 +527,7 @@ fn Frame.hand_over(edit self, now: Tick, timing: Timing) -> List<Message> {
 
   // Leaving home is no bounce.
   if page.epoch > 0 { page.hold = next_hold(page.hold, stay, timing) }
-  next = page.queue.remove(0)
+  next = page.queue.pop()
   page.owner = next.from
   page.epoch += 1
   page.chase = next.chase

@@ -56,10 +56,11 @@ pub spec fn is_copy_of(shared: ReadCopy, page: Page, reader: NodeId) -> Bool {
 
 // Every writer keeps its place in the queue, except that the first may get the page.
 pub spec fn keeps_turns(before: Page, after: Page) -> Bool {
-  if after.epoch == before.epoch or before.queue.is_empty() {
-    before.queue.is_prefix_of(after.queue)
+  if after.epoch == before.epoch or before.queue.items().is_empty() {
+    before.queue.items().is_prefix_of(after.queue.items())
   } else {
-    after.owner == before.queue[0].from and before.queue[1..].is_prefix_of(after.queue)
+    after.owner == before.queue.items()[0].from
+      and before.queue.items()[1..].is_prefix_of(after.queue.items())
   }
 }
 
@@ -105,7 +106,7 @@ pub spec fn Frame.is_overdue(self, now: Tick, timing: Timing) -> Bool {
     and page.owner == @id
     and @saved.pending is none
     and (not @saved.inbox.items().is_empty()
-      or (not page.queue.is_empty() and now >= @hold_ends_at(page, timing)))
+      or (not page.queue.items().is_empty() and now >= @hold_ends_at(page, timing)))
 }
 
 spec fn is_sent_copy(request: Request, sent: [Message]) -> Bool {
@@ -169,7 +170,7 @@ spec fn only_answered(before: Frame, after: Frame) -> Bool {
     and after.saved.inbox.items().is_empty()
     and has_same_contents(was, page)
     and (page.owner, page.epoch, page.hold) == (was.owner, was.epoch, was.hold)
-    and was.queue.is_prefix_of(page.queue)
+    and was.queue.items().is_prefix_of(page.queue.items())
 }
 
 // A write is recorded just when it joins the queue. Only a second new ticket could queue a node
@@ -311,7 +312,11 @@ pub spec fn has_responded(after: Frame, message: Message, replies: [Message]) ->
 
 // The requests in the node's inbox, and in its page's queue.
 pub spec fn Frame.waiting(self) -> [Request] {
-  if @saved.page is some(page) { page.queue + @saved.inbox.items() } else { @saved.inbox.items() }
+  if @saved.page is some(page) {
+    page.queue.items() + @saved.inbox.items()
+  } else {
+    @saved.inbox.items()
+  }
 }
 
 // No chase changes while its request waits. The page leaves with that of the writer that gets it,

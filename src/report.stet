@@ -61,7 +61,7 @@ fn describe_arrival(arrival: Arrival) -> Text {
 fn describe_body(body: Body) -> Text {
   match body {
     :request(request) => "node {request.from} asks to {request.access.name}"
-    :grant(page) => "grant, {page.queue.size} queued"
+    :grant(page) => "grant, {page.queue.size()} queued"
     :accepted(_) => "grant accepted"
     :queued(_) => "already queued"
     :share(shared, _) => "copy of version {shared.version}"

@@ -6,10 +6,12 @@ import ./simulation { Move }
 
 test "each kind of message has its own line" {
   request = Request { from: 3, access: :read, ticket: 8, attempt: 9 }
+  var page = Page { owner: 2, readers: [4, 5] }
+  page.queue.push(request)
   bodies: List<(Body, Str)> = [
     (:request(request), "node 3 asks to read"),
     (:request(Request { ..request, access: :write }), "node 3 asks to write"),
-    (:grant(Page { owner: 2, readers: [4, 5], queue: [request] }), "grant, 1 queued"),
+    (:grant(page), "grant, 1 queued"),
     (:accepted(5), "grant accepted"),
     (:queued(8), "already queued"),
     (:share(ReadCopy { version: 6, cells: :empty }, request), "copy of version 6"),

@@ -47,6 +47,18 @@ pub fn SharedMap.put(edit self, key: Int, take value: V) {
   }
 }
 
+pub fn SharedMap.remove(edit self, key: Int) {
+  claim @at(key) is none
+  claim every other: Int { other == key or identical(@at(other), (old self).at(other)) }
+
+  if edit self is :fork(shared) {
+    shared.edit_value(branches => branches[key.floor_mod(base)].remove(key.floor_div(base)))
+    if shared.value.all(branch => branch is :empty) { self = :empty }
+  } else if self is :leaf(own, _) and own == key {
+    self = :empty
+  }
+}
+
 // Its keys and their values, in no useful order.
 pub fn SharedMap.entries(self) -> List<(Int, V)> {
   var entries = List<(Int, V)>()

@@ -561,7 +561,7 @@ fn Stay.next_hold(self, left_at: Tick, settings: Settings) -> Tick {
 fn Simulation.could_hand_over(self, page: Int, owner: NodeId) -> Bool {
   cluster = @clusters.get(page) else return false
   cluster.frames[owner].saved.pending is none
-    and (cluster.page().queue != [] or cluster.frames[owner].saved.inbox.requests() != [])
+    and (not cluster.page().queue.is_empty() or cluster.frames[owner].saved.inbox.requests() != [])
     and (@machines.get(owner)?.outages else 0) == 0
 }
 
@@ -676,7 +676,7 @@ fn Simulation.kept_after(edit self, time: Tick) -> Int {
 
   saved = @clusters.values().flat_map(cluster => cluster.frames.map((_, frame) => frame.saved))
   @agenda.size + saved.sum(
-    each => each.inbox.requests().size + each.missed.size + (each.page?.queue.size else 0)
+    each => each.inbox.requests().size + each.missed.size + (each.page?.queue.size() else 0)
   )
 }
 
