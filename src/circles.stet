@@ -8,7 +8,7 @@ pub spec fn has_no_circle(asker: NodeId, chase: [NodeId]) -> Bool {
 }
 
 pub spec fn page_has_no_circle(page: Page) -> Bool {
-  has_no_circle(page.owner, page.chase)
+  has_no_circle(page.owner, page.chase.value)
     and every request in page.queue.items() { has_no_circle(request.from, request.chase) }
 }
 

@@ -141,6 +141,15 @@ test "readers collect copies, and a write waits for the last of them to be inval
   expect rig.run(2, :read(0)).value == 6
 }
 
+test "invalidations go out in the order that their readers came, also when they're sent again" {
+  var rig = Rig {}
+  for id in [3, 1, 4, 2] { rig.run(id, :read(0)) }
+  rig.begin(0, :write(0, 6))
+  for id in [3, 0] { rig.deliver(rig.next_for(id)) }
+  rig.wake(0)
+  expect rig.undelivered().map(id => rig.cluster.in_flight[id].to) == [1, 4, 2, 1, 4, 2]
+}
+
 test "a copy that arrives after its invalidation is refused" {
   var rig = Rig {}
   rig.begin(1, :read(0))

@@ -31,9 +31,11 @@ pub data Page {
   epoch: Int = 0,
   version: Int = 0,  // how many writes it has had
   cells: Cells = :empty,
-  readers: List<NodeId> = [],  // the nodes that may have a read copy, or get one
+  // The nodes that may have a read copy, or get one, each with its place in the order that they
+  // came. None is added once a write has begun to invalidate them.
+  readers: Frozen<Map<NodeId, Int>> = Frozen.of(Map()),
   queue: SharedQueue<Request> = SharedQueue.new(),  // the writers that wait for the page, in order
-  chase: List<NodeId> = [],  // the chase that won the page for this owner
+  chase: Frozen<List<NodeId>> = Frozen.of([]),  // the chase that won the page for this owner
   hold: Tick = 0,  // how long this owner keeps it from other writers
   // Each writer's last ticket to join the queue, so that a repeat doesn't move the page again.
   admitted: SharedMap<Int> = :empty,

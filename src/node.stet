@@ -249,7 +249,7 @@ fn Frame.accept_page(edit self, page: Page, now: Tick) {
   @saved.page = page
   @saved.arrived_at = now
   @volatile.ask_timer = Retry {}
-  if edit @saved.pending is some(pending) { pending.chase = page.chase }
+  if edit @saved.pending is some(pending) { pending.chase = page.chase.value }
   @saved.inbox.add_all(@saved.missed.values().filter(request => not page.has_dealt_with(request)))
   @saved.missed = Map()
 
@@ -279,9 +279,9 @@ fn Frame.invalidate(edit self, version: Int) {
 }
 
 fn Frame.release_reader(edit self, reader: NodeId, version: Int) {
-  if edit @saved.page is some(page) and page.owner == @id and page.version == version {
-    page.readers.retain(id => id != reader)
-  }
+  edit page = @saved.page else return
+  if page.owner != @id or page.version != version or not page.readers.has(reader) { return }
+  page.readers.edit_value(readers => { _ = readers.swap_remove(reader) })
 }
 
 // Does all that the node now can. Its own operation comes first, so that a page never leaves
@@ -400,7 +400,8 @@ fn Frame.ask(edit self, now: Tick, timing: Timing) -> List<Message> {
   edit timer = @volatile.ask_timer else return []
   if not timer.fire(now, timing) { return [] }
   if @saved.page is some(page) and page.owner == @id {
-    return page.readers.map(reader => @message(reader, :invalidate(page.version)))
+    readers = page.readers.keys().sorted_by(reader => page.readers.value[reader])
+    return readers.map(reader => @message(reader, :invalidate(page.version)))
   }
 
   @saved.attempt += 1
@@ -500,7 +501,7 @@ fn Frame.answer_inbox(edit self) -> List<Message> {
 
 fn Frame.share(edit self, request: Request) -> List<Message> {
   edit page = @saved.page else panic("only the owner shares a page")
-  page.readers.push_unique(request.from)
+  page.readers.edit_value(readers => { _ = readers.get_or_insert(request.from, readers.size) })
   if not page.has_dealt_with(request) { page.served.put(request.from, request.attempt) }
 
   shared = ReadCopy { version: page.version, cells: page.cells }
@@ -530,7 +531,7 @@ fn Frame.hand_over(edit self, now: Tick, timing: Timing) -> List<Message> {
   next = page.queue.pop()
   page.owner = next.from
   page.epoch += 1
-  page.chase = next.chase
+  page.chase = Frozen.of(next.chase)
   @saved.guess = Guess { node: page.owner, epoch: page.epoch }
   @saved.locks = Set()
   @volatile.grant_timer = Retry {}

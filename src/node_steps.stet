@@ -86,12 +86,14 @@ pub spec fn has_learned(before: Frame, after: Frame, message: Message) -> Bool {
       after.saved.guess == Guess { node: before.id, epoch: page.epoch }
         and oldest_valid > page.version
         and after.saved.page is some(kept)
-        and every reader in page.readers { reader == before.id or kept.readers.has(reader) }
+        and every reader, _ in page.readers.value {
+          reader == before.id or kept.readers.has(reader)
+        }
     } else {
       is_news = message.guess.node != before.id and message.guess.epoch > before.saved.guess.epoch
       after.saved.guess == (if is_news { message.guess } else { before.saved.guess })
         and if before.saved.page is some(was) and after.saved.page is some(kept) {
-          (before.is_owner() or identical(kept, was)) and every reader in was.readers {
+          (before.is_owner() or identical(kept, was)) and every reader, _ in was.readers.value {
             kept.readers.has(reader)
               or (reader == message.from
                 and message.body is :invalidated(version)

@@ -45,7 +45,7 @@ pub spec fn changed_by(before: Page, after: Page, completion: Completion?) -> Bo
 pub spec fn has_same_contents(before: Page, after: Page) -> Bool {
   after.version == before.version
     and identical(after.cells, before.cells)
-    and every reader in before.readers { after.readers.has(reader) }
+    and every reader, _ in before.readers.value { after.readers.has(reader) }
 }
 
 pub spec fn is_copy_of(shared: ReadCopy, page: Page, reader: NodeId) -> Bool {
@@ -246,7 +246,7 @@ pub spec fn keeps_trying(before: Frame, after: Frame, now: Tick, sent: [Message]
   (if before.running() is some(operation) and before.can_run(operation) { after.running() is none })
     and if after.running() is not none and is_due(before.volatile.ask_timer, now) {
       if after.saved.page is some(page) and page.owner == after.id {
-        every reader in page.readers {
+        every reader, _ in page.readers.value {
           any message in sent {
             message.to == reader and message.body == :invalidate(page.version)
           }
@@ -325,7 +325,9 @@ pub spec fn keeps_chases(before: Frame, after: Frame, completion: Completion?) -
   opaque
   (every request in after.waiting() { before.waiting().has(request) })
     and if before.is_owner() and after.saved.page is some(page) and page.owner != before.id {
-      any request in before.waiting() { request.from == page.owner and request.chase == page.chase }
+      any request in before.waiting() {
+        request.from == page.owner and request.chase == page.chase.value
+      }
     }
     and if completion is some(done) {
       before.saved.pending?.chase == done.chase
@@ -340,7 +342,7 @@ pub spec fn takes_own_chase(before: Frame, after: Frame, message: Message) -> Bo
   opaque
   if after.saved.pending is some(pending) {
     if message.body is :grant(page) and is_new_grant(message, before) {
-      pending.chase == page.chase
+      pending.chase == page.chase.value
     } else if message.body is :share(shared, answered)
         and answered.ticket == before.saved.ticket
         and shared.version >= before.saved.oldest_valid {
@@ -378,7 +380,7 @@ pub spec fn has_shortened(before: Frame, after: Frame, sent: [Message]) -> Bool 
         or shortens(request.chase, before.saved.guess, before.id, request.from, sent)
     })
       and if after.saved.page is some(page) and page.owner != before.id {
-        shortens(page.chase, after.saved.guess, before.id, page.owner, sent)
+        shortens(page.chase.value, after.saved.guess, before.id, page.owner, sent)
       }
   }
 }

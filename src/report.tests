@@ -6,7 +6,7 @@ import ./simulation { Move }
 
 test "each kind of message has its own line" {
   request = Request { from: 3, access: :read, ticket: 8, attempt: 9 }
-  var page = Page { owner: 2, readers: [4, 5] }
+  var page = Page { owner: 2, readers: Frozen.of(Map.of_pairs([(4, 0), (5, 1)])) }
   page.queue.push(request)
   bodies: List<(Body, Str)> = [
     (:request(request), "node 3 asks to read"),

@@ -52,13 +52,14 @@ expect_quick readers '[0]=300000' --hold-limit 0
 
 # However 100,000 nodes have used a page, no kind of line is slower for it. Nor is the longest outage
 # of the node that the page is going to. Takes the lines that each node N ran, and any options.
+# Nodes 1 to 5 come in new, as an old guess would cost them a real hop for each node since.
 expect_quick_after() {
   past=$1
   shift
   awk -v past="$past" 'BEGIN {
     print "nodes 100000 pages 1 page-size 100000"
     count = split(past, parts, "N")
-    for (i = 99999; i > 0; i--) {
+    for (i = 6; i < 100000; i++) {
       lines = parts[1]
       for (j = 2; j <= count; j++) lines = lines i parts[j]
       print lines

@@ -15,7 +15,7 @@ spec fn stays_sound(before: State, after: State) -> Bool {
     })
     and (identical(after.page, before.page)
       or before.page.epoch <= known_epoch(after.frames, before.page.owner))
-    and every reader in before.page.readers {
+    and every reader, _ in before.page.readers.value {
       before.page.version < oldest_valid(after.frames, reader)
         or (after.page.version == before.page.version
           and identical(after.page.cells, before.page.cells)
