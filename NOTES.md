@@ -37,8 +37,8 @@ is a write of the value that it leaves, even if the try fails.
   overtakes its copy.
 - A read can be answered more than once. Its node ignores a copy that comes after it has begun
   another operation on that page, so a read that has to ask always waits for its own answer.
-- If a request is sent again while it still waits at the node that will answer it, only the newest
-  is answered. It keeps the place of the first.
+- If a request is sent again while it still waits at the node that will answer it, only the first
+  is answered.
 - Values are 64-bit integers. A time in a script or an option is at most 1,000,000,000 ticks.
 - A script with a mistake runs nothing.
 

@@ -1,7 +1,8 @@
 // The requests that wait for a node to answer them, in the order that they came.
 //
-// A node asks again and again until it's answered, which may take a whole outage. So only the
-// newest request of each operation is kept, in the place of the first.
+// A node asks again and again until it's answered, which may take a whole outage. So each operation
+// has one request here. It's the first that came, with the number of the newest attempt, so that
+// its answer counts for them all.
 import ./messages { NodeId, Request }
 
 pub type Inbox { by_operation: Map<(NodeId, Int), Request> = Map() }
@@ -16,6 +17,16 @@ pub fn Inbox.new() -> Inbox {
 // `newer` is this request, or a later attempt at the same operation.
 pub spec fn stands_for(newer: Request, request: Request) -> Bool {
   newer.from == request.from and newer.ticket == request.ticket and newer.attempt >= request.attempt
+}
+
+// It's one of these requests, with its chase whole. Only its attempt may differ.
+pub spec fn is_one_of(waiting: Request, requests: [Request]) -> Bool {
+  any first in requests { waiting == Request { ..first, attempt: waiting.attempt } }
+}
+
+// Neither the request nor its attempt is made up.
+pub spec fn is_merged_from(waiting: Request, requests: [Request]) -> Bool {
+  is_one_of(waiting, requests) and any newest in requests { stands_for(newest, waiting) }
 }
 
 pub spec fn Inbox.items(self) -> [Request] { @by_operation.values() }
@@ -36,16 +47,15 @@ pub fn Inbox.requests(self) -> List<Request> {
 
 pub fn Inbox.add(edit self, take request: Request) {
   claim @covers(request) and @covers_all(old self)
-  claim every waiting in @items() { waiting == request or (old self).items().has(waiting) }
+  claim every waiting in @items() { is_merged_from(waiting, (old self).items() + [request]) }
 
-  key = (request.from, request.ticket)
-  if @by_operation.get(key) is some(kept) and kept.attempt > request.attempt { return }
-  @by_operation[key] = request
+  edit waiting = @by_operation.get_or_insert((request.from, request.ticket), request)
+  waiting.attempt = max(waiting.attempt, request.attempt)
 }
 
 pub fn Inbox.add_all(edit self, requests: [Request]) {
   claim (every request in requests { @covers(request) }) and @covers_all(old self)
-  claim every waiting in @items() { requests.has(waiting) or (old self).items().has(waiting) }
+  claim every waiting in @items() { is_merged_from(waiting, (old self).items() + requests) }
 
   for request in requests { @add(request) }
 }

@@ -3,7 +3,7 @@
 // A frame sees only its own state and its messages. Give it an input, then call `act`, and send
 // the messages that both return. Call `act` again at `wake_time`.
 import ./circles { frame_has_no_circle, has_no_circle, message_has_no_circle }
-import ./inbox { Inbox }
+import ./inbox { Inbox, is_merged_from, is_one_of, stands_for }
 import ./messages { Access, Body, Cells, Guess, Message, NodeId, Page, ReadCopy, Request, Tick }
 
 part node_steps, node_terms
@@ -176,13 +176,7 @@ pub fn Frame.receive(edit self, message: Message, now: Tick) -> List<Message> {
   }
 
   // A chase that ends here gains this node and loses none.
-  claim every waiting in @saved.inbox.items() {
-    (old @saved.inbox).items().has(waiting)
-      or (any _, missed in old @saved.missed { missed == waiting })
-      or (message.body is :request(request)
-        and is_same_request(waiting, request)
-        and waiting.chase == request.chase + [@id])
-  }
+  claim every waiting in @saved.inbox.items() { came_from(waiting, old self, message) }
 
   claim has_responded(self, message, result)
   claim takes_own_chase(old self, self, message)

@@ -58,10 +58,14 @@ pub spec fn has_listened(
     }
 }
 
+// The request was already at the node, or has just come and gained the node on its chase. Or else
+// it was waiting, and now counts for the attempt that has just come.
 pub spec fn came_from(request: Request, frame: Frame, message: Message) -> Bool {
-  frame.saved.inbox.items().has(request)
-    or (any _, missed in frame.saved.missed { missed == request })
-    or (message.body is :request(arrived) and is_same_request(request, arrived))
+  waiting = frame.saved.inbox.items()
+  is_merged_from(request, waiting + frame.saved.missed.values())
+    or (message.body is :request(arrived)
+      and ((is_same_request(request, arrived) and request.chase == arrived.chase + [frame.id])
+        or (stands_for(arrived, request) and is_one_of(request, waiting))))
 }
 
 pub spec fn is_new_grant(message: Message, frame: Frame) -> Bool {
