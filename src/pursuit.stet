@@ -4,6 +4,7 @@
 // A request waits at each node that it passes. So if the page goes to one of them, it finds the
 // request there. Until then no newer guess can name one of them, and the chase can go on.
 import ./coherence { State, is_action, is_arrival, is_receipt, is_restart, known_epoch }
+import ./inbox { stands_for }
 import ./messages { Guess, Message, NodeId, Request }
 import ./node {
   Output, has_acted, has_asked, has_kept_faith, has_learned, has_listened, has_routed,

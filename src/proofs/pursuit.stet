@@ -370,9 +370,18 @@ proof fn action_keeps_settled(
   request: Request,
 ) {
   require is_own_step(before, after, id, output),
+    record_is_right(before),
     is_genuine(request, before),
     is_settled(request, before)
   claim is_settled(request, after)
+
+  // What waits in this request's place is for the same operation, so it's a read if this is.
+  prove requests.holds_genuine(before.frames[id], before)
+  prove every waiting in before.frames[id].saved.inbox.items() {
+    if is_latest(request, before) and stands_for(waiting, request) {
+      waiting.access == request.access
+    }
+  }
 
   unfold is_settled(request, before)
   unfold is_settled(request, after)
@@ -431,7 +440,8 @@ proof fn action_keeps_course(
   require is_own_step(before, after, id, output),
     trails_are_right(before, home, history),
     before.page.epoch >= 0
-  require record_is_right(after),
+  require record_is_right(before),
+    record_is_right(after),
     message_is_genuine(message, before),
     is_on_course(message, before, history)
   claim is_on_course(message, after, history.after_action(before, after, id))
@@ -501,7 +511,7 @@ pub proof fn acting_keeps_trails(
   require is_own_step(before, after, id, output),
     trails_are_right(before, home, history),
     before.page.epoch >= 0
-  require record_is_right(after), requests.stays_genuine(before, after)
+  require record_is_right(before), record_is_right(after), requests.stays_genuine(before, after)
   require every _, message in in_flight {
     message_is_genuine(message, before) and is_on_course(message, before, history)
   }

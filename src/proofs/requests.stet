@@ -53,6 +53,10 @@ pub proof fn receiving_keeps_record(
   prove every other: NodeId { is_recorded(other, after) } by { prove is_recorded(other, before) }
 
   prove holds_genuine(before.frames[id], before)
+  prove every request: Request {
+    if came_from(request, before.frames[id], message) { is_genuine(request, before) }
+  }
+
   all_stay_genuine(before, after, in_flight)
 }
 
