@@ -13,7 +13,13 @@ test "a shared map agrees with a plain one, and so does each earlier copy" (keys
     plain[key] = index
   }
 
-  expect_same(shared, plain)
+  for key in keys {
+    copies.push((shared, plain))
+    shared.put(key, none)
+    _ = plain.swap_remove(key)
+  }
+
+  expect shared is :empty
   for (earlier, expected) in copies { expect_same(earlier, expected) }
 }
 

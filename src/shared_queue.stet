@@ -57,7 +57,7 @@ pub fn SharedQueue.pop(edit self) -> V {
   claim identical((old self).items(), [result] + @items())
 
   item = @numbered.get(@first) else panic("each number has its item")
-  @numbered.remove(@first)
+  @numbered.put(@first, none)
   @first += 1
   item.into_owned()
 }
