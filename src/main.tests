@@ -1257,3 +1257,32 @@ test "on the default network, 398 of a waiting node's 400 reads fetch needless c
     expect output.contains(" which caused 398 needless copies.\n")
   })
 }
+
+test "a page is sent again until its next owner is back from the longest outage" with scenarios {
+  input = """
+    nodes 2 pages 1 page-size 4
+    0 write 0 1
+    0 write 1 1
+    0 write 2 1
+    0 write 3 1
+    sync
+    1 write 0 2
+    1 reboot at 1 for 1000000000
+
+    """
+  expected = """
+    0 reads and 5 writes by tick 1000001538. The longest took 1,000,001,534 ticks.
+    244,162 messages, 0 repeated. Nodes that were down missed 244,150.
+
+    chase  operations
+        0           4
+        1           1
+
+    page  owner  moves  longest hold  values
+       0      1      1             0  [0]=2 [1]=1 [2]=1 [3]=1
+
+    No page is contested by unrelated writes.
+
+    """
+  expect_output("--max-delay 1 --repeat 0 --show summary", input, expected)
+}

@@ -19,6 +19,16 @@ expect_quick() {
   fi
 }
 
+# Two reads wait out the longest outage. Each asks 48,800 times, and is sent one copy.
+awk 'BEGIN {
+  print "nodes 4 pages 1 page-size 512"
+  for (i = 0; i < 512; i++) print "0 write", i, 1
+  print "sync\n1 read 0\nsync\n1 reboot at 0 for 1000000000\n0 write 0 2\n2 read 0\n3 read 0"
+}' > outage
+expect_quick outage '3 reads and 513 writes'
+copies=$("$PROGRAM" outage --repeat 0 --show messages | grep -c 'copy of version')
+[ "$copies" -eq 3 ] || { echo "expected 3 copies, but got $copies"; failed=1; }
+
 # A large page is sent 244,000 times to a node that's down.
 awk 'BEGIN {
   print "nodes 2 pages 1 page-size 65536"
