@@ -4,6 +4,8 @@
 - **Does a long chase break rule 12?** A line still pays for the messages that it causes: a hop for
   each stale guess, and an invalidation for each copy that's still out. Earlier nodes can leave many
   of either. The ticket has those messages print as before, so the rule is taken to be about all else.
+  A long chase also takes memory for the square of its length: after 20,000 nodes have written in
+  turn, a read by the first takes 1.7 GB.
 
 ## Rules that must always hold
 1. A write happens only after every other readable copy of its page is invalidated.

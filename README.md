@@ -108,7 +108,10 @@ needless copy, it also lists every cell that the node read there.
 - **Holds.** If a page leaves about as soon as it may, its next owner keeps it from other writers
   twice as long, up to `--hold-limit`. Reads are still served meanwhile.
 - **Reboots.** A node that's down misses its messages, and comes back with only its saved state.
-  Senders try again, and keep a page until its new owner has saved it.
+  Senders try again, and keep a page until its new owner has saved it. The node that will answer a
+  request keeps only one for each operation, however often it's sent.
+- **Costs.** A page shares its cells, its queue and its records with its copies (src/shared_map.stet
+  and src/shared_queue.stet). So a move costs about the same however many nodes have used the page.
 
 The nodes' rules are in src/node.stet. src/coherence.stet says why they're safe, src/circles.stet
 why no chase goes round in circles, src/requests.stet why no waiting request is forgotten, and
@@ -144,6 +147,8 @@ delays, repeats, losses and reboots:
 - No node drops a request that's still wanted, unless it judges the request *dealt with*. That should
   mean that a write has joined the page's queue, or a read has been sent a copy. That nodes judge
   this rightly is only tested. The network may still lose a request.
+- If an operation's request comes again while it waits for an answer, the two may be merged. One of
+  them keeps waiting with its whole chase, and counts for the later attempt.
 - The page's record, which they judge by, is right. It records a write only as that joins the queue,
   and a read only as that is sent a copy.
 - A writer in a page's queue keeps its place until it gets the page. It has only one place, and
@@ -221,7 +226,12 @@ an operation reports, is only tested.
   options that set them.
 - What a scripted reboot loses, that a node that's down does nothing, and how long a node waits
   before it sends again.
-- That a line of a script doesn't get slower for all the pages and nodes that were used before it.
+- That a line of a script doesn't get slower for all the pages and nodes that were used before it,
+  even on its own page. It still pays for its own hops and invalidations. Only one part of this is
+  checked with the proofs: the copy of a page that's made to send it allocates no memory.
+- That memory doesn't grow with the length of an outage. The test counts the requests and timers that
+  are kept on random runs.
+- That merged requests keep the place and the chase of the first.
 - The summary, including the waits and which pages are contested, which is compared with a slow
   model on random runs. That no page of one cell is called contested is tested on random runs too.
 - Reading scripts, mapping addresses to pages, and the printed lines.
