@@ -61,8 +61,6 @@ pub fn SharedMap.put(edit self, key: Int, take value: V?) {
 fn SharedMap.is_vacant(self) -> Bool {
   claim every key: Int {
     if result { @at(key) is none }
-  } by {
-    if self is :fork(branches) and result { prove branches.value[branch_of(key)] is :empty }
   }
 
   match self {

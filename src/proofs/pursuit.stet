@@ -164,6 +164,8 @@ proof fn delivery_moves_on(
   prove message.guess.epoch <= history.epoch_of(id) < next.epoch <= history.epoch_of(next.node)
   prove has_trail(request, message.guess.epoch, before, history)
   unfold has_trail(request, message.guess.epoch, before, history)
+
+  // So the request can go on without a circle.
   prove next.node != request.from and next.node != id and not request.chase.has(next.node)
   prove replies.size == 1 and replies[0].guess == next and replies[0].to == next.node
   prove waits_at(request, after, id)
@@ -383,10 +385,6 @@ proof fn action_keeps_settled(
     }
   }
 
-  unfold is_settled(request, before)
-  unfold is_settled(request, after)
-  unfold has_acted(before.frames[id], after.frames[id], output)
-  unfold has_asked(before.frames[id], after.frames[id], output.messages)
   prove if is_latest(request, after) { is_latest(request, before) }
   prove after.page.last_served(request.from) >= before.page.last_served(request.from)
 }
@@ -416,7 +414,6 @@ proof fn action_keeps_places(
   action_leaves_trails(before, after, id, output)
   prove knows_its_place(after.page.owner, before, history) and knows_its_place(id, before, history)
   prove every other: NodeId { later.epoch_of(other) >= history.epoch_of(other) }
-  prove knows_its_place(id, after, later)
   prove every other: NodeId { knows_its_place(other, after, later) }
 }
 
@@ -489,10 +486,6 @@ proof fn sent_is_on_course(
       and request.attempt == frame.saved.attempt
       and request.ticket == frame.saved.ticket
       and not after.has_page(id)
-    prove request.attempt > asker(before, id).attempt
-      and request.chase.is_empty()
-      and message.guess == frame.saved.guess
-      and message.to == message.guess.node
     prove every at: NodeId { routed_at(after, at, id) < request.attempt }
 
     if not is_settled(request, after) { asker_is_behind(request, after) }

@@ -29,8 +29,6 @@ pub proof fn restarting_keeps_record(
   claim record_is_right(after) and stays_genuine(before, after)
   claim every _, message in in_flight { message_is_genuine(message, after) }
 
-  prove every other: NodeId { other == id or asker(after, other) == asker(before, other) }
-
   all_stay_genuine(before, after, in_flight)
 }
 
@@ -82,12 +80,6 @@ pub proof fn acting_keeps_record(
 
   prove every other: NodeId {
     before.page.last_admitted(other) <= after.page.last_admitted(other)
-  }
-
-  prove every request: Request {
-    if is_genuine(request, before) { is_genuine(request, after) }
-  } by {
-    prove is_recorded(request.from, after)
   }
 
   all_stay_genuine(before, after, in_flight)
