@@ -92,6 +92,7 @@ needless copy, it also lists every cell that the node read there.
 
     Page 0 is contested by unrelated writes, which caused 2 of 4 moves and 1 needless copy.
       node 1 wrote [0]
+      node 2 wrote [0]
       node 3 wrote [1]
       node 2 read [0]
 
@@ -147,8 +148,8 @@ delays, repeats, losses and reboots:
 - No node drops a request that's still wanted, unless it judges the request *dealt with*. That should
   mean that a write has joined the page's queue, or a read has been sent a copy. That nodes judge
   this rightly is only tested. The network may still lose a request.
-- If an operation's request comes again while it waits for an answer, the two may be merged. One of
-  them keeps waiting with its whole chase, and counts for the later attempt.
+- If an operation's request comes again while it waits for an answer, the two may be merged. The
+  one that was waiting keeps its place and its whole chase, and counts for the later attempt.
 - The page's record, which they judge by, is right. It records a write only as that joins the queue,
   and a read only as that is sent a copy.
 - A writer in a page's queue keeps its place until it gets the page. It has only one place, and
@@ -231,7 +232,6 @@ an operation reports, is only tested.
   checked with the proofs: the copy of a page that's made to send it allocates no memory.
 - That memory doesn't grow with the length of an outage. The test counts the requests and timers that
   are kept on random runs.
-- That merged requests keep the place and the chase of the first.
 - The summary, including the waits and which pages are contested, which is compared with a slow
   model on random runs. That no page of one cell is called contested is tested on random runs too.
 - Reading scripts, mapping addresses to pages, and the printed lines.

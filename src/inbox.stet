@@ -39,6 +39,15 @@ pub spec fn Inbox.covers_all(self, earlier: Inbox) -> Bool {
   every request in earlier.items() { @covers(request) }
 }
 
+// Each request that was waiting has the same place and the same chase.
+pub spec fn Inbox.keeps_places(self, earlier: Inbox) -> Bool {
+  opaque
+  items = @items()
+  earlier.items().size <= items.size and every at, request in earlier.items() {
+    items[at] == Request { ..request, attempt: items[at].attempt }
+  }
+}
+
 pub fn Inbox.requests(self) -> List<Request> {
   claim result == @items()
 
@@ -47,6 +56,7 @@ pub fn Inbox.requests(self) -> List<Request> {
 
 pub fn Inbox.add(edit self, take request: Request) {
   claim @covers(request) and @covers_all(old self)
+  claim @keeps_places(old self)
   claim every waiting in @items() { is_merged_from(waiting, (old self).items() + [request]) }
 
   edit waiting = @by_operation.get_or_insert((request.from, request.ticket), request)
@@ -55,6 +65,7 @@ pub fn Inbox.add(edit self, take request: Request) {
 
 pub fn Inbox.add_all(edit self, requests: [Request]) {
   claim (every request in requests { @covers(request) }) and @covers_all(old self)
+  claim @keeps_places(old self)
   claim every waiting in @items() { is_merged_from(waiting, (old self).items() + requests) }
 
   for request in requests { @add(request) }

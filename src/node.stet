@@ -149,7 +149,7 @@ pub fn Frame.reboot(edit self) {
 pub fn Frame.receive(edit self, message: Message, now: Tick) -> List<Message> {
   claim @running() == (old self).running()
   claim @saved.guess.epoch >= old @saved.guess.epoch
-  claim @saved.inbox.covers_all(old @saved.inbox)
+  claim @saved.inbox.covers_all(old @saved.inbox) and @saved.inbox.keeps_places(old @saved.inbox)
   claim identical(@saved.locks, old @saved.locks)
   claim every reply in result {
     reply.from == @id and reply.guess == @saved.guess and match reply.body {
