@@ -3,9 +3,9 @@
 ## Open questions
 - **Does a long chase break rule 12?** A line still pays for the messages that it causes: a hop for
   each stale guess, and an invalidation for each copy that's still out. Earlier nodes can leave many
-  of either. The ticket has those messages print as before, so the rule is taken to be about all else.
-  A long chase also takes memory for the square of its length: after 20,000 nodes have written in
-  turn, a read by the first takes 1.7 GB.
+  of either. The ticket has those messages print as before, so the rule is taken to be about all
+  else. A long chase also takes memory for the square of its length: after 20,000 nodes have written
+  in turn, a read by the first takes 1.7 GB.
 
 ## Rules that must always hold
 1. A write happens only after every other readable copy of its page is invalidated.
@@ -75,12 +75,13 @@ is a write of the value that it leaves, even if the try fails.
 - The chase that's shown is the one that was answered. It ends where the request joined the queue,
   and doesn't count earlier attempts. If the page comes to a node that passed the request on before
   any owner has seen it, the chase ends there, and the hops beyond show only in the messages.
-- Only writes decide whether a move is unrelated. Reading another node's cell doesn't make it related.
-- A page with a needless copy is contested too. Whether a node knows a cell is judged just before each
-  read of it completes. A write's chase ends the reads that count for a copy, as a read's does, and a
-  reboot or a sync doesn't.
-- A write makes other nodes forget its cell even if it leaves the same value, as a failed try does. An
-  add or a try isn't listed among the cells that its node read.
+- Only writes decide whether a move is unrelated. Reading another node's cell doesn't make it
+  related.
+- A page with a needless copy is contested too. Whether a node knows a cell is judged just before
+  each read of it completes. A write's chase ends the reads that count for a copy, as a read's does,
+  and a reboot or a sync doesn't.
+- A write makes other nodes forget its cell even if it leaves the same value, as a failed try does.
+  An add or a try isn't listed among the cells that its node read.
 - A system of any size is accepted. A chase's memory grows with the square of its length.
 
 **The network and reboots**

@@ -83,8 +83,8 @@ copy. With one cell to a page, there are none of either.
   node's value while it had it.
 - A node *knows* a cell if it has read or written it since it last went down, and since any other
   node last wrote it.
-- A read with a chase fetches one copy. That's *needless* if the node already knows each cell that it
-  reads on that page, from that read until its next chase there.
+- A read with a chase fetches one copy. That's *needless* if the node already knows each cell that
+  it reads on that page, from that read until its next chase there.
 - Each read of an await or a lock counts as a read, and each add and each try as a write.
 
 The summary then lists the cells that each node wrote on that page. For each node that fetched a
@@ -230,8 +230,8 @@ an operation reports, is only tested.
 - That a line of a script doesn't get slower for all the pages and nodes that were used before it,
   even on its own page. It still pays for its own hops and invalidations. Only one part of this is
   checked with the proofs: the copy of a page that's made to send it allocates no memory.
-- That memory doesn't grow with the length of an outage. The test counts the requests and timers that
-  are kept on random runs.
+- That memory doesn't grow with the length of an outage. The test counts the requests and timers
+  that are kept on random runs.
 - The summary, including the waits and which pages are contested, which is compared with a slow
   model on random runs. That no page of one cell is called contested is tested on random runs too.
 - Reading scripts, mapping addresses to pages, and the printed lines.

@@ -60,9 +60,9 @@ awk 'BEGIN {
 }' > readers
 expect_quick readers '[0]=300000' --hold-limit 0
 
-# However 100,000 nodes have used a page, no kind of line is slower for it. Nor is the longest outage
-# of the node that the page is going to. Takes the lines that each node N ran, and any options.
-# Nodes 1 to 5 come in new, as an old guess would cost them a real hop for each node since.
+# However 100,000 nodes have used a page, no kind of line is slower for it. Nor is the longest
+# outage of the node that the page is going to. Takes the lines that each node N ran, and any
+# options. Nodes 1 to 5 come in new, as an old guess would cost them a real hop for each node since.
 expect_quick_after() {
   past=$1
   shift
