@@ -4,7 +4,9 @@
 // that page, or is so old that its receiver will refuse it.
 import ./messages { Guess, Message, NodeId, Page }
 import ./node {
-  Frame, Output, Saved, has_kept_faith, has_learned, has_received, is_copy_of, is_new_grant,
+  Frame, Output, Saved, has_kept_faith, is_copy_of, is_new_grant, keeps_operation,
+  keeps_readers_until_invalidated, refuses_stale_copies, takes_newer_guess,
+  takes_page_only_from_grant,
 }
 
 part proofs/coherence

@@ -6,7 +6,7 @@ import ./circles { frame_has_no_circle, has_no_circle, message_has_no_circle }
 import ./inbox { Inbox, is_merged_from, is_one_of, stands_for }
 import ./messages { Access, Body, Cells, Guess, Message, NodeId, Page, ReadCopy, Request, Tick }
 
-part node_steps, node_terms
+part node_steps, node_terms, receive_terms
 
 pub type Operation =
   | read(address: Int)
@@ -146,46 +146,26 @@ pub fn Frame.reboot(edit self) {
   @volatile = Volatile {}
 }
 
+// Takes in a message, and returns the replies. receive_terms.stet spells out each claim.
 pub fn Frame.receive(edit self, message: Message, now: Tick) -> List<Message> {
-  claim @running() == (old self).running()
-  claim @saved.guess.epoch >= old @saved.guess.epoch
-  claim @saved.inbox.covers_all(old @saved.inbox) and @saved.inbox.keeps_places(old @saved.inbox)
-  claim identical(@saved.locks, old @saved.locks)
-  claim every reply in result {
-    reply.from == @id and reply.guess == @saved.guess and match reply.body {
-      // A request is only passed on along a later guess than the one that it came by. Its chase
-      // gains this node and loses none, and it also waits here.
-      :request(passed) => reply.to == reply.guess.node
-        and reply.guess.epoch > message.guess.epoch
-        and message.body is :request(request)
-        and passed.chase == request.chase + [@id]
-        and passed == Request { ..request, chase: passed.chase }
-        and @saved.missed.get(passed.from) == passed
-      :accepted(epoch) => message.body is :grant(page) and epoch == page.epoch <= reply.guess.epoch
-      :invalidated(version) => version < @saved.oldest_valid
-      else => false
-    }
-  }
-
-  // A request that missed the page waits until the page comes, or its node asks again.
-  claim every asker, request in old @saved.missed {
-    @saved.missed.get(asker) == request
-      or (message.body is :request(newer) and newer.from == asker and @saved.missed.has(asker))
-      or (message.body is :grant(page)
-        and (page.has_dealt_with(request) or @saved.inbox.covers(request)))
-  }
-
-  // A chase that ends here gains this node and loses none.
-  claim every waiting in @saved.inbox.items() { came_from(waiting, old self, message) }
-
-  claim has_responded(self, message, result)
+  // The node's own operation and locks
+  claim keeps_operation(old self, self)
+  claim asks_until_queued(old self, self, message)
   claim takes_own_chase(old self, self, message)
+  claim identical(@saved.locks, old @saved.locks)
 
-  // The proofs about the whole cluster rest on these.
-  claim has_received(old self, self, message, now)
-  claim has_learned(old self, self, message)
-  claim has_routed(old self, self, message, result)
-  claim has_listened(old self, self, message, result)
+  // The page and its copies
+  claim takes_page_only_from_grant(old self, self, message, now)
+  claim takes_newer_guess(old self, self, message)
+  claim refuses_stale_copies(old self, self, message)
+  claim keeps_readers_until_invalidated(old self, self, message)
+
+  // Other nodes' requests, and the replies
+  claim keeps_waiting_requests(old self, self, message)
+  claim makes_up_no_request(old self, self, message)
+  claim routes_each_request_once(old self, self, message, result)
+  claim heeds_message(self, message, result)
+  claim every reply in result { @may_reply(reply, message) }
   claim if frame_has_no_circle(old self) and message_has_no_circle(message) and message.to == @id {
     frame_has_no_circle(self) and every reply in result { message_has_no_circle(reply) }
   }

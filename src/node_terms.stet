@@ -125,27 +125,6 @@ pub spec fn Frame.has_answered(self, request: Request, sent: [Message]) -> Bool 
   }
 }
 
-// Only a new grant brings a page. Any other message can only change an owner's list of readers, or
-// make an old owner let go.
-pub spec fn has_received(before: Frame, after: Frame, message: Message, now: Tick) -> Bool {
-  after.id == before.id
-    and if message.body is :grant(page)
-        and page.epoch > before.saved.guess.epoch
-        and (message.guess.node == before.id or page.epoch > message.guess.epoch) {
-          after.saved.page is some(kept)
-            and identical(kept, Page { ..page, readers: kept.readers })
-            and after.saved.arrived_at == now
-        } else {
-          after.saved.arrived_at == before.saved.arrived_at
-            and if after.saved.page is some(kept) {
-              before.saved.page is some(was)
-                and identical(kept, Page { ..was, readers: kept.readers })
-            } else if before.saved.page is some(was) {
-              was.owner != before.id and message.body is :accepted(epoch) and epoch == was.epoch
-            }
-        }
-}
-
 // What `act` sends agrees with what the node has saved.
 pub spec fn Frame.can_vouch_for(self, message: Message, earlier_guess: Guess) -> Bool {
   (message.guess == @saved.guess or message.guess == earlier_guess) and match message.body {
@@ -277,39 +256,6 @@ spec fn Frame.can_run(self, operation: Operation) -> Bool {
   }
 }
 
-// An invalidation or a grant gets its answer, however often it comes.
-pub spec fn acknowledges(replies: [Message], message: Message) -> Bool {
-  match message.body {
-    :invalidate(version) => any reply in replies {
-      reply.to == message.from and reply.body == :invalidated(version)
-    }
-    :grant(page) => any reply in replies {
-      reply.to == message.from and reply.body == :accepted(page.epoch)
-    }
-    else => true
-  }
-}
-
-// A node answers what it has to, and takes in the answers that it waits for.
-pub spec fn has_responded(after: Frame, message: Message, replies: [Message]) -> Bool {
-  opaque
-  match message.body {
-    :invalidate(_) | :grant(_) => acknowledges(replies, message)
-    :invalidated(version) => if after.saved.page is some(page)
-        and page.owner == after.id
-        and page.version == version {
-      not page.readers.has(message.from)
-    }
-    :accepted(epoch) => if after.saved.page is some(page) and page.epoch == epoch {
-      page.owner == after.id
-    }
-    :share(shared, answered) => answered.ticket != after.saved.ticket
-      or shared.version < after.saved.oldest_valid
-      or after.volatile.read_copy is not none
-    :request(_) | :queued(_) | :hint => true
-  }
-}
-
 // The requests in the node's inbox, and in its page's queue.
 pub spec fn Frame.waiting(self) -> [Request] {
   if @saved.page is some(page) {
@@ -334,25 +280,6 @@ pub spec fn keeps_chases(before: Frame, after: Frame, completion: Completion?) -
     } else {
       after.saved.pending == before.saved.pending
     }
-}
-
-// An operation gets its chase only from the page, or from a copy that answers that same operation.
-// No other copy can complete it.
-pub spec fn takes_own_chase(before: Frame, after: Frame, message: Message) -> Bool {
-  opaque
-  if after.saved.pending is some(pending) {
-    if message.body is :grant(page) and is_new_grant(message, before) {
-      pending.chase == page.chase.value
-    } else if message.body is :share(shared, answered)
-        and answered.ticket == before.saved.ticket
-        and shared.version >= before.saved.oldest_valid {
-      pending.chase == answered.chase
-    } else {
-      before.saved.pending == pending
-        and (after.volatile.read_copy is none
-          or identical(after.volatile.read_copy, before.volatile.read_copy))
-    }
-  }
 }
 
 // Each node that passed a request on is sent a guess that names the page's owner.

@@ -7,8 +7,8 @@ import ./coherence { State, is_action, is_arrival, is_receipt, is_restart, known
 import ./inbox { stands_for }
 import ./messages { Guess, Message, NodeId, Request }
 import ./node {
-  Output, has_acted, has_asked, has_kept_faith, has_learned, has_listened, has_routed,
-  is_same_request,
+  Output, has_acted, has_asked, has_kept_faith, is_same_request, keeps_operation,
+  keeps_waiting_requests, routes_each_request_once, takes_newer_guess,
 }
 import ./requests { asker, is_genuine, is_recorded, message_is_genuine, record_is_right }
 

@@ -5,7 +5,10 @@
 // records a write as it joins the queue, and it stays there until the page has reached its node.
 import ./coherence { State, is_action, is_receipt, is_restart }
 import ./messages { Access, Message, NodeId, Request }
-import ./node { Frame, Output, came_from, has_acted, has_listened }
+import ./node {
+  Frame, Output, asks_until_queued, came_from, has_acted, keeps_operation, makes_up_no_request,
+  routes_each_request_once,
+}
 
 part proofs/requests
 

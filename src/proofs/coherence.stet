@@ -52,12 +52,16 @@ pub proof fn receiving_keeps_coherence(
 ) {
   require before.is_coherent(), before.trusts(message), differ_at(before, after, message.to)
   require every _, other in in_flight { before.trusts(other) }
-  require has_received(before.frames[message.to], after.frames[message.to], message, now)
-  require has_learned(before.frames[message.to], after.frames[message.to], message)
-  require every reply in replies { after.frames[message.to].may_reply(reply, message) }
-  require after.keeper
-    == if after.frames[message.to].is_owner() { message.to } else { before.keeper }
+
+  spec (was, frame) = (before.frames[message.to], after.frames[message.to])
+
+  require keeps_operation(was, frame), takes_page_only_from_grant(was, frame, message, now)
+  require takes_newer_guess(was, frame, message), refuses_stale_copies(was, frame, message)
+  require keeps_readers_until_invalidated(was, frame, message)
+  require every reply in replies { frame.may_reply(reply, message) }
+  require after.keeper == if frame.is_owner() { message.to } else { before.keeper }
   require identical(after.page, kept_page(after.frames, after.keeper))
+
   claim after.is_coherent()
     and is_receipt(before, after, message.to)
     and is_arrival(before, after, message)
@@ -71,7 +75,7 @@ pub proof fn receiving_keeps_coherence(
   claim every _, other in in_flight { after.trusts(other) }
   claim every reply in replies { after.trusts(reply) }
 
-  (id, was, frame) = (message.to, before.frames[message.to], after.frames[message.to])
+  id = message.to
   prove agrees(was, before.page, before.keeper, before.frames)
   prove if is_new_grant(message, was) {
     message.body is :grant(page) and identical(page, before.page) and before.keeper != id

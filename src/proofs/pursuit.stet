@@ -49,11 +49,13 @@ pub proof fn restarting_keeps_trails(
 // A node receives a message.
 
 spec fn is_delivery(before: State, after: State, message: Message, replies: [Message]) -> Bool {
+  (was, frame) = (before.frames[message.to], after.frames[message.to])
   is_receipt(before, after, message.to)
     and is_arrival(before, after, message)
-    and has_learned(before.frames[message.to], after.frames[message.to], message)
-    and has_routed(before.frames[message.to], after.frames[message.to], message, replies)
-    and (every reply in replies { reply.guess == after.frames[message.to].saved.guess })
+    and takes_newer_guess(was, frame, message)
+    and keeps_waiting_requests(was, frame, message)
+    and routes_each_request_once(was, frame, message, replies)
+    and (every reply in replies { reply.guess == frame.saved.guess })
     and every id: NodeId {
       asker(after, id).ticket == asker(before, id).ticket
         and asker(after, id).attempt == asker(before, id).attempt
@@ -98,7 +100,8 @@ proof fn delivery_keeps_settled(
   claim is_settled(request, after)
 
   delivery_sees(before, after, message, replies)
-  unfold has_routed(before.frames[message.to], after.frames[message.to], message, replies)
+  (was, frame) = (before.frames[message.to], after.frames[message.to])
+  unfold routes_each_request_once(was, frame, message, replies)
   prove after.page.has_dealt_with(request) == before.page.has_dealt_with(request)
 }
 
@@ -151,7 +154,7 @@ proof fn delivery_moves_on(
   delivery_sees(before, after, message, replies)
   if is_settled(request, before) { return }
 
-  unfold has_routed(was, frame, message, replies)
+  unfold routes_each_request_once(was, frame, message, replies)
   prove request.attempt > was.last_routed(request.from)
   prove message.guess.node == id
     and frame.saved.guess == was.saved.guess
@@ -256,11 +259,14 @@ pub proof fn receiving_keeps_trails(
   history: History,
 ) {
   require is_receipt(before, after, message.to), is_arrival(before, after, message)
-  require has_learned(before.frames[message.to], after.frames[message.to], message)
-  require has_listened(before.frames[message.to], after.frames[message.to], message, replies)
-  require has_routed(before.frames[message.to], after.frames[message.to], message, replies)
+
+  spec (was, frame) = (before.frames[message.to], after.frames[message.to])
+
+  require keeps_operation(was, frame), takes_newer_guess(was, frame, message)
+  require keeps_waiting_requests(was, frame, message)
+  require routes_each_request_once(was, frame, message, replies)
   require every reply in replies {
-    reply.guess == after.frames[message.to].saved.guess and message_is_genuine(reply, after)
+    reply.guess == frame.saved.guess and message_is_genuine(reply, after)
   }
 
   require trails_are_right(before, home, history), requests.stays_genuine(before, after)

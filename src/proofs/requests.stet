@@ -42,7 +42,14 @@ pub proof fn receiving_keeps_record(
   require record_is_right(before), message_is_genuine(message, before)
   require every _, other in in_flight { message_is_genuine(other, before) }
   require is_receipt(before, after, message.to)
-  require has_listened(before.frames[message.to], after.frames[message.to], message, replies)
+
+  spec (was, frame) = (before.frames[message.to], after.frames[message.to])
+
+  require keeps_operation(was, frame), asks_until_queued(was, frame, message)
+  require makes_up_no_request(was, frame, message)
+  require routes_each_request_once(was, frame, message, replies)
+  require every reply in replies { frame.may_reply(reply, message) }
+
   claim record_is_right(after) and stays_genuine(before, after)
   claim every _, other in in_flight { message_is_genuine(other, after) }
   claim every reply in replies { message_is_genuine(reply, after) }
