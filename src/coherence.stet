@@ -4,9 +4,9 @@
 // that page, or is so old that its receiver will refuse it.
 import ./messages { Guess, Message, NodeId, Page }
 import ./node {
-  Frame, Output, Saved, has_kept_faith, is_copy_of, is_new_grant, keeps_operation,
-  keeps_readers_until_invalidated, refuses_stale_copies, takes_newer_guess,
-  takes_page_only_from_grant,
+  Frame, Output, Saved, changes_cells_only_by_write, is_copy_of, is_new_grant, keeps_operation,
+  keeps_readers_until_invalidated, keeps_what_it_received, leaves_page_to_owner, moves_page_in_turn,
+  refuses_stale_copies, takes_newer_guess, takes_page_only_from_grant,
 }
 
 part proofs/coherence

@@ -6,7 +6,7 @@ import ./circles { frame_has_no_circle, has_no_circle, message_has_no_circle }
 import ./inbox { Inbox, is_merged_from, is_one_of, stands_for }
 import ./messages { Access, Body, Cells, Guess, Message, NodeId, Page, ReadCopy, Request, Tick }
 
-part node_steps, node_terms, receive_terms
+part act_terms, receive_terms
 
 pub type Operation =
   | read(address: Int)
@@ -118,6 +118,9 @@ pub fn Frame.new(id: NodeId, home: NodeId) -> Frame {
 }
 
 pub fn Frame.is_owner(self) -> Bool { @saved.page is some(page) and page.owner == @id }
+
+// The operation that this node has begun, and not yet completed.
+pub spec fn Frame.running(self) -> Operation? { @saved.pending?.operation }
 
 // The cells that a read on this node would see, if it could go ahead without asking.
 pub fn Frame.readable(self) -> read Cells? {
@@ -259,63 +262,34 @@ fn Frame.release_reader(edit self, reader: NodeId, version: Int) {
 }
 
 // Does all that the node now can. Its own operation comes first, so that a page never leaves
-// without doing the write that it came for.
+// without doing the write that it came for. act_terms.stet spells out each claim.
 pub fn Frame.act(edit self, now: Tick, timing: Timing) -> Output {
+  // The node's own operation
   claim runs_once((old self).running(), @running(), result.completion)
-  claim @id == old @id and @saved.oldest_valid == old @saved.oldest_valid
-  claim identical(@volatile.read_copy, old @volatile.read_copy)
-  claim every message in result.messages { @can_vouch_for(message, old @saved.guess) }
-  claim if result.completion is some(done) {
-    (old self).readable() is some(cells)
-      and follows_from(done, @id, cells.at(done.operation.address()) else 0)
-  }
+  claim works_on_readable_cells(old self, result.completion)
+  claim keeps_trying(old self, self, now, result.messages)
+  claim asks_along_guess(old self, self, result.messages)
 
-  claim @saved.arrived_at == old @saved.arrived_at and identical(@saved.missed, old @saved.missed)
+  // The page
+  claim leaves_page_to_owner(old self, self, result)
+  claim changes_cells_only_by_write(old self, self, result.completion)
+  claim moves_page_in_turn(old self, self)
+  claim keeps_page_for_hold(old self, self, now, timing)
+  claim records_what_it_answers(old self, self, result.messages)
+  claim keeps_locks(old self, self, result.completion, now, timing)
+
+  // Other nodes' requests
+  claim keeps_inbox_until_answered(old self, self, result.messages)
+  claim keeps_chases(old self, self, result.completion)
+  claim shortens_answered_chases(old self, self, result.messages)
+
+  // What it sends, and what it leaves alone
+  claim every sent in result.messages { @can_vouch_for(sent, old @saved.guess) and @means(sent) }
+  claim keeps_what_it_received(old self, self)
   claim if frame_has_no_circle(old self) {
     frame_has_no_circle(self)
       and every message in result.messages { message_has_no_circle(message) }
       and if result.completion is some(done) { has_no_circle(@id, done.chase) }
-  }
-
-  // A request leaves the inbox only by being answered.
-  claim identical(@saved.inbox, old @saved.inbox)
-    or every request in (old @saved.inbox).items() { @has_answered(request, result.messages) }
-
-  claim keeps_locks(old self, self, result.completion, now, timing)
-  claim keeps_chases(old self, self, result.completion)
-  claim has_shortened(old self, self, result.messages)
-  claim keeps_trying(old self, self, now, result.messages)
-
-  // The proofs about the whole cluster rest on these.
-  claim has_kept_faith(old self, self, result)
-  claim has_acted(old self, self, result)
-  claim has_asked(old self, self, result.messages)
-
-  // Only the owner changes the page.
-  claim if not (old self).is_owner() {
-    identical(@saved.page, old @saved.page)
-      and @saved.guess == old @saved.guess
-      and not is_write(result.completion)
-      and every message in result.messages { message.body is not :share(_, _) }
-  }
-
-  claim if (old self).is_owner() and old @saved.page is some(before) {
-    @saved.page is some(after)
-      and changed_by(before, after, result.completion)
-      and keeps_turns(before, after)
-      and if after.epoch == before.epoch {
-        after.owner == @id
-          and after.hold == before.hold
-          and @saved.guess == old @saved.guess
-          and not @is_overdue(now, timing)
-      } else {
-        after.epoch == before.epoch + 1
-          and now >= @saved.arrived_at + before.hold
-          and (before.epoch <= 0
-            or after.hold == next_hold(before.hold, now - @saved.arrived_at, timing))
-          and @saved.guess == Guess { node: after.owner, epoch: after.epoch }
-          and (after.hold == before.hold or after.hold <= timing.hold_limit)
-      }
   }
 
   completion = @complete()

@@ -7,8 +7,9 @@ import ./coherence { State, is_action, is_arrival, is_receipt, is_restart, known
 import ./inbox { stands_for }
 import ./messages { Guess, Message, NodeId, Request }
 import ./node {
-  Output, has_acted, has_asked, has_kept_faith, is_same_request, keeps_operation,
-  keeps_waiting_requests, routes_each_request_once, takes_newer_guess,
+  Output, asks_along_guess, is_same_request, keeps_inbox_until_answered, keeps_operation,
+  keeps_waiting_requests, keeps_what_it_received, leaves_page_to_owner, moves_page_in_turn,
+  records_what_it_answers, routes_each_request_once, runs_once, takes_newer_guess,
 }
 import ./requests { asker, is_genuine, is_recorded, message_is_genuine, record_is_right }
 

@@ -6,8 +6,9 @@
 import ./coherence { State, is_action, is_receipt, is_restart }
 import ./messages { Access, Message, NodeId, Request }
 import ./node {
-  Frame, Output, asks_until_queued, came_from, has_acted, keeps_operation, makes_up_no_request,
-  routes_each_request_once,
+  Frame, Output, asks_along_guess, asks_until_queued, came_from, keeps_inbox_until_answered,
+  keeps_operation, keeps_what_it_received, leaves_page_to_owner, makes_up_no_request,
+  records_what_it_answers, routes_each_request_once, runs_once,
 }
 
 part proofs/requests

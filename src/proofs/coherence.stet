@@ -97,12 +97,17 @@ pub proof fn acting_keeps_coherence(
   require before.is_coherent(), differ_at(before, after, id), after.keeper == before.keeper
   require every _, message in in_flight { before.trusts(message) }
   require identical(after.page, kept_page(after.frames, after.keeper))
-  require has_kept_faith(before.frames[id], after.frames[id], output)
+
+  spec (was, frame) = (before.frames[id], after.frames[id])
+
+  require keeps_what_it_received(was, frame), leaves_page_to_owner(was, frame, output)
+  require changes_cells_only_by_write(was, frame, output.completion), moves_page_in_turn(was, frame)
+  require every message in output.messages { frame.can_vouch_for(message, was.saved.guess) }
+
   claim after.is_coherent() and is_action(before, after, id)
   claim every _, message in in_flight { after.trusts(message) }
   claim every message in output.messages { after.trusts(message) }
 
-  (was, frame) = (before.frames[id], after.frames[id])
   prove agrees(was, before.page, before.keeper, before.frames)
 
   // Nobody has heard of the next move yet, so the new owner won't take its grant for a repeat.

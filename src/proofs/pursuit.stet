@@ -342,10 +342,18 @@ proof fn delivery_keeps_alive(
 // A node acts.
 
 spec fn is_own_step(before: State, after: State, id: NodeId, output: Output) -> Bool {
+  (was, frame, sent) = (before.frames[id], after.frames[id], output.messages)
   is_action(before, after, id)
-    and has_acted(before.frames[id], after.frames[id], output)
-    and has_kept_faith(before.frames[id], after.frames[id], output)
-    and has_asked(before.frames[id], after.frames[id], output.messages)
+    and runs_once(was.running(), frame.running(), output.completion)
+    and asks_along_guess(was, frame, sent)
+    and leaves_page_to_owner(was, frame, output)
+    and moves_page_in_turn(was, frame)
+    and records_what_it_answers(was, frame, sent)
+    and keeps_inbox_until_answered(was, frame, sent)
+    and keeps_what_it_received(was, frame)
+    and every message in sent {
+      frame.can_vouch_for(message, was.saved.guess) and frame.means(message)
+    }
 }
 
 // What the trails need to know of an action.

@@ -74,7 +74,17 @@ pub proof fn acting_keeps_record(
 ) {
   require record_is_right(before)
   require every _, message in in_flight { message_is_genuine(message, before) }
-  require is_action(before, after, id), has_acted(before.frames[id], after.frames[id], output)
+  require is_action(before, after, id)
+
+  spec (was, frame) = (before.frames[id], after.frames[id])
+
+  require runs_once(was.running(), frame.running(), output.completion)
+  require asks_along_guess(was, frame, output.messages), keeps_what_it_received(was, frame)
+  require leaves_page_to_owner(was, frame, output)
+  require records_what_it_answers(was, frame, output.messages)
+  require keeps_inbox_until_answered(was, frame, output.messages)
+  require every message in output.messages { frame.means(message) }
+
   claim record_is_right(after) and stays_genuine(before, after)
   claim every _, message in in_flight { message_is_genuine(message, after) }
   claim every message in output.messages { message_is_genuine(message, after) }
