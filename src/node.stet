@@ -65,13 +65,13 @@ const max_backoff = 1024  // in multiples of `patience`
 
 // A timer for a message that's sent until it's answered, since a node that's down loses what
 // arrives. A new one is due at once.
-pub data Retry { due: Tick = 0, wait: Tick = 0 }
+pub data Retry { due: Tick = 0, interval: Tick = 0 }
 
-// Returns true if it's time to send. The wait doubles, so that a long outage costs few messages.
+// Returns true if it's time to send. The interval doubles, so a long outage costs few messages.
 fn Retry.fire(edit self, now: Tick, timing: Timing) -> Bool {
   if now < @due { return false }
-  @wait = (2 * @wait).clamp(timing.patience, max_backoff * timing.patience)
-  @due = now + @wait
+  @interval = (2 * @interval).clamp(timing.patience, max_backoff * timing.patience)
+  @due = now + @interval
   true
 }
 

@@ -96,7 +96,7 @@ pub type Summary {
   end: Tick = 0,  // when the last operation completed
   reads: Int = 0,
   writes: Int = 0,
-  longest_wait: Tick = 0,
+  slowest_operation: Tick = 0,
   messages: Int = 0,
   repeats: Int = 0,
   losses: Int = 0,
@@ -128,7 +128,7 @@ pub fn Summary.add(edit self, time: Tick, event: Event) {
 
 fn Summary.add_finish(edit self, time: Tick, finish: Finish) {
   @end = time
-  @longest_wait = max(@longest_wait, finish.took)
+  @slowest_operation = max(@slowest_operation, finish.took)
   @chases.increment(finish.completion.chase.size)
   address = finish.completion.operation.address()
   has_chased = not finish.completion.chase.is_empty()
@@ -162,9 +162,9 @@ pub fn Summary.text(self, pages: Map<Int, Page>) -> Text {
 fn Summary.totals(self) -> Text {
   reads = @reads.with_noun("read", "reads")
   writes = @writes.with_noun("write", "writes")
-  wait = @longest_wait.with_noun("tick", "ticks")
+  slowest = @slowest_operation.with_noun("tick", "ticks")
   messages = @messages.with_noun("message", "messages")
-  "{reads} and {writes} by tick {@end}. The longest took {wait}.\n"
+  "{reads} and {writes} by tick {@end}. The longest took {slowest}.\n"
     + "{messages}, {@repeats.with_commas()} repeated. Nodes that were down missed {@losses.with_commas()}.\n"
 }
 

@@ -21,7 +21,7 @@ fn random_phase(edit rng: random.Rng, shape: Shape) -> Phase {
     match rng.below(12) {
       0..=3 => actions.push(:run(:read(address), rng.between(1, 4)))
       4..=7 => actions.push(:run(:write(address, rng.below(1_000_000)), rng.between(1, 4)))
-      8 => actions.push(:wait(rng.below(30)))
+      8 => actions.push(:pause(rng.below(30)))
       9..=10 => actions.push(:run(:add(address, random_amount(edit rng)), rng.between(1, 4)))
       else => phase.reboots.push(Reboot { node: id, at: rng.below(150), down_for: rng.below(40) })
     }
@@ -69,7 +69,7 @@ fn cooperating_phase(edit rng: random.Rng, shape: Shape, first_line: Int) -> Pha
       }))
       12 => actions.push(:run(:write(any_cell, max(rng.between(-6, 3), 0)), 1))
       13 => actions.push(:run(:read(any_cell), 1))
-      14..=15 => actions.push(:wait(rng.below(30)))
+      14..=15 => actions.push(:pause(rng.below(30)))
       else => phase.reboots.push(Reboot { node: id, at: rng.below(150), down_for: rng.below(20) })
     }
   }
@@ -100,7 +100,7 @@ fn random_turn(edit rng: random.Rng, id: NodeId, cells: Int, line: Int) -> List<
     Set.of([rng.below(cells), rng.below(cells)]).keys().first_items(rng.between(1, 2)).sorted()
   var actions = addresses.map(address => Action.until(Condition { line, address, goal: :lock }))
   for address in addresses {
-    actions.push(:wait(rng.below(30)))
+    actions.push(:pause(rng.below(30)))
     match rng.below(16) {
       0 => {}
       1..=3 => actions.push(:run(:add(address, -(id + 1)), 1))

@@ -12,7 +12,10 @@ pub data Shape { nodes: Count, pages: Count, page_size: Count }
 pub fn Shape.page_of(self, address: Int) -> Int { address / @page_size }
 pub fn Shape.home_of(self, page: Int) -> NodeId { page % @nodes }
 
-pub type Action = run(Operation, times: Count) | wait(Span) | until(Condition)
+pub type Action =
+  | run(Operation, times: Count)
+  | pause(Span)       // a `wait` line
+  | until(Condition)  // an await or a lock, which is what the code calls a Wait
 
 // `at` counts from the start of the phase.
 pub data Reboot { node: NodeId, at: Span, down_for: Span }
@@ -90,7 +93,7 @@ fn parse_action(line: Line, shape: Shape) -> Action {
     [_, "await", address, least] =>
       :until(line.condition(address, :at_least(line.value(least)), shape))
     [_, "lock", address] => :until(line.condition(address, :lock, shape))
-    [_, "wait", ticks] => :wait(line.span(ticks))
+    [_, "wait", ticks] => :pause(line.span(ticks))
     else => fail line.error(action_forms)
   }
 }

@@ -6,7 +6,7 @@ test "a script is split into phases, and each node's actions keep their order" {
   )
   expect script.shape == Shape { nodes: 2, pages: 3, page_size: 4 }
   expect script.phases.size == 2
-  expect script.phases[0].actions[0] == [:wait(5)]
+  expect script.phases[0].actions[0] == [:pause(5)]
   expect script.phases[0].actions[1] == [:run(:write(11, -7), 3), :run(:read(0), 1)]
   expect script.phases[1] == Phase { reboots: [Reboot { node: 0, at: 2, down_for: 9 }] }
 }

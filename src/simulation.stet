@@ -190,7 +190,7 @@ fn Simulation.next_action(edit self, id: NodeId) {
     wait.next_operation()
   } else {
     match machine.actions.pop_front() else return {
-      :wait(ticks) => return @schedule(@now + ticks, :next_action(id))
+      :pause(ticks) => return @schedule(@now + ticks, :next_action(id))
       :run(operation, times) => {
         if times > 1 { machine.actions.push_front(:run(operation, times - 1)) }
         operation

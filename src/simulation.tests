@@ -48,12 +48,12 @@ fn checked_run(script: Script, settings: Settings) -> List<(Tick, Event)> {
   cells = outcome.pages.values().flat_map(page => page.cells.entries())
   expect Map.of_pairs(cells) == memory
   expect outcome.stuck == follow_script(script, events, memory)
-  check_wait_steps(events, script.shape, settings)
+  check_await_and_lock_times(events, script.shape, settings)
   check_chases(events, script.shape)
   check_chase_times(events, settings)
   check_copies(events, script.shape)
   if script.phases.all(phase => phase.reboots.is_empty()) {
-    check_waits(events, script.shape, settings)
+    check_time_bound(events, script.shape, settings)
   }
 
   events
@@ -119,7 +119,8 @@ fn check_copies(events: [(Tick, Event)], shape: Shape) {
   }
 }
 
-fn check_waits(events: [(Tick, Event)], shape: Shape, settings: Settings) {
+// Rule 7 of NOTES.md, for a run with no reboots.
+fn check_time_bound(events: [(Tick, Event)], shape: Shape, settings: Settings) {
   for (_, event) in events {
     :finished(finish) = event else continue
     if finish.completion.operation is not :read(_) or settings.min_delay == settings.max_delay {
@@ -186,7 +187,7 @@ fn follow_script(script: Script, events: [(Tick, Event)], memory: Map<Int, Int>)
             stuck.push(Stuck { node: id, line: condition.line, address: condition.address, value })
             break
           }
-          :wait(_) => {}
+          :pause(_) => {}
         }
       }
     }
@@ -235,7 +236,7 @@ fn due_to_read(index: Int, events: [(Tick, Event)], shape: Shape, delay: Tick) -
 }
 
 // Within an await or a lock, each operation starts at just the tick that it should.
-fn check_wait_steps(events: [(Tick, Event)], shape: Shape, settings: Settings) {
+fn check_await_and_lock_times(events: [(Tick, Event)], shape: Shape, settings: Settings) {
   for index, (time, event) in events {
     :finished(finish) = event else continue
     (id, done) = (finish.node, finish.completion)
@@ -513,7 +514,7 @@ fn busy_phase(edit rng: random.Rng, nodes: Int, max_delay: Delay) -> Phase {
     }
 
     for value in 1..=6 {
-      actions.push(:wait(rng.below(20 * max_delay)))
+      actions.push(:pause(rng.below(20 * max_delay)))
       actions.push(:run(if rng.below(2) == 0 { :read(0) } else { :write(0, value) }, 1))
     }
   }
