@@ -66,12 +66,17 @@ type Machine {
   timers: Map<Int, Tick?> = Map(),  // for each page on which a reboot has something to lose
 }
 
-// If the operation is part of an await or a lock, moves that on, and notes in `finish` how it went.
-fn Machine.advance_wait(edit self, edit finish: Finish) {
-  edit wait = @wait else return
-  wait.advance(finish.completion)
-  finish.must_wait = wait.stage is :watching
-  if wait.stage is :done { finish.ended_wait = @wait.take()?.tally }
+// Ends the node's operation. If that's part of an await or a lock, moves that on.
+fn Machine.finish(edit self, id: NodeId, take completion: Completion, now: Tick) -> Finish {
+  started_at = @started_at.take() else panic("an operation completed twice")
+  var finish = Finish { node: id, took: now - started_at, completion }
+  if edit @wait is some(wait) {
+    wait.advance(finish.completion)
+    finish.must_wait = wait.stage is :watching
+    if wait.stage is :done { finish.ended_wait = @wait.take()?.tally }
+  }
+
+  finish
 }
 
 type Simulation {
@@ -167,18 +172,8 @@ fn Simulation.perform(edit self, task: Task) {
       if is_last { @clusters[page].forget(id) }
     }
     :wake(page, id) => if @machine(id).outages == 0 { @step(page, :wake(id)) }
-    :go_down(id) => {
-      @machine(id).outages += 1
-      if @machine(id).outages == 1 { @events.push(:down(id)) }
-      if edit @machine(id).wait is some(wait) and wait.stage is :watching {
-        wait.stop_watching()
-        @machine(id).is_stalled = true
-      }
-    }
-    :come_up(id) => {
-      @machine(id).outages -= 1
-      if @machine(id).outages == 0 { @boot(id) }
-    }
+    :go_down(id) => @go_down(id)
+    :come_up(id) => @come_up(id)
   }
 }
 
@@ -206,8 +201,19 @@ fn Simulation.next_action(edit self, id: NodeId) {
   @step(@shape.page_of(operation.address()), :begin(id, operation))
 }
 
-fn Simulation.boot(edit self, id: NodeId) {
+fn Simulation.go_down(edit self, id: NodeId) {
+  edit machine = @machine(id)
+  machine.outages += 1
+  if machine.outages == 1 { @events.push(:down(id)) }
+}
+
+fn Simulation.come_up(edit self, id: NodeId) {
+  edit machine = @machine(id)
+  machine.outages -= 1
+  if machine.outages > 0 { return }
+
   @events.push(:up(id))
+  @end_watch(id, :came_up)
   for page in @machine(id).timers.keys() { @step(page, :reboot(id)) }
 
   // A frame that's idle now has only its saved state, so later reboots skip it until it's used.
@@ -227,7 +233,7 @@ fn Simulation.deliver(edit self, page: Int, id: MessageId, is_repeat: Bool) {
   @step(page, :deliver(id))
 }
 
-// Lets one node take a step, and schedules what follows from it.
+// Lets one node take a step, and passes on each thing that follows from it.
 fn Simulation.step(edit self, page: Int, input: Input) {
   edit cluster =
     @clusters.get_or_insert_by(page, () => Cluster(@shape.home_of(page), @settings.timing()))
@@ -235,27 +241,37 @@ fn Simulation.step(edit self, page: Int, input: Input) {
   wake_time = cluster.frames[step.node].wake_time(cluster.timing)
   for id in step.sent { @send(page, id) }
   @set_timer(page, step.node, wake_time)
+  if step.completion is some(completion) { @finish(step.node, completion) }
 
-  edit machine = @machines[step.node]
-  var goes_on = false
-  if step.completion is some(completion) {
-    started_at = machine.started_at.take() else panic("an operation completed twice")
-    var finish = Finish { node: step.node, took: @now - started_at, completion }
-    machine.advance_wait(edit finish)
-    goes_on = not finish.must_wait
-    @events.push(:finished(finish))
+  // This comes last, since an owner can read its page and hand it over in the same step.
+  @end_watch(step.node, :stepped(page))
+}
+
+// Reports a node's operation. The node goes on at the next tick, unless it has to watch its copy.
+fn Simulation.finish(edit self, id: NodeId, take completion: Completion) {
+  finish = @machines[id].finish(id, completion, @now)
+  if not finish.must_wait { @schedule(@now + 1, :next_action(id)) }
+  @events.push(:finished(finish))
+}
+
+// What has just happened to a node. Nothing else can take away the copy that it watches.
+type Change = stepped(page: Int) | came_up
+
+// A node that watches its copy has nothing on the agenda, and only this makes it read again. It
+// does so one tick after a step leaves it nothing to read, or at the tick when it comes up.
+fn Simulation.end_watch(edit self, id: NodeId, change: Change) {
+  edit wait = @machines[id].wait else return
+  if wait.stage is not :watching { return }
+  due = match change {
+    :came_up => @now
+    :stepped(page) => {
+      if page != @shape.page_of(wait.condition.address) or @clusters[page].can_read(id) { return }
+      @now + 1
+    }
   }
 
-  // This comes second, since an owner can read its page and hand it over in the same step.
-  if edit machine.wait is some(wait)
-      and wait.stage is :watching
-      and @shape.page_of(wait.condition.address) == page
-      and not @clusters[page].can_read(step.node) {
-    wait.stop_watching()
-    goes_on = true
-  }
-
-  if goes_on { @schedule(@now + 1, :next_action(step.node)) }
+  wait.stop_watching()
+  @schedule(due, :next_action(id))
 }
 
 fn Simulation.set_timer(edit self, page: Int, id: NodeId, time: Tick?) {

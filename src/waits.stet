@@ -66,7 +66,7 @@ pub fn Wait.advance(edit self, completion: Completion) {
   }
 }
 
-// The node's copy has gone, or the node has gone down.
+// The node's copy has gone, or the node has rebooted.
 pub fn Wait.stop_watching(edit self) {
   require @stage is :watching
 
