@@ -63,7 +63,7 @@ type Machine {
   wait: Wait? = none,  // its unfinished await or lock
   outages: Int = 0,  // Reboots may overlap, and the node is up when they have all ended.
   is_stalled: Bool = false,  // Its next action came due while it was down.
-  timers: Map<Int, Tick?> = Map(),  // for each page on which a reboot has something to lose
+  pages_to_reboot: Set<Int> = Set(),  // those on which it may have a copy or a timer to lose
 }
 
 // Ends the node's operation. If that's part of an await or a lock, moves that on.
@@ -88,7 +88,8 @@ type Simulation {
   serial: Int = 0,
   machines: Map<NodeId, Machine> = Map(),
   clusters: Map<Int, Cluster> = Map(),
-  events: List<Event> = [],  // those of the task that's running
+  timers: Map<(Int, NodeId), Tick> = Map(),  // those that are running, by page and node
+  events: List<Event> = [],                  // those of the task that's running
 }
 
 // A node that waits when nothing more can happen, and its cell's latest value.
@@ -161,7 +162,7 @@ fn Simulation.start(edit self, phase: Phase) {
 
 // A timer that was reset stays on the agenda, but mustn't move the clock.
 fn Simulation.is_canceled(self, next: Scheduled) -> Bool {
-  next.task is :wake(page, id) and (@machines[id].timers.get(page) else none) != next.time
+  next.task is :wake(page, id) and @timers.get((page, id)) != next.time
 }
 
 fn Simulation.perform(edit self, task: Task) {
@@ -214,10 +215,10 @@ fn Simulation.come_up(edit self, id: NodeId) {
 
   @events.push(:up(id))
   @end_watch(id, :came_up)
-  for page in @machine(id).timers.keys() { @step(page, :reboot(id)) }
+  for page in @machine(id).pages_to_reboot.keys() { @step(page, :reboot(id)) }
 
   // A frame that's idle now has only its saved state, so later reboots skip it until it's used.
-  @machine(id).timers.retain((_, due) => due is not none)
+  @machines[id].pages_to_reboot.retain(page => @timers.has((page, id)))
   if @machine(id).is_stalled { @schedule(@now, :next_action(id)) }
 }
 
@@ -233,7 +234,7 @@ fn Simulation.deliver(edit self, page: Int, id: MessageId, is_repeat: Bool) {
   @step(page, :deliver(id))
 }
 
-// Lets one node take a step, and passes on each thing that follows from it.
+// Lets one node take a step, and passes what it did to the network, its timer and its script.
 fn Simulation.step(edit self, page: Int, input: Input) {
   edit cluster =
     @clusters.get_or_insert_by(page, () => Cluster(@shape.home_of(page), @settings.timing()))
@@ -241,17 +242,21 @@ fn Simulation.step(edit self, page: Int, input: Input) {
   wake_time = cluster.frames[step.node].wake_time(cluster.timing)
   for id in step.sent { @send(page, id) }
   @set_timer(page, step.node, wake_time)
-  if step.completion is some(completion) { @finish(step.node, completion) }
-
-  // This comes last, since an owner can read its page and hand it over in the same step.
-  @end_watch(step.node, :stepped(page))
+  @follow_step(page, step.node, take step.completion)
 }
 
-// Reports a node's operation. The node goes on at the next tick, unless it has to watch its copy.
-fn Simulation.finish(edit self, id: NodeId, take completion: Completion) {
-  finish = @machines[id].finish(id, completion, @now)
-  if not finish.must_wait { @schedule(@now + 1, :next_action(id)) }
-  @events.push(:finished(finish))
+// Reports an operation that has completed. Its node goes on at the next tick, unless it now watches
+// its copy. An owner can read its page and hand it over in one step, so that watch may end at once.
+fn Simulation.follow_step(edit self, page: Int, id: NodeId, take completion: Completion?) {
+  edit machine = @machines.get_or_insert_by(id, () => Machine {})
+  machine.pages_to_reboot.add(page)
+  has_completed = completion is not none
+  if take completion is some(done) { @events.push(:finished(machine.finish(id, done, @now))) }
+  if machine.wait?.stage is some(:watching) {
+    @end_watch(id, :stepped(page))
+  } else if has_completed {
+    @schedule(@now + 1, :next_action(id))
+  }
 }
 
 // What has just happened to a node. Nothing else can take away the copy that it watches.
@@ -275,8 +280,12 @@ fn Simulation.end_watch(edit self, id: NodeId, change: Change) {
 }
 
 fn Simulation.set_timer(edit self, page: Int, id: NodeId, time: Tick?) {
-  earlier = @machine(id).timers.put(page, time) else none
-  if time is some(due) and time != earlier { @schedule(due, :wake(page, id)) }
+  due = time else {
+    _ = @timers.swap_remove((page, id))
+    return
+  }
+
+  if @timers.put((page, id), due) != due { @schedule(due, :wake(page, id)) }
 }
 
 // A repeat comes one more delay after its original, so it can arrive well out of date.
