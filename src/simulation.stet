@@ -89,7 +89,7 @@ type Simulation {
   machines: Map<NodeId, Machine> = Map(),
   clusters: Map<Int, Cluster> = Map(),
   timers: Map<(Int, NodeId), Tick> = Map(),  // those that are running, by page and node
-  events: List<Event> = [],                  // those of the task that's running
+  events: List<Event> = [],                  // those of the latest task
 }
 
 // A node that waits when nothing more can happen, and its cell's latest value.
@@ -100,25 +100,10 @@ pub data Outcome { pages: Map<Int, Page>, stuck: List<Stuck> }
 
 // Calls `report` with each event and its time, in order. Stops at a sync where a node is stuck.
 pub fn run<E>(script: Script, settings: Settings, report: fn(Tick, Event) fails E) -> Outcome {
-  var simulation = Simulation { shape: script.shape, settings, rng: random.new(settings.seed) }
-  var stuck = List<Stuck>()
-  for phase in script.phases {
-    simulation.start(phase)
-    while simulation.agenda.pop(is_earlier) is some(next) {
-      if simulation.is_canceled(next) { continue }
-      simulation.now = next.time
-      simulation.perform(next.task)
-      for event in simulation.events { report(simulation.now, event) }
-      simulation.events.clear()
-    }
-
-    for id, _ in phase.actions {
-      if simulation.machines[id].started_at is not none { panic("node {id}'s request was lost") }
-      if simulation.stuck(id) is some(waiter) { stuck.push(waiter) }
-    }
-
-    if not stuck.is_empty() { break }
-  }
+  var simulation = Simulation(script.shape, settings)
+  stuck = simulation.play(script.phases, after => {
+    for event in after.events { report(after.now, event) }
+  })
 
   Outcome {
     pages: Map.of(
@@ -127,6 +112,41 @@ pub fn run<E>(script: Script, settings: Settings, report: fn(Tick, Event) fails 
     ),
     stuck: stuck.sorted_by(waiter => waiter.node),
   }
+}
+
+fn Simulation.new(shape: Shape, settings: Settings) -> Simulation {
+  Simulation { shape, settings, rng: random.new(settings.seed) }
+}
+
+// Runs each phase until nothing more can happen, and calls `observe` after each task. Returns the
+// nodes that are stuck, if a phase ends with any.
+fn Simulation.play<E>(edit self, phases: [Phase], observe: fn(Simulation) fails E) -> List<Stuck> {
+  var stuck = List<Stuck>()
+  for phase in phases {
+    @start(phase)
+    while @run_next_task() { observe(self) }
+    for id, _ in phase.actions {
+      if @machines[id].started_at is not none { panic("node {id}'s request was lost") }
+      if @stuck(id) is some(waiter) { stuck.push(waiter) }
+    }
+
+    if not stuck.is_empty() { break }
+  }
+
+  stuck
+}
+
+// Returns false if nothing more can happen.
+fn Simulation.run_next_task(edit self) -> Bool {
+  @events.clear()
+  while @agenda.pop(is_earlier) is some(next) {
+    if @is_canceled(next) { continue }
+    @now = next.time
+    @perform(next.task)
+    return true
+  }
+
+  false
 }
 
 // Returns none if the node isn't waiting. Call it when nothing more can happen.

@@ -387,13 +387,8 @@ test "a repeat reaches its node, which answers it again" {
 test "a message is forgotten once it has arrived for the last time, even at a node that's down" {
   script = parse("nodes 2 pages 1 page-size 1\n0 reboot at 0 for 9\n1 write 0 1\n0 read 0")
   settings = Settings { ..steady, repeat: 50 }
-  var simulation = Simulation { shape: script.shape, settings, rng: random.new(1) }
-  simulation.start(script.phases[0])
-  while simulation.agenda.pop(is_earlier) is some(next) {
-    simulation.now = next.time
-    simulation.perform(next.task)
-  }
-
+  var simulation = Simulation(script.shape, settings)
+  expect simulation.play(script.phases, _ => {}) == []
   expect simulation.clusters[0].moves() == 1 and simulation.clusters[0].in_flight.is_empty()
 }
 
@@ -558,62 +553,74 @@ fn Stay.next_hold(self, left_at: Tick, settings: Settings) -> Tick {
   min(if @hold == 0 { settings.max_delay } else { 2 * @hold }, settings.hold_limit)
 }
 
-// Whether the page's owner is up, has no write to finish there, and has a writer waiting.
-fn Simulation.could_hand_over(self, page: Int, owner: NodeId) -> Bool {
-  cluster = @clusters.get(page) else return false
-  cluster.frames[owner].saved.pending is none
-    and (not cluster.page().queue.is_empty() or cluster.frames[owner].saved.inbox.requests() != [])
-    and (@machines.get(owner)?.outages else 0) == 0
+// Follows a run one task at a time. No page leaves while it's held, or is kept once it isn't.
+type HoldModel {
+  shape: Shape,
+  settings: Settings,
+  stays: Map<Int, Stay>,  // by page, unless it's on its way to a new owner
+  down: Set<NodeId> = Set(),
+  could_leave: List<Int> = [],  // the pages that only a hold was keeping after the latest task
+  now: Tick = 0,
 }
 
-// Runs a script one task at a time. No page leaves while it's held, or is kept once it isn't.
-fn check_holds(script: Script, settings: Settings) {
-  shape = script.shape
-  var simulation = Simulation { shape, settings, rng: random.new(settings.seed) }
-  var stays =
-    Map.of(List.filled_by(shape.pages, i => i), page => (page, Stay { owner: page % shape.nodes }))
-  for phase in script.phases {
-    simulation.start(phase)
-    while simulation.agenda.pop(is_earlier) is some(next) {
-      if simulation.is_canceled(next) { continue }
+fn HoldModel.new(shape: Shape, settings: Settings) -> HoldModel {
+  pages = List.filled_by(shape.pages, page => page)
+  stays = Map.of(pages, page => (page, Stay { owner: page % shape.nodes }))
+  HoldModel { shape, settings, stays }
+}
 
-      // At the end of the tick before this one, any page that could have gone was still held.
-      for page, stay in stays {
-        if next.time > simulation.now and simulation.could_hand_over(page, stay.owner) {
-          expect stay.is_held_at(next.time - 1, settings)
-        }
-      }
+// Takes a task's time and events, and the pages as it left them.
+fn HoldModel.check_task(edit self, now: Tick, events: [Event], clusters: Map<Int, Cluster>) {
+  // At the end of the tick before this one, any page that could have gone was still held.
+  if now > @now {
+    for page in @could_leave { expect @stays[page].is_held_at(now - 1, @settings) }
+  }
 
-      now = next.time
-      simulation.now = now
-      simulation.perform(next.task)
-      for event in replace(edit simulation.events, []) {
-        if event is :moved(move) {
-          stays[move.page] = Stay { owner: move.to, arrived_at: now, hold: move.hold }
-        }
+  @now = now
+  for event in events { @note(event) }
 
-        if event is :finished(Finish { completion, .. }) and completion.operation is not :read(_) {
-          stays[completion.operation.address() / shape.page_size].note(completion, settings)
-        }
-      }
-
-      for number, cluster in simulation.clusters {
-        page = cluster.page()
-        stay = stays.get(number) else continue
-        if page.owner == stay.owner { continue }
-        expect not stay.is_held_at(now, settings)
-        expect page.hold == if page.epoch == 1 { 0 } else { stay.next_hold(now, settings) }
-        _ = stays.swap_remove(number)
-      }
+  @could_leave.clear()
+  for number, cluster in clusters {
+    page = cluster.page()
+    stay = @stays.get(number) else continue
+    if page.owner != stay.owner {
+      expect not stay.is_held_at(now, @settings)
+      expect page.hold == if page.epoch == 1 { 0 } else { stay.next_hold(now, @settings) }
+      _ = @stays.swap_remove(number)
+    } else if @could_hand_over(cluster, stay.owner) {
+      @could_leave.push(number)
     }
-
-    if simulation.machines.any((_, machine) => machine.wait is not none) { break }
   }
 }
 
+fn HoldModel.note(edit self, event: Event) {
+  match event {
+    :moved(move) => @stays[move.page] = Stay { owner: move.to, arrived_at: @now, hold: move.hold }
+    :finished(Finish { completion, .. }) => if completion.operation is not :read(_) {
+      @stays[completion.operation.address() / @shape.page_size].note(completion, @settings)
+    }
+    :down(id) => @down.add(id)
+    :up(id) => _ = @down.swap_remove(id)
+    :arrived(_) => {}
+  }
+}
+
+// Whether the page's owner is up, has no write to finish there, and has a writer waiting.
+fn HoldModel.could_hand_over(self, cluster: Cluster, owner: NodeId) -> Bool {
+  saved = cluster.frames[owner].saved
+  not @down.has(owner)
+    and saved.pending is none
+    and (not cluster.page().queue.is_empty() or saved.inbox.requests() != [])
+}
+
 test "a page is held just as long as its ordinary hold and its locks call for" (seed: u32) {
-  (script, settings) = random_locking(seed)
-  check_holds(script, Settings { ..settings, hold_locks: each(true, false) })
+  (script, drawn) = random_locking(seed)
+  settings = Settings { ..drawn, hold_locks: each(true, false) }
+  var simulation = Simulation(script.shape, settings), model = HoldModel(script.shape, settings)
+  _ = simulation.play(
+    script.phases,
+    after => model.check_task(after.now, after.events, after.clusters),
+  )
 }
 
 test "locks that hold pages break no other rule, even if they're never freed" (seed: u32) {
@@ -668,11 +675,7 @@ test "requests that wait out a long outage are answered once, and in the order t
 // requests and timers are being kept then.
 fn Simulation.kept_after(edit self, time: Tick) -> Int {
   while @now < time or @clusters.any((_, cluster) => not cluster.in_flight.is_empty()) {
-    next = @agenda.pop(is_earlier) else break
-    if @is_canceled(next) { continue }
-    @now = next.time
-    @perform(next.task)
-    @events.clear()
+    if not @run_next_task() { break }
   }
 
   saved = @clusters.values().flat_map(cluster => cluster.frames.map((_, frame) => frame.saved))
