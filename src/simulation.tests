@@ -14,10 +14,57 @@ fn finish_times(lines: Str) -> List<Tick> {
   events_of(lines).filter(event => event.1 is :finished(_)).map(event => event.0)
 }
 
+fn finishes_of(text: Str, settings: Settings) -> List<Finish> {
+  checked_run(parse(text), settings)
+    .filter_map(event => if event.1 is :finished(finish) { finish } else { none })
+}
+
+// Whole runs
+
 test "a local operation takes a tick, and a remote one a round trip" {
   expect finish_times("0 write 0 1 times 2\n0 wait 5\n0 read 0") == [0, 1, 7]
   expect finish_times("1 read 0\nsync\n0 write 0 1") == [4, 9]
 }
+
+test "a node may be listed with nothing to do" {
+  phase = Phase { actions: Map.of_pairs([(0, List<Action>())]) }
+  shape = Shape { nodes: 1, pages: 1, page_size: 1 }
+  expect checked_run(Script { shape, phases: [phase] }, steady) == []
+}
+
+test "any script, on any network, acts on one array and runs each operation once" (seed: u32) {
+  (script, settings) = random_run(seed)
+  expect checked_run(script, settings) == checked_run(script, settings)
+}
+
+test "any script with awaits and locks ends, and only nodes that can't go on are stuck" (
+  seed: u32,
+) {
+  (script, settings) = random_cooperation(seed)
+  _ = checked_run(script, settings)
+}
+
+test "four nodes that add at once count to 200, through repeats and reboots" (seed: u32) {
+  adds = [0, 1, 2, 3].map(id => "{id} add 0 1 times 50\n{id} reboot at {20 * id} for {id}\n")
+  settings = Settings { seed, min_delay: 1, max_delay: 5, repeat: 50, hold_limit: 0 }
+  finishes = finishes_of("nodes 4 pages 1 page-size 1\n{adds.join("")}", settings)
+  expect finishes.map(finish => finish.completion.value) == List.filled_by(200, i => i + 1)
+}
+
+test "no two nodes are ever inside one lock, through repeats and reboots" (seed: u32) {
+  var text = "nodes 5 pages 2 page-size {each(1, 2)}\n"
+  for id in 0..5 {
+    text += "{id} lock 0\n{id} add 1 1\n{id} add 1 -1\n{id} write 0 0\n".repeat(4)
+    text += "{id} reboot at {30 * id + 10} for {5 * id}\n"
+  }
+
+  (hold_limit, hold_locks) = each((0, false), (80, false), (80, true))
+  settings = Settings { seed, min_delay: 1, max_delay: 5, repeat: 50, hold_limit, hold_locks }
+  inside = finishes_of(text, settings).filter(finish => finish.completion.operation == :add(1, 1))
+  expect inside.map(finish => finish.completion.value) == List.filled(20, 1)
+}
+
+// Reboots
 
 test "a node that's down runs nothing, and others ask until it's back" {
   expect finish_times("0 reboot at 0 for 20\n0 read 0") == [20]
@@ -75,6 +122,49 @@ test "a node asks again after four of the greatest delays, doubling up to 1,024 
     sent_at += 20 * min(2.pow(index), 1024)
   }
 }
+
+test "requests that wait out a long outage are answered once, and in the order that they came" {
+  outage = "1 read 0\nsync\n1 reboot at 0 for 100000\n0 write 0 2\n3 read 0\n2 read 0"
+  answered = events_of(outage)
+    .filter_map(
+      ((_, event)) => if event is :arrived(arrival) and arrival.message.body is :share(_, _) {
+        arrival.message.to
+      } else {
+        none
+      }
+    )
+  expect answered == [1, 3, 2]
+}
+
+// Runs on to the first moment after `time` at which no message is on its way. Returns how many
+// requests and timers are being kept then.
+fn Simulation.kept_after(edit self, time: Tick) -> Int {
+  while @now < time or @clusters.any((_, cluster) => not cluster.in_flight.is_empty()) {
+    if not @run_next_task() { break }
+  }
+
+  saved = @clusters.values().flat_map(cluster => cluster.frames.map((_, frame) => frame.saved))
+  @agenda.size + saved.sum(
+    each => each.inbox.requests().size + each.missed.size + (each.page?.queue.size() else 0)
+  )
+}
+
+test "whichever node is down, and whoever waits for it, nothing piles up meanwhile" (seed: u32) {
+  (script, settings) = if each(false, true) { random_cooperation(seed) } else { random_run(seed) }
+  var rng = random.new(seed), phase = copy script.phases[0]
+  for _ in 0..each(1, 2) {
+    (id, at) = (rng.below(script.shape.nodes), rng.below(100))
+    phase.reboots.push(Reboot { node: id, at, down_for: 1_000_000_000 })
+  }
+
+  var simulation = Simulation { shape: script.shape, settings, rng }
+  simulation.start(phase)
+  longest_retry = 1024 * 4 * settings.max_delay
+  early = simulation.kept_after(10 * longest_retry)
+  expect simulation.kept_after(30 * longest_retry) <= early
+}
+
+// The network
 
 // Sends `count` messages at tick 100. Returns the ticks at which each of them arrives.
 fn arrival_times(count: Int, settings: Settings) -> List<List<Tick>> {
@@ -138,27 +228,7 @@ test "a message is forgotten once it has arrived for the last time, even at a no
   expect simulation.clusters[0].moves() == 1 and simulation.clusters[0].in_flight.is_empty()
 }
 
-test "holds let two busy writers finish with far fewer moves" {
-  duel = "1 write 0 1 times 200\n2 write 1 2 times 200"
-  moves = [0, 40].map(
-    limit => events_of(duel, Settings { ..steady, hold_limit: limit })
-      .count(event => event.1 is :moved(_))
-  )
-  expect moves[0] > 300 and moves[1] < 20
-}
-
-test "however busy the others are, a writer waits for at most one hold of each" {
-  busy = [1, 2, 3].map(id => "{id} write {id} 1 times 500\n").join("")
-  for (_, event) in events_of("{busy}0 wait 300\n0 write 0 1") {
-    // Each of three owners has a hold of 40, and the rest is for messages.
-    if event is :finished(finish) { expect finish.took <= 3 * 40 + 20 }
-  }
-}
-
-fn finishes_of(text: Str, settings: Settings) -> List<Finish> {
-  checked_run(parse(text), settings)
-    .filter_map(event => if event.1 is :finished(finish) { finish } else { none })
-}
+// Chases
 
 fn asked_by(id: NodeId, lines: Str, settings: Settings) -> List<Finish> {
   finishes_of("nodes 4 pages 1 page-size 1\n{lines}", settings)
@@ -206,44 +276,6 @@ test "a request catches a page that moves as fast as it does" {
   }
 }
 
-test "four nodes that add at once count to 200, through repeats and reboots" (seed: u32) {
-  adds = [0, 1, 2, 3].map(id => "{id} add 0 1 times 50\n{id} reboot at {20 * id} for {id}\n")
-  settings = Settings { seed, min_delay: 1, max_delay: 5, repeat: 50, hold_limit: 0 }
-  finishes = finishes_of("nodes 4 pages 1 page-size 1\n{adds.join("")}", settings)
-  expect finishes.map(finish => finish.completion.value) == List.filled_by(200, i => i + 1)
-}
-
-test "a node may be listed with nothing to do" {
-  phase = Phase { actions: Map.of_pairs([(0, List<Action>())]) }
-  shape = Shape { nodes: 1, pages: 1, page_size: 1 }
-  expect checked_run(Script { shape, phases: [phase] }, steady) == []
-}
-
-test "any script, on any network, acts on one array and runs each operation once" (seed: u32) {
-  (script, settings) = random_run(seed)
-  expect checked_run(script, settings) == checked_run(script, settings)
-}
-
-test "any script with awaits and locks ends, and only nodes that can't go on are stuck" (
-  seed: u32,
-) {
-  (script, settings) = random_cooperation(seed)
-  _ = checked_run(script, settings)
-}
-
-test "no two nodes are ever inside one lock, through repeats and reboots" (seed: u32) {
-  var text = "nodes 5 pages 2 page-size {each(1, 2)}\n"
-  for id in 0..5 {
-    text += "{id} lock 0\n{id} add 1 1\n{id} add 1 -1\n{id} write 0 0\n".repeat(4)
-    text += "{id} reboot at {30 * id + 10} for {5 * id}\n"
-  }
-
-  (hold_limit, hold_locks) = each((0, false), (80, false), (80, true))
-  settings = Settings { seed, min_delay: 1, max_delay: 5, repeat: 50, hold_limit, hold_locks }
-  inside = finishes_of(text, settings).filter(finish => finish.completion.operation == :add(1, 1))
-  expect inside.map(finish => finish.completion.value) == List.filled(20, 1)
-}
-
 // Some nodes write without a pause. The others ask now and then, and so follow old guesses.
 fn busy_phase(edit rng: random.Rng, nodes: Int, max_delay: Delay) -> Phase {
   var phase = Phase {}
@@ -276,6 +308,25 @@ test "however busy the writers are, no chase circles and no request waits too lo
 
   shape = Shape { nodes, pages: 1, page_size: nodes }
   _ = checked_run(Script { shape, phases: [busy_phase(edit rng, nodes, max_delay)] }, settings)
+}
+
+// Holds
+
+test "holds let two busy writers finish with far fewer moves" {
+  duel = "1 write 0 1 times 200\n2 write 1 2 times 200"
+  moves = [0, 40].map(
+    limit => events_of(duel, Settings { ..steady, hold_limit: limit })
+      .count(event => event.1 is :moved(_))
+  )
+  expect moves[0] > 300 and moves[1] < 20
+}
+
+test "however busy the others are, a writer waits for at most one hold of each" {
+  busy = [1, 2, 3].map(id => "{id} write {id} 1 times 500\n").join("")
+  for (_, event) in events_of("{busy}0 wait 300\n0 write 0 1") {
+    // Each of three owners has a hold of 40, and the rest is for messages.
+    if event is :finished(finish) { expect finish.took <= 3 * 40 + 20 }
+  }
 }
 
 test "a page is held just as long as its ordinary hold and its locks call for" (seed: u32) {
@@ -321,45 +372,4 @@ test "with a hold limit of 0, locks hold nothing" (seed: u32) {
   unheld = Settings { ..settings, hold_limit: 0 }
   expect checked_run(script, unheld)
     == checked_run(script, Settings { ..unheld, hold_locks: false })
-}
-
-test "requests that wait out a long outage are answered once, and in the order that they came" {
-  outage = "1 read 0\nsync\n1 reboot at 0 for 100000\n0 write 0 2\n3 read 0\n2 read 0"
-  answered = events_of(outage)
-    .filter_map(
-      ((_, event)) => if event is :arrived(arrival) and arrival.message.body is :share(_, _) {
-        arrival.message.to
-      } else {
-        none
-      }
-    )
-  expect answered == [1, 3, 2]
-}
-
-// Runs on to the first moment after `time` at which no message is on its way. Returns how many
-// requests and timers are being kept then.
-fn Simulation.kept_after(edit self, time: Tick) -> Int {
-  while @now < time or @clusters.any((_, cluster) => not cluster.in_flight.is_empty()) {
-    if not @run_next_task() { break }
-  }
-
-  saved = @clusters.values().flat_map(cluster => cluster.frames.map((_, frame) => frame.saved))
-  @agenda.size + saved.sum(
-    each => each.inbox.requests().size + each.missed.size + (each.page?.queue.size() else 0)
-  )
-}
-
-test "whichever node is down, and whoever waits for it, nothing piles up meanwhile" (seed: u32) {
-  (script, settings) = if each(false, true) { random_cooperation(seed) } else { random_run(seed) }
-  var rng = random.new(seed), phase = copy script.phases[0]
-  for _ in 0..each(1, 2) {
-    (id, at) = (rng.below(script.shape.nodes), rng.below(100))
-    phase.reboots.push(Reboot { node: id, at, down_for: 1_000_000_000 })
-  }
-
-  var simulation = Simulation { shape: script.shape, settings, rng }
-  simulation.start(phase)
-  longest_retry = 1024 * 4 * settings.max_delay
-  early = simulation.kept_after(10 * longest_retry)
-  expect simulation.kept_after(30 * longest_retry) <= early
 }
