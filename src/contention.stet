@@ -6,76 +6,109 @@
 //
 // A copy is *needless* if its node already knows each cell that it reads, until its next chase on
 // that page. With smaller pages, it would still have had those cells.
-import ./messages { NodeId }
+import ./messages { NodeId, Tick }
 
-// One completed read or write.
-pub data Use {
-  serial: Int,  // counts the run's operations from 1, as several can share a tick
-  node: NodeId,
-  address: Int,
-  has_chased: Bool,
+// Numbers a run's reads, writes and outages from 1, as several can share a tick. 0 means never.
+type Serial = Int
+
+type Write { node: NodeId, serial: Serial }
+
+// A node *knows* a cell if it has read or written it since it last went down, and since any other
+// node last wrote it. Only the cell's last write can matter.
+fn knows(id: NodeId, last_read: Serial, last_write: Write?, last_down: Serial) -> Bool {
+  (own_write, others_write) = match last_write {
+    some(write) if write.node == id => (write.serial, 0)
+    some(write) => (0, write.serial)
+    none => (0, 0)
+  }
+
+  last_use = max(last_read, own_write)
+  last_use > last_down and last_use > others_write
+}
+
+// Counts the stays or the copies that were wasted. They come one after another, and the current one
+// may yet turn out to be needed.
+type Waste { earlier: Int = 0, is_current_wasted: Bool = false }
+
+fn Waste.count(self) -> Int { @earlier + Int(@is_current_wasted) }
+fn Waste.note_need(edit self) { @is_current_wasted = false }
+
+fn Waste.begin_next(edit self, may_be_wasted: Bool) {
+  self = Waste { earlier: @count(), is_current_wasted: may_be_wasted }
 }
 
 // What one node has read on a page.
-pub type Reader {
-  pub readonly last_reads: Map<Int, Int> = Map(),  // their serials, by address
-  pub readonly needless_copies: Int = 0,  // The current copy counts until it turns out needed.
-  is_copy_needless: Bool = false,
+pub type Reads {
+  last_reads: Map<Int, Serial> = Map(),  // by address
+  copies: Waste = Waste {},
 }
 
-// What the writers and readers of one page have done.
-pub type Contention {
+pub fn Reads.addresses(self) -> List<Int> { @last_reads.keys() }
+pub fn Reads.needless_copies(self) -> Int { @copies.count() }
+
+// What has happened to one page in the whole run.
+pub type PageUse {
   pub readonly moves: Int = 0,
-  pub readonly unrelated_moves: Int = 0,  // The current stay counts until it turns out related.
+  pub readonly longest_hold: Tick = 0,
   pub readonly written_by: Map<NodeId, Set<Int>> = Map(),
-  pub readonly readers: Map<NodeId, Reader> = Map(),
-  last_writes: Map<Int, Use> = Map(),  // by address
-  is_stay_unrelated: Bool = false,
+  pub readonly read_by: Map<NodeId, Reads> = Map(),
+  last_writes: Map<Int, Write> = Map(),  // by address
+  stays: Waste = Waste {},
+}
+
+pub fn PageUse.unrelated_moves(self) -> Int { @stays.count() }
+
+pub fn PageUse.needless_copies(self) -> Int {
+  @read_by.map((_, reads) => reads.needless_copies()).sum()
+}
+
+// One completed read or write.
+pub data Use { node: NodeId, page: Int, address: Int, has_chased: Bool }
+
+// Tell it of each move, outage, read and write, in the order that they happen.
+pub type Contention {
+  pub readonly pages: Map<Int, PageUse> = Map(),
+  last_downs: Map<NodeId, Serial> = Map(),
+  serial: Serial = 0,
 }
 
 pub fn Contention.new() -> Contention { Contention {} }
 
-pub fn Contention.needless_copies(self) -> Int {
-  @readers.map((_, reader) => reader.needless_copies).sum()
+pub fn Contention.note_move(edit self, number: Int, hold: Tick) {
+  edit page = @pages.get_or_insert_by(number, () => PageUse {})
+  page.moves += 1
+  page.longest_hold = max(page.longest_hold, hold)
+  page.stays.begin_next(may_be_wasted: not page.last_writes.is_empty())
 }
 
-pub fn Contention.note_move(edit self) {
-  @moves += 1
-  @is_stay_unrelated = not @last_writes.is_empty()
-  if @is_stay_unrelated { @unrelated_moves += 1 }
+pub fn Contention.note_down(edit self, id: NodeId) {
+  @serial += 1
+  @last_downs[id] = @serial
 }
 
 pub fn Contention.note_write(edit self, write: Use) {
+  @serial += 1
+  edit page = @pages.get_or_insert_by(write.page, () => PageUse {})
+
   // Later reads are of the page that this chase brought, so they can't show that a copy was needed.
-  if write.has_chased and edit @readers.get(write.node) is some(reader) {
-    reader.is_copy_needless = false
+  if write.has_chased and edit page.read_by.get(write.node) is some(reads) {
+    reads.copies.begin_next(may_be_wasted: false)
   }
 
-  @written_by.get_or_insert(write.node, Set()).add(write.address)
-  previous = @last_writes.put(write.address, write) else return
-  if previous.node != write.node and @is_stay_unrelated {
-    @is_stay_unrelated = false
-    @unrelated_moves -= 1
-  }
+  page.written_by.get_or_insert(write.node, Set()).add(write.address)
+  previous = page.last_writes.put(write.address, Write { node: write.node, serial: @serial })
+  if previous is some(overwritten) and overwritten.node != write.node { page.stays.note_need() }
 }
 
-// The node has forgotten all operations up to the serial `down_after`.
-pub fn Contention.note_read(edit self, reading: Use, down_after: Int) {
-  edit reader = @readers.get_or_insert_by(reading.node, () => Reader {})
-  if reading.has_chased {
-    reader.is_copy_needless = true
-    reader.needless_copies += 1
-  }
+pub fn Contention.note_read(edit self, reading: Use) {
+  @serial += 1
+  edit page = @pages.get_or_insert_by(reading.page, () => PageUse {})
+  edit reads = page.read_by.get_or_insert_by(reading.node, () => Reads {})
+  if reading.has_chased { reads.copies.begin_next(may_be_wasted: true) }
 
-  last_read = reader.last_reads.put(reading.address, reading.serial) else 0
-  is_known = match @last_writes.get(reading.address) {
-    some(write) if write.serial > last_read =>
-      write.node == reading.node and write.serial > down_after
-    else => last_read > down_after
-  }
-
-  if reader.is_copy_needless and not is_known {
-    reader.is_copy_needless = false
-    reader.needless_copies -= 1
+  last_read = reads.last_reads.put(reading.address, @serial) else 0
+  last_down = @last_downs.get(reading.node) else 0
+  if not knows(reading.node, last_read, page.last_writes.get(reading.address), last_down) {
+    reads.copies.note_need()
   }
 }

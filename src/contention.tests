@@ -2,14 +2,14 @@
 // them were unrelated.
 fn counts(writes: [(NodeId, Int)]) -> (Int, Int) {
   var contention = Contention(), owner = 0
-  for index, (writer, address) in writes {
+  for (writer, address) in writes {
     has_chased = writer != owner
-    if has_chased { contention.note_move() }
+    if has_chased { contention.note_move(0, hold: 0) }
     owner = writer
-    contention.note_write(Use { serial: index + 1, node: writer, address, has_chased })
+    contention.note_write(Use { node: writer, page: 0, address, has_chased })
   }
 
-  (contention.moves, contention.unrelated_moves)
+  (contention.pages[0].moves, contention.pages[0].unrelated_moves())
 }
 
 test "writers of different cells contest the page" {
@@ -26,4 +26,15 @@ test "a lone writer contests nothing by taking the page from its home" {
 
 test "a stay is related if any of its writes is" {
   expect counts([(0, 0), (0, 2), (1, 1), (1, 0), (1, 2), (0, 3)]) == (2, 1)
+}
+
+test "a node knows a cell that it has used since it went down, and since another wrote it" {
+  (own, others) = (Write { node: 1, serial: 5 }, Write { node: 2, serial: 5 })
+  expect not knows(1, last_read: 0, last_write: none, last_down: 0)
+  expect knows(1, last_read: 3, last_write: none, last_down: 2)
+  expect not knows(1, last_read: 3, last_write: none, last_down: 4)
+  expect knows(1, last_read: 3, last_write: own, last_down: 4)
+  expect not knows(1, last_read: 3, last_write: own, last_down: 6)
+  expect knows(1, last_read: 6, last_write: others, last_down: 0)
+  expect not knows(1, last_read: 3, last_write: others, last_down: 0)
 }

@@ -1,6 +1,6 @@
 // Turns a simulation's events into the lines that the user reads, and adds them up for a summary.
 import unicode
-import ./contention { Contention, Use }
+import ./contention { Contention, PageUse, Use }
 import ./messages { Body, NodeId, Page, Tick }
 import ./script { Shape }
 import ./simulation { Arrival, Event, Finish, Stuck }
@@ -101,9 +101,7 @@ pub type Summary {
   repeats: Int = 0,
   losses: Int = 0,
   chases: Map<Int, Int> = Map(),  // how many operations had a chase of each length
-  contention: Map<Int, Contention> = Map(),
-  down_after: Map<NodeId, Int> = Map(),  // how many operations had completed when it last went down
-  longest_holds: Map<Int, Tick> = Map(),
+  contention: Contention = Contention(),
   waits: Map<Int, CellWaits> = Map(),  // by address
 }
 
@@ -112,16 +110,12 @@ pub fn Summary.new(shape: Shape) -> Summary { Summary { shape } }
 pub fn Summary.add(edit self, time: Tick, event: Event) {
   match event {
     :finished(finish) => @add_finish(time, finish)
-    :moved(move) => {
-      @contention.get_or_insert_by(move.page, () => Contention()).note_move()
-      edit longest = @longest_holds.get_or_insert(move.page, 0)
-      longest = max(longest, move.hold)
-    }
+    :moved(move) => @contention.note_move(move.page, move.hold)
     :arrived(arrival) => {
       if arrival.is_repeat { @repeats += 1 } else { @messages += 1 }
       if arrival.is_lost { @losses += 1 }
     }
-    :down(id) => @down_after[id] = @reads + @writes
+    :down(id) => @contention.note_down(id)
     :up(_) => {}
   }
 }
@@ -132,16 +126,15 @@ fn Summary.add_finish(edit self, time: Tick, finish: Finish) {
   @chases.increment(finish.completion.chase.size)
   address = finish.completion.operation.address()
   has_chased = not finish.completion.chase.is_empty()
-  use = Use { serial: @reads + @writes + 1, node: finish.node, address, has_chased }
-  edit contention = @contention.get_or_insert_by(@shape.page_of(address), () => Contention())
+  use = Use { node: finish.node, page: @shape.page_of(address), address, has_chased }
   match finish.completion.operation.access() {
     :read => {
       @reads += 1
-      contention.note_read(use, @down_after.get(finish.node) else 0)
+      @contention.note_read(use)
     }
     :write => {
       @writes += 1
-      contention.note_write(use)
+      @contention.note_write(use)
     }
   }
 
@@ -179,7 +172,7 @@ fn Summary.page_table(self, pages: Map<Int, Page>) -> Text {
   for number in pages.keys().sorted() {
     page = pages[number]
     values = page.cells.entries().sorted().map(((address, value)) => "[{address}]={value}")
-    hold = @longest_holds.get(number) else 0
+    hold = @contention.pages[number].longest_hold
     rows.push(["{number}", "{page.owner}", "{page.epoch}", "{hold}", values.join(" ")])
   }
 
@@ -207,18 +200,19 @@ fn Summary.wait_table(self) -> Text {
 }
 
 fn Summary.contested_pages(self) -> Text {
-  text = @contention.keys()
+  text = @contention.pages.keys()
     .sorted()
-    .map(number => describe_contest(number, @contention[number]))
+    .map(number => describe_contest(number, @contention.pages[number]))
     .join("")
   if text.is_empty() { "No page is contested by unrelated writes.\n" } else { text }
 }
 
 // This is empty for a page that isn't contested.
-fn describe_contest(number: Int, page: Contention) -> Text {
+fn describe_contest(number: Int, page: PageUse) -> Text {
   var costs = List<Text>()
-  if page.unrelated_moves > 0 {
-    costs.push("{page.unrelated_moves.with_commas()} of {page.moves.with_noun("move", "moves")}")
+  moves = page.unrelated_moves()
+  if moves > 0 {
+    costs.push("{moves.with_commas()} of {page.moves.with_noun("move", "moves")}")
   }
 
   copies = page.needless_copies()
@@ -233,10 +227,10 @@ fn describe_contest(number: Int, page: Contention) -> Text {
     text += "  node {id} wrote {describe_cells(page.written_by[id].keys())}\n"
   }
 
-  for id in page.readers.keys().sorted() {
-    reader = page.readers[id]
-    if reader.needless_copies > 0 {
-      text += "  node {id} read {describe_cells(reader.last_reads.keys())}\n"
+  for id in page.read_by.keys().sorted() {
+    reads = page.read_by[id]
+    if reads.needless_copies() > 0 {
+      text += "  node {id} read {describe_cells(reads.addresses())}\n"
     }
   }
 
