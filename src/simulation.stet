@@ -56,13 +56,12 @@ type Scheduled { time: Tick, serial: Int, task: Task }
 
 fn is_earlier(a: Scheduled, b: Scheduled) -> Bool { (a.time, a.serial) < (b.time, b.serial) }
 
-// A node's place in the script, and whether it's up.
+// A node's place in the script, and the pages that it has in use.
 type Machine {
   actions: Deque<Action> = Deque(),
-  started_at: Tick? = none,  // when its unfinished operation began
-  wait: Wait? = none,  // its unfinished await or lock
-  outages: Int = 0,  // Reboots may overlap, and the node is up when they have all ended.
-  is_stalled: Bool = false,  // Its next action came due while it was down.
+  started_at: Tick? = none,           // when its unfinished operation began
+  wait: Wait? = none,                 // its unfinished await or lock
+  is_stalled: Bool = false,           // Its next action came due while it was down.
   pages_to_reboot: Set<Int> = Set(),  // those on which it may have a copy or a timer to lose
 }
 
@@ -88,8 +87,9 @@ type Simulation {
   serial: Int = 0,
   machines: Map<NodeId, Machine> = Map(),
   clusters: Map<Int, Cluster> = Map(),
+  outages: Map<NodeId, Int> = Map(),  // for each node that's down, since its reboots may overlap
   timers: Map<(Int, NodeId), Tick> = Map(),  // those that are running, by page and node
-  events: List<Event> = [],                  // those of the latest task
+  events: List<Event> = [],  // those of the latest task
 }
 
 // A node that waits when nothing more can happen, and its cell's latest value.
@@ -192,7 +192,7 @@ fn Simulation.perform(edit self, task: Task) {
       @deliver(page, id, is_repeat)
       if is_last { @clusters[page].forget(id) }
     }
-    :wake(page, id) => if @machine(id).outages == 0 { @step(page, :wake(id)) }
+    :wake(page, id) => if not @outages.has(id) { @step(page, :wake(id)) }
     :go_down(id) => @go_down(id)
     :come_up(id) => @come_up(id)
   }
@@ -200,7 +200,7 @@ fn Simulation.perform(edit self, task: Task) {
 
 fn Simulation.next_action(edit self, id: NodeId) {
   edit machine = @machines[id]
-  machine.is_stalled = machine.outages > 0
+  machine.is_stalled = @outages.has(id)
   if machine.is_stalled { return }
   operation = if machine.wait is some(wait) {
     wait.next_operation()
@@ -223,28 +223,29 @@ fn Simulation.next_action(edit self, id: NodeId) {
 }
 
 fn Simulation.go_down(edit self, id: NodeId) {
-  edit machine = @machine(id)
-  machine.outages += 1
-  if machine.outages == 1 { @events.push(:down(id)) }
+  @outages.increment(id)
+  if @outages[id] == 1 { @events.push(:down(id)) }
 }
 
 fn Simulation.come_up(edit self, id: NodeId) {
-  edit machine = @machine(id)
-  machine.outages -= 1
-  if machine.outages > 0 { return }
+  @outages[id] -= 1
+  if @outages[id] > 0 { return }
+  _ = @outages.swap_remove(id)
 
+  edit machine = @machine(id)
+  (pages, is_stalled) = (machine.pages_to_reboot.keys(), machine.is_stalled)
   @events.push(:up(id))
   @end_watch(id, :came_up)
-  for page in @machine(id).pages_to_reboot.keys() { @step(page, :reboot(id)) }
+  for page in pages { @step(page, :reboot(id)) }
 
   // A frame that's idle now has only its saved state, so later reboots skip it until it's used.
   @machines[id].pages_to_reboot.retain(page => @timers.has((page, id)))
-  if @machine(id).is_stalled { @schedule(@now, :next_action(id)) }
+  if is_stalled { @schedule(@now, :next_action(id)) }
 }
 
 fn Simulation.deliver(edit self, page: Int, id: MessageId, is_repeat: Bool) {
   message = @clusters[page].in_flight[id]
-  is_lost = @machine(message.to).outages > 0
+  is_lost = @outages.has(message.to)
   @events.push(:arrived(Arrival { page, message, is_repeat, is_lost }))
   if is_lost { return }
   if message.body is :grant(granted) and granted.epoch > @clusters[page].moves() {
@@ -267,7 +268,7 @@ fn Simulation.step(edit self, page: Int, input: Input) {
 
 // Reports an operation that has completed. Its node goes on at the next tick, unless it now watches
 // its copy. An owner can read its page and hand it over in one step, so that watch may end at once.
-fn Simulation.follow_step(edit self, page: Int, id: NodeId, take completion: Completion?) {
+inline fn Simulation.follow_step(edit self, page: Int, id: NodeId, take completion: Completion?) {
   edit machine = @machines.get_or_insert_by(id, () => Machine {})
   machine.pages_to_reboot.add(page)
   has_completed = completion is not none
@@ -299,7 +300,7 @@ fn Simulation.end_watch(edit self, id: NodeId, change: Change) {
   @schedule(due, :next_action(id))
 }
 
-fn Simulation.set_timer(edit self, page: Int, id: NodeId, time: Tick?) {
+inline fn Simulation.set_timer(edit self, page: Int, id: NodeId, time: Tick?) {
   due = time else {
     _ = @timers.swap_remove((page, id))
     return
