@@ -18,7 +18,21 @@ fn with_tool(scene: fn()) {
   })
 }
 
-// Every message takes one tick, so each line can be worked out by hand.
+// With these options every message takes one tick, so each line can be worked out by hand.
+const one_tick = "--max-delay 1 --repeat 0"
+
+// Runs a script, and checks all that it prints.
+fn expect_output(options: Str, input: Str, expected: Str, exit_code: u8 = 0) {
+  with_tool(() => {
+    expect run_command(options, input: input) == CommandResult { exit_code, stdout: expected }
+  })
+}
+
+// A script with a sync after each operation.
+fn one_at_a_time(shape: Str, operations: [Str]) -> Text {
+  "{shape}\n{operations.join("\nsync\n")}\nsync\n"
+}
+
 test "a run shows values, chases, moves, reboots and contested pages" with scenarios {
   expected = """
          2  page 0 moves from node 0 to node 1
@@ -47,25 +61,14 @@ test "a run shows values, chases, moves, reboots and contested pages" with scena
 
     """
   with_tool(() => {
-    expect run_command("tour --max-delay 1 --repeat 0") == CommandResult { stdout: expected }
+    expect run_command("tour {one_tick}") == CommandResult { stdout: expected }
   })
-}
-
-// Runs a script where every message takes one tick.
-fn expect_run(input: Str, hold_limit: Int, expected: Str, exit_code: u8 = 0) {
-  with_tool(() => {
-    expect run_command("--max-delay 1 --repeat 0 --hold-limit {hold_limit}", input: input)
-      == CommandResult { exit_code, stdout: expected }
-  })
-}
-
-// The same, with a sync after each operation.
-fn expect_quiet_run(shape: Str, operations: [Str], hold_limit: Int, expected: Str) {
-  expect_run("{shape}\n{operations.join("\nsync\n")}\nsync\n", hold_limit, expected)
 }
 
 test "writes, one at a time, each chase the last writer" with scenarios {
-  operations = ["1 write 0 1", "2 write 0 2", "0 write 0 3", "1 read 0"]
+  input = one_at_a_time("nodes 3 pages 1 page-size 2", [
+    "1 write 0 1", "2 write 0 2", "0 write 0 3", "1 read 0",
+  ])
   expected = """
          2  page 0 moves from node 0 to node 1
          2  node 1 writes [0] = 1 after 2 ticks, chase 1: 1 > 0
@@ -88,11 +91,13 @@ test "writes, one at a time, each chase the last writer" with scenarios {
     No page is contested by unrelated writes.
 
     """
-  expect_quiet_run("nodes 3 pages 1 page-size 2", operations, 0, expected)
+  expect_output("{one_tick} --hold-limit 0", input, expected)
 }
 
 test "a read, on its own, points the nodes on its way at the owner" with scenarios {
-  operations = ["1 write 0 1", "2 read 0", "0 write 0 2", "0 write 0 3"]
+  input = one_at_a_time("nodes 3 pages 1 page-size 2", [
+    "1 write 0 1", "2 read 0", "0 write 0 2", "0 write 0 3",
+  ])
   expected = """
          2  page 0 moves from node 0 to node 1
          2  node 1 writes [0] = 1 after 2 ticks, chase 1: 1 > 0
@@ -115,11 +120,13 @@ test "a read, on its own, points the nodes on its way at the owner" with scenari
     No page is contested by unrelated writes.
 
     """
-  expect_quiet_run("nodes 3 pages 1 page-size 2", operations, 0, expected)
+  expect_output("{one_tick} --hold-limit 0", input, expected)
 }
 
 test "reads, one at a time, shorten the chain for each other" with scenarios {
-  operations = ["1 write 0 1", "2 write 0 2", "3 write 0 3", "1 read 0", "2 read 0", "0 read 0"]
+  input = one_at_a_time("nodes 4 pages 1 page-size 2", [
+    "1 write 0 1", "2 write 0 2", "3 write 0 3", "1 read 0", "2 read 0", "0 read 0",
+  ])
   expected = """
          2  page 0 moves from node 0 to node 1
          2  node 1 writes [0] = 1 after 2 ticks, chase 1: 1 > 0
@@ -144,11 +151,13 @@ test "reads, one at a time, shorten the chain for each other" with scenarios {
     No page is contested by unrelated writes.
 
     """
-  expect_quiet_run("nodes 4 pages 1 page-size 2", operations, 0, expected)
+  expect_output("{one_tick} --hold-limit 0", input, expected)
 }
 
 test "writes, one at a time, can still make a page bounce" with scenarios {
-  operations = ["1 write 0 1", "2 write 1 2", "1 write 0 3", "0 read 1"]
+  input = one_at_a_time("nodes 3 pages 1 page-size 2", [
+    "1 write 0 1", "2 write 1 2", "1 write 0 3", "0 read 1",
+  ])
   expected = """
          2  page 0 moves from node 0 to node 1
          2  node 1 writes [0] = 1 after 2 ticks, chase 1: 1 > 0
@@ -173,14 +182,14 @@ test "writes, one at a time, can still make a page bounce" with scenarios {
       node 2 wrote [1]
 
     """
-  expect_quiet_run("nodes 3 pages 1 page-size 2", operations, 80, expected)
+  expect_output("{one_tick} --hold-limit 80", input, expected)
 }
 
 test "the summary has a page's longest hold, after a quiet stay has ended it" with scenarios {
   input = "nodes 3 pages 1 page-size 1\n"
     + ["1 write 0 1", "2 write 0 2", "1 write 0 3", "2 wait 50\n2 write 0 4"].join("\nsync\n")
   with_tool(() => {
-    output = run_command("--max-delay 1 --repeat 0", input: input).stdout
+    output = run_command(one_tick, input: input).stdout
     expect output.contains("    62  page 0 moves from node 1 to node 2\n")
     expect output.contains("longest hold  values\n   0      2      4             2  [0]=4\n")
   })
@@ -328,7 +337,7 @@ test "an add counts as a write, and its sum wraps around" with scenarios {
       node 2 wrote [0]
 
     """
-  expect_run(input, 0, expected)
+  expect_output("{one_tick} --hold-limit 0", input, expected)
 }
 
 test "a repeated await is a mistake, and nothing runs" with scenarios {
@@ -371,7 +380,7 @@ test "stuck nodes stop the run at a sync, and are listed in order" with scenario
     Node 2 is stuck at line 2, waiting on [1] = 0.
 
     """
-  expect_run(input, 0, expected, exit_code: 4)
+  expect_output("{one_tick} --hold-limit 0", input, expected, exit_code: 4)
   with_tool(() => {
     result = run_command("--show summary", input: input)
     expect result.exit_code == 4 and result.stdout.ends_with("line 2, waiting on [1] = 0.\n")
@@ -381,7 +390,7 @@ test "stuck nodes stop the run at a sync, and are listed in order" with scenario
 test "a node fails to lock a cell that has been set to its own mark" with scenarios {
   with_tool(() => {
     input = "nodes 2 pages 1 page-size 1\n1 lock 0\n0 wait 1\n0 write 0 2"
-    result = run_command("--max-delay 1 --repeat 0", input: input)
+    result = run_command(one_tick, input: input)
     expect result.stdout.contains("node 1 fails to lock [0] = 2 ")
     expect result.exit_code == 4
     expect result.stdout.ends_with("\n\nNode 1 is stuck at line 2, waiting on [0] = 2.\n")
@@ -444,7 +453,7 @@ test "a node waits a billion ticks for a flag, and sends nothing meanwhile" with
     No page is contested by unrelated writes.
 
     """
-  expect_run(input, 0, expected)
+  expect_output("{one_tick} --hold-limit 0", input, expected)
 }
 
 test "two nodes read a free lock, and one of them fails to take it" with scenarios {
@@ -496,7 +505,7 @@ test "two nodes read a free lock, and one of them fails to take it" with scenari
     No page is contested by unrelated writes.
 
     """
-  expect_run(input, 80, expected)
+  expect_output("{one_tick} --hold-limit 80", input, expected)
 }
 
 test "an await can succeed at once, and an owner that waits hands its page over" with scenarios {
@@ -537,7 +546,7 @@ test "an await can succeed at once, and an owner that waits hands its page over"
       node 0 read [0]
 
     """
-  expect_run(input, 0, expected)
+  expect_output("{one_tick} --hold-limit 0", input, expected)
 }
 
 test "an add and an await each outlast a reboot" with scenarios {
@@ -581,7 +590,7 @@ test "an add and an await each outlast a reboot" with scenarios {
     No page is contested by unrelated writes.
 
     """
-  expect_run(input, 0, expected)
+  expect_output("{one_tick} --hold-limit 0", input, expected)
 }
 
 test "three nodes meet at a barrier" with scenarios {
@@ -631,7 +640,7 @@ test "three nodes meet at a barrier" with scenarios {
     No page is contested by unrelated writes.
 
     """
-  expect_run(input, 80, expected)
+  expect_output("{one_tick} --hold-limit 80", input, expected)
 }
 
 test "two nodes that take two locks in opposite orders are stuck" with scenarios {
@@ -681,13 +690,7 @@ test "two nodes that take two locks in opposite orders are stuck" with scenarios
     Node 1 is stuck at line 5, waiting on [0] = 1.
 
     """
-  expect_run(input, 0, expected, exit_code: 4)
-}
-
-fn expect_output(options: Str, input: Str, expected: Str) {
-  with_tool(() => {
-    expect run_command(options, input: input) == CommandResult { stdout: expected }
-  })
+  expect_output("{one_tick} --hold-limit 0", input, expected, exit_code: 4)
 }
 
 test "with --hold-locks, each contender keeps the page for its turn, and no try fails"
@@ -736,7 +739,7 @@ test "with --hold-locks, each contender keeps the page for its turn, and no try 
     No page is contested by unrelated writes.
 
     """
-  expect_output("--max-delay 1 --repeat 0 --hold-locks", input, expected)
+  expect_output("{one_tick} --hold-locks", input, expected)
 }
 
 test "without --hold-locks, a lock's holder loses its page to another writer" with scenarios {
@@ -776,7 +779,7 @@ test "without --hold-locks, a lock's holder loses its page to another writer" wi
       node 2 wrote [1]
 
     """
-  expect_output("--max-delay 1 --repeat 0", input, expected)
+  expect_output(one_tick, input, expected)
 }
 
 test "a lock's hold lets reads through, and other pages move" with scenarios {
@@ -825,7 +828,7 @@ test "a lock's hold lets reads through, and other pages move" with scenarios {
       node 2 wrote [1]
 
     """
-  expect_output("--max-delay 1 --repeat 0 --hold-locks", input, expected)
+  expect_output("{one_tick} --hold-locks", input, expected)
 }
 
 test "two locks hold their page until both are freed, by a write or an add" with scenarios {
@@ -874,7 +877,7 @@ test "two locks hold their page until both are freed, by a write or an add" with
       node 2 wrote [2]
 
     """
-  expect_output("--max-delay 1 --repeat 0 --hold-locks", input, expected)
+  expect_output("{one_tick} --hold-locks", input, expected)
 }
 
 test "a lock's hold outlasts a reboot" with scenarios {
@@ -917,7 +920,7 @@ test "a lock's hold outlasts a reboot" with scenarios {
       node 2 wrote [1]
 
     """
-  expect_output("--max-delay 1 --repeat 0 --hold-locks", input, expected)
+  expect_output("{one_tick} --hold-locks", input, expected)
 }
 
 test "a plain write of a node's own mark doesn't hold the page" with scenarios {
@@ -1030,7 +1033,7 @@ test "--hold-locks speeds up a contested lock, if its turns fit in the limit" wi
       ("--hold-locks", 262),
       ("--hold-locks --hold-limit 20", 829),
     ] {
-      output = run_command("contest --max-delay 1 --repeat 0 {options}").stdout
+      output = run_command("contest {one_tick} {options}").stdout
       expect output.contains(" writes by tick {end}.")
     }
   })
@@ -1064,7 +1067,7 @@ test "a node that waits on one cell fetches needless copies while another is wri
       node 1 read [1]
 
     """
-  expect_output("--max-delay 1 --repeat 0 --show summary", input, expected)
+  expect_output("{one_tick} --show summary", input, expected)
 }
 
 test "with a page for each cell, that node fetches no needless copy" with scenarios {
@@ -1093,7 +1096,7 @@ test "with a page for each cell, that node fetches no needless copy" with scenar
     No page is contested by unrelated writes.
 
     """
-  expect_output("--max-delay 1 --repeat 0 --show summary", input, expected)
+  expect_output("{one_tick} --show summary", input, expected)
 }
 
 test "a page can have both unrelated moves and needless copies" with scenarios {
@@ -1132,7 +1135,7 @@ test "a page can have both unrelated moves and needless copies" with scenarios {
       node 0 read [0]
 
     """
-  expect_output("--max-delay 1 --repeat 0 --hold-limit 0", input, expected)
+  expect_output("{one_tick} --hold-limit 0", input, expected)
 }
 
 test "a copy is needed for a new cell, a cell that was written again, or after a reboot"
@@ -1182,7 +1185,7 @@ test "a copy is needed for a new cell, a cell that was written again, or after a
     No page is contested by unrelated writes.
 
     """
-  expect_output("--max-delay 1 --repeat 0", input, expected)
+  expect_output(one_tick, input, expected)
 }
 
 test "needless copies are listed by page and node, and a write's chase ends a copy's reads"
@@ -1245,7 +1248,7 @@ test "needless copies are listed by page and node, and a write's chase ends a co
       node 2 read [3] [4]
 
     """
-  expect_output("--max-delay 1 --repeat 0 --hold-limit 0", input, expected)
+  expect_output("{one_tick} --hold-limit 0", input, expected)
 }
 
 test "on the default network, 398 of a waiting node's 400 reads fetch needless copies"
@@ -1284,5 +1287,5 @@ test "a page is sent again until its next owner is back from the longest outage"
     No page is contested by unrelated writes.
 
     """
-  expect_output("--max-delay 1 --repeat 0 --show summary", input, expected)
+  expect_output("{one_tick} --show summary", input, expected)
 }
