@@ -109,6 +109,41 @@ test "--repeat sets how many of 400 messages arrive twice" with scenarios {
   })
 }
 
+test "with --repeat 100, a request and its copy each arrive twice, for one read" with scenarios {
+  input = """
+    nodes 2 pages 1 page-size 1
+    1 read 0
+
+    """
+  expected = """
+         1      1 -> 0, page 0: node 1 asks to read, guess 0@0
+         2      1 -> 0, page 0: node 1 asks to read, guess 0@0 (repeat)
+         2      0 -> 1, page 0: copy of version 0, guess 0@0
+         2  node 1 reads [0] = 0 after 2 ticks, chase 1: 1 > 0
+         3      0 -> 1, page 0: copy of version 0, guess 0@0 (repeat)
+
+    1 read and 0 writes by tick 2. The longest took 2 ticks.
+    2 messages, 2 repeated. Nodes that were down missed 0.
+
+    chase  operations
+        1           1
+
+    page  owner  moves  longest hold  values
+       0      0      0             0
+
+    No page is contested by unrelated writes.
+
+    """
+  expect_output("--max-delay 1 --repeat 100 --show messages", input, expected)
+}
+
+test "a least delay above the greatest is a bad option, and nothing runs" with scenarios {
+  with_tool(() => {
+    result = run_command("--min-delay 6", input: "nodes 1 pages 1 page-size 1\n0 read 0\n")
+    expect result.exit_code == 2 and result.stdout == "" and result.stderr.contains("--max-delay")
+  })
+}
+
 test "each option has its default" with scenarios {
   with_tool(() => {
     defaults = "--seed 1 --min-delay 1 --max-delay 5 --repeat 10 --hold-limit 80 --show operations"

@@ -405,6 +405,82 @@ test "the ordinary hold runs on after a lock is freed" with scenarios {
   expect_output("--min-delay 5 --max-delay 5 --repeat 0 --hold-locks", input, expected)
 }
 
+test "the limit takes the page from a lock that's never freed" with scenarios {
+  input = """
+    nodes 3 pages 1 page-size 2
+    1 lock 0
+    2 wait 10
+    2 write 1 7
+
+    """
+  expected = """
+         2  node 1 reads [0] = 0 after 2 ticks, chase 1: 1 > 0
+         5  page 0 moves from node 0 to node 1
+         5  node 1 locks [0] = 2 after 2 ticks, chase 1: 1 > 0
+        26  page 0 moves from node 1 to node 2
+        26  node 2 writes [1] = 7 after 16 ticks, chase 2: 2 > 0 > 1
+
+    1 read and 2 writes by tick 26. The longest took 16 ticks.
+    13 messages, 0 repeated. Nodes that were down missed 0.
+
+    chase  operations
+        1           2
+        2           1
+
+    page  owner  moves  longest hold  values
+       0      2      2             0  [0]=2 [1]=7
+
+    cell  waits  reads  failed locks  total ticks  longest
+       0      1      1             0            5        5
+
+    Page 0 is contested by unrelated writes, which caused 1 of 2 moves.
+      node 1 wrote [0]
+      node 2 wrote [1]
+
+    """
+  expect_output("{one_tick} --hold-limit 20 --hold-locks", input, expected)
+}
+
+test "a lock doesn't hold a page that its node has already had for the limit" with scenarios {
+  input = """
+    nodes 2 pages 1 page-size 2
+    0 wait 100
+    0 lock 0
+    0 wait 30
+    0 write 0 0
+    1 wait 105
+    1 write 1 7
+
+    """
+  expected = """
+       100  node 0 reads [0] = 0
+       101  node 0 locks [0] = 1
+       107  page 0 moves from node 0 to node 1
+       107  node 1 writes [1] = 7 after 2 ticks, chase 1: 1 > 0
+       134  page 0 moves from node 1 to node 0
+       134  node 0 writes [0] = 0 after 2 ticks, chase 1: 0 > 1
+
+    1 read and 3 writes by tick 134. The longest took 2 ticks.
+    6 messages, 0 repeated. Nodes that were down missed 0.
+
+    chase  operations
+        0           2
+        1           2
+
+    page  owner  moves  longest hold  values
+       0      0      2             0  [0]=0 [1]=7
+
+    cell  waits  reads  failed locks  total ticks  longest
+       0      1      1             0            1        1
+
+    Page 0 is contested by unrelated writes, which caused 2 of 2 moves.
+      node 0 wrote [0]
+      node 1 wrote [1]
+
+    """
+  expect_output("{one_tick} --hold-locks", input, expected)
+}
+
 test "--hold-locks speeds up a contested lock, if its turns fit in the limit" with scenarios {
   with_tool(() => {
     for (options, end) in [

@@ -90,3 +90,36 @@ test "two nodes that take two locks in opposite orders are stuck" with scenarios
     """
   expect_output("{one_tick} --hold-limit 0", input, expected, exit_code: 4)
 }
+
+test "an await misses a value that's soon overwritten, and is stuck" with scenarios {
+  input = """
+    nodes 2 pages 1 page-size 1
+    0 wait 20
+    0 write 0 1
+    0 write 0 0
+    1 await 0 1
+
+    """
+  expected = """
+         2  node 1 waits on [0] = 0 after 2 ticks, chase 1: 1 > 0
+        22  node 0 writes [0] = 1 after 2 ticks
+        23  node 0 writes [0] = 0
+        24  node 1 waits on [0] = 0 after 2 ticks, chase 1: 1 > 0
+
+    2 reads and 2 writes by tick 24. The longest took 2 ticks.
+    6 messages, 0 repeated. Nodes that were down missed 0.
+
+    chase  operations
+        0           2
+        1           2
+
+    page  owner  moves  longest hold  values
+       0      0      0             0  [0]=0
+
+    No page is contested by unrelated writes.
+
+    Node 1 is stuck at line 5, waiting on [0] = 0.
+
+    """
+  expect_output(one_tick, input, expected, exit_code: 4)
+}
