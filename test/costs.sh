@@ -1,23 +1,8 @@
 #!/bin/sh
-# Runs the built program, $PROGRAM, on scripts that would take minutes if a step paid for its page's
-# whole past. It starts in an empty folder.
+# Runs the built program on scripts that would take minutes if a step paid for all that came before
+# it. These are rules 11 and 12 of NOTES.md.
 set -eu
-
-failed=0
-
-# Takes a script that needs a second or two, some text from its summary, and any options. The limit
-# is on processor time, so a busy machine is fine.
-expect_quick() {
-  script=$1 text=$2
-  shift 2
-  if ! (ulimit -t 20; exec "$PROGRAM" "$script" "$@" --show summary > out); then
-    printf '%s failed or was slow\n' "$script"
-    failed=1
-  elif ! grep -qF -- "$text" out; then
-    printf '%s should print %s\n' "$script" "$text"
-    failed=1
-  fi
-}
+. "$(dirname "$0")/helpers.sh"
 
 # Two reads wait out the longest outage. Each asks 48,800 times, and is sent one copy.
 awk 'BEGIN {
@@ -27,7 +12,7 @@ awk 'BEGIN {
 }' > outage
 expect_quick outage '3 reads and 513 writes'
 copies=$("$PROGRAM" outage --repeat 0 --show messages | grep -c 'copy of version')
-[ "$copies" -eq 3 ] || { echo "expected 3 copies, but got $copies"; failed=1; }
+[ "$copies" -eq 3 ] || fail "expected 3 copies, but got $copies"
 
 # A large page is sent 244,000 times to a node that's down.
 awk 'BEGIN {
@@ -89,4 +74,39 @@ expect_quick_after 'N read 0\nsync\n0 write 0 0\nsync' --hold-limit 0
 expect_quick_after 'N read N' --hold-limit 0 --max-delay 1
 expect_quick_after 'N add N 0' --hold-locks
 
-exit $failed
+# No kind of line gets slower for all the pages and nodes that were used before it. Each is run
+# 50,000 times after 50,000 of both.
+for lines in sync '1 wait 1' '1 write 0 1;2 write 0 2' '1 read 0;2 write 0 2' '1 reboot at 0 for 1' \
+  '1 await 0 0;2 add 0 1' '1 lock 0;1 write 0 0;2 lock 0;2 write 0 0'; do
+  awk -v lines="$lines" 'BEGIN {
+    print "nodes 50001 pages 50001 page-size 1"
+    for (i = 1; i <= 50000; i++) print i, "write", i, "1\n1 read", i
+    gsub(";", "\n", lines)
+    for (i = 1; i <= 50000; i++) print "sync\n" lines
+  }' > "many of '$lines'"
+  expect_quick "many of '$lines'" ' reads and '
+done
+
+# Four nodes work all over a large array, through 20,000 reboots.
+awk 'BEGIN {
+  srand(2)
+  print "nodes 4 pages 50000 page-size 4"
+  for (i = 1; i <= 20000; i++) {
+    for (j = 0; j < 3; j++) {
+      print int(rand() * 4), "write", int(rand() * 200000), i
+      print int(rand() * 4), "read", int(rand() * 200000)
+    }
+    print i % 4, "reboot at", int(rand() * 20), "for", int(rand() * 20) "\nsync"
+  }
+}' > soak
+expect_quick soak '60,000 reads and 60,000 writes'
+
+# One node holds a page for 300,000 locks at once, and a writer waits until it has freed the last.
+awk 'BEGIN {
+  print "nodes 2 pages 1 page-size 300000"
+  for (i = 0; i < 300000; i++) print "0 lock", i
+  for (i = 0; i < 300000; i++) print "0 write", i, 0
+  print "1 wait 5\n1 write 0 7"
+}' > locks
+expect_quick locks '300,000 reads and 600,001 writes by tick 900000.' \
+  --hold-locks --hold-limit 1000000000 --max-delay 1

@@ -1,15 +1,7 @@
 #!/bin/sh
-# Runs the built program, $PROGRAM, on large and extreme scripts. It starts in an empty folder.
+# Checks what the built program prints for large and extreme scripts.
 set -eu
-
-expect_text() {
-  grep -qF -- "$1" out || { echo "expected '$1', but got: $(tail -n 20 out)"; exit 1; }
-}
-
-# Runs a script that needs about a second. The limit is on processor time, so a busy machine is fine.
-run_briefly() {
-  (ulimit -t 20; exec "$PROGRAM" "$@" --show summary > out) || { echo "$1 failed or was slow"; exit 1; }
-}
+. "$(dirname "$0")/helpers.sh"
 
 # 200,000 operations by 16 nodes, through 400 reboots. Each read is checked against the writes
 # that were printed before it.
@@ -52,21 +44,6 @@ awk '{ gsub(",", "") }
        for (i = 13; i <= NF; i += 2) if (seen[$i]++) { print "circle: " $0; exit 1 }
      }' out
 
-# Four nodes work all over a large array, through 20,000 reboots.
-awk 'BEGIN {
-  srand(2)
-  print "nodes 4 pages 50000 page-size 4"
-  for (i = 1; i <= 20000; i++) {
-    for (j = 0; j < 3; j++) {
-      print int(rand() * 4), "write", int(rand() * 200000), i
-      print int(rand() * 4), "read", int(rand() * 200000)
-    }
-    print i % 4, "reboot at", int(rand() * 20), "for", int(rand() * 20) "\nsync"
-  }
-}' > soak
-run_briefly soak
-expect_text '60,000 reads and 60,000 writes'
-
 # 16 nodes each take 1,000 turns under one lock, through 400 reboots, and then meet at a barrier.
 awk 'BEGIN {
   srand(3)
@@ -83,20 +60,10 @@ for option in '' --hold-locks; do
        $4 == "writes" { holder = "" }' out
 done
 
-# One node holds a page for 300,000 locks at once, and a writer waits until it has freed the last.
-awk 'BEGIN {
-  print "nodes 2 pages 1 page-size 300000"
-  for (i = 0; i < 300000; i++) print "0 lock", i
-  for (i = 0; i < 300000; i++) print "0 write", i, 0
-  print "1 wait 5\n1 write 0 7"
-}' > locks
-run_briefly locks --hold-locks --hold-limit 1000000000 --max-delay 1
-expect_text '300,000 reads and 600,001 writes by tick 900000.'
-
 # A lock that's never freed holds its page for the greatest limit, and no longer.
 printf 'nodes 2 pages 1 page-size 2\n0 lock 0\nsync\n1 write 1 7\n' > unfreed
-run_briefly unfreed --hold-locks --hold-limit 1000000000 --max-delay 1
-expect_text '1 read and 2 writes by tick 1000000001.'
+expect_quick unfreed '1 read and 2 writes by tick 1000000001.' \
+  --hold-locks --hold-limit 1000000000 --max-delay 1
 
 # 10,000 nodes wait so long for one flag that their total doesn't fit in 64 bits.
 awk 'BEGIN {
@@ -105,8 +72,7 @@ awk 'BEGIN {
   for (i = 1; i <= 1000000; i++) print "0 wait 1000000000"
   print "0 add 0 1"
 }' > flag
-run_briefly flag
-expect_text '20,000 reads and 1 write'
+expect_quick flag '20,000 reads and 1 write'
 expect_text '   0  10000  20000             0  10000000000000'
 
 # 50,000 nodes are stuck.
@@ -116,23 +82,9 @@ awk 'BEGIN {
 }' > stuck
 status=0
 "$PROGRAM" stuck > out || status=$?
-[ "$status" -eq 4 ] || { echo "expected exit code 4, but got $status"; exit 1; }
-[ "$(grep -c ' is stuck ' out)" -eq 50000 ] || { echo "expected 50,000 stuck nodes"; exit 1; }
+[ "$status" -eq 4 ] || fail "expected exit code 4, but got $status"
+[ "$(grep -c ' is stuck ' out)" -eq 50000 ] || fail "expected 50,000 stuck nodes"
 expect_text 'Node 49999 is stuck at line 2, waiting on [0] = 0.'
-
-# No kind of line gets slower for all the pages and nodes that were used before it. Each is run
-# 50,000 times after 50,000 of both.
-for lines in sync '1 wait 1' '1 write 0 1;2 write 0 2' '1 read 0;2 write 0 2' '1 reboot at 0 for 1' \
-  '1 await 0 0;2 add 0 1' '1 lock 0;1 write 0 0;2 lock 0;2 write 0 0'; do
-  awk -v lines="$lines" 'BEGIN {
-    print "nodes 50001 pages 50001 page-size 1"
-    for (i = 1; i <= 50000; i++) print i, "write", i, "1\n1 read", i
-    gsub(";", "\n", lines)
-    for (i = 1; i <= 50000; i++) print "sync\n" lines
-  }' > "many of '$lines'"
-  run_briefly "many of '$lines'"
-  expect_text ' reads and '
-done
 
 # Every number at its limit.
 cat > extreme <<'END'
@@ -157,6 +109,6 @@ done
 if [ -w /dev/full ]; then
   status=0
   "$PROGRAM" extreme > /dev/full 2> out || status=$?
-  [ "$status" -eq 3 ] || { echo "expected exit code 3, but got $status"; exit 1; }
+  [ "$status" -eq 3 ] || fail "expected exit code 3, but got $status"
   expect_text 'pages: output was lost'
 fi
