@@ -56,7 +56,7 @@ In these rules, each read of an await or a lock is a read, and each add or try a
 **Copies and chases**
 - An old owner keeps no read copy.
 - A request that's sent again is answered only once if the first still waits at the node that will
-  answer it. Otherwise a read can be answered twice. Its node ignores a copy that comes after it has
+  answer it. Otherwise a read can be answered again. Its node ignores a copy that comes after it has
   begun another operation on that page, so a read that has to ask always waits for its own answer.
 - The chase that's shown is the one that was answered. It ends where the request joined the queue,
   and doesn't count earlier attempts. If the page comes to a node that passed the request on before
@@ -65,7 +65,8 @@ In these rules, each read of an await or a lock is a read, and each add or try a
 **Contested pages**
 - Whether a node knows a cell is judged just before each read of it completes. Another node's write
   makes it forget the cell even if that leaves the same value, as a failed try does.
-- A write's chase ends the reads that count for a copy, as a read's does. A reboot or a sync doesn't.
+- A write's chase ends the reads that count for a copy, as a read's does. A reboot or a sync
+  doesn't.
 
 **The network and reboots**
 - A repeated message arrives twice, the second time one more delay later.
@@ -73,8 +74,8 @@ In these rules, each read of an await or a lock is a read, and each add or try a
   1,024 times that. A node doesn't announce that it's back, so an outage of 1,300 ticks can hold a
   read for 2,544.
 - A reboot keeps the pages that a node owns or is handing over, the requests that wait there, its
-  guesses, its promises to refuse old copies, the locks for which it holds a page, and its unfinished
-  operation, await or lock. It loses read copies and timers.
+  guesses, its promises to refuse old copies, the locks for which it holds a page, and its
+  unfinished operation, await or lock. It loses read copies and timers.
 - A node saves as part of each step, before that step's messages leave, so a reboot falls between
   steps. The disk is simulated, and nothing is written to a real one.
 - A node always comes back. Nobody takes over its pages or gives up on its read copies, so
