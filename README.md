@@ -1,25 +1,92 @@
 # Pages That Follow Writers
 
-A simulator of distributed shared memory. Several nodes appear to read and write one array. Each
-page of it moves to its latest writer, and a node knows only a page's probable owner. You script the
-reads, writes, adds, awaits, locks and reboots, and see the values, the chases, the waits, and the
-pages that unrelated writes contest.
+This program simulates distributed shared memory, in which several machines, called *nodes*, appear
+to read and write one array. It's for a programmer who is studying how that works, or who wants to
+see why one way of laying out data is slower than another. You write a short script of what each
+node does, and the program shows what happens over a network that delays and repeats messages.
 
-    stet build
-    tmp/main examples/tour.txt                    # reads, writes and a reboot
-    tmp/main examples/tour.txt --show messages    # the same, with every message
-    tmp/main examples/chain.txt                   # a long chase shortens the next one
-    tmp/main examples/lock.txt                    # three nodes take turns under a lock
-    tmp/main examples/bounce.txt --show summary   # 17 moves a page
-    tmp/main examples/bounce.txt --show summary --hold-limit 0   # about 580 without holds
-    tmp/main examples/contest.txt --max-delay 1 --repeat 0                # ends at tick 740
-    tmp/main examples/contest.txt --max-delay 1 --repeat 0 --hold-locks   # ends at tick 262
+The array's cells are grouped into *pages*. Each page has one *owner*, and moves to whichever node
+writes it. Other nodes read from copies, which the owner invalidates before it writes. Writers that
+want the same page wait in its queue. Time is counted in *ticks*.
 
-`--help` lists the options for the network's delays, repeats and seed. A seed always gives the same
-run. The exit code is 1 for a mistake in the script, 2 for a bad option or an unreadable file, and
-4 if a node is stuck.
+## A first run
 
-## Scripts
+In examples/counters.txt, two nodes each count in a cell of their own, but on the same page.
+
+    nodes 2 pages 1 page-size 2   # Cells 0 and 1 share a page.
+    0 add 0 1                     # Node 0 adds 1 to cell 0,
+    1 add 1 1                     # while node 1 adds 1 to cell 1.
+    sync                          # Both finish before either goes on.
+    0 add 0 1
+    1 add 1 1
+
+Run `stet build` to build the program as tmp/main, and then give it the script.
+
+    $ tmp/main examples/counters.txt
+         0  node 0 adds 1, making [0] = 1
+         7  page 0 moves from node 0 to node 1
+         7  node 1 adds 1, making [1] = 1 after 7 ticks, chase 1: 1 > 0
+        11  node 1 adds 1, making [1] = 2
+        17  page 0 moves from node 1 to node 0, which holds it for 5 ticks
+        17  node 0 adds 1, making [0] = 2 after 6 ticks, chase 1: 0 > 1
+
+    0 reads and 4 writes by tick 17. The longest took 7 ticks.
+    6 messages, 0 repeated. Nodes that were down missed 0.
+
+    chase  operations
+        0           2
+        1           2
+
+    page  owner  moves  longest hold  values
+       0      0      2             5  [0]=2 [1]=2
+
+    Page 0 is contested by unrelated writes, which caused 2 of 2 moves.
+      node 0 wrote [0]
+      node 1 wrote [1]
+
+Each line above the summary begins with its tick. A node has only a guess at who owns a page, so its
+request is passed from guess to guess until it finds the owner. That path is a *chase*, and
+`chase 1: 1 > 0` took one hop, from node 1 to node 0. A page that keeps moving is kept from other
+writers for a while by each new owner, which is a *hold*.
+
+The last lines say that the page is *contested by unrelated writes*, which is also known as false
+sharing. The nodes never use each other's cell, and yet they take the page from each other. To
+separate the cells, examples/counters-apart.txt changes only the first line, to
+`nodes 2 pages 2 page-size 1`.
+
+    $ tmp/main examples/counters-apart.txt --show summary
+    0 reads and 4 writes by tick 1. The longest took 0 ticks.
+    0 messages, 0 repeated. Nodes that were down missed 0.
+
+    chase  operations
+        0           4
+
+    page  owner  moves  longest hold  values
+       0      0      0             0  [0]=2
+       1      1      0             0  [1]=2
+
+    No page is contested by unrelated writes.
+
+Each node now starts with the page that it needs, and keeps it. The same work ends at tick 1 instead
+of tick 17, and takes no messages instead of six.
+
+## Options and exit codes
+
+The program reads standard input if you name no script. `--show summary` prints only the summary,
+and `--show messages` adds every message. `--help` lists the other options, which set the network's
+delays, repeats and seed, and the holds. A seed always gives the same run.
+
+| Exit code | Meaning |
+|-|-|
+| 0 | The script ran to its end. |
+| 1 | The script has a mistake. |
+| 2 | An option is wrong, or the script can't be read. |
+| 3 | The output couldn't be written, as when the disk is full. |
+| 4 | A node is stuck, waiting for a value that will never come. |
+
+## Writing a script
+
+A script can have these kinds of line. An *address* is a cell's number in the array.
 
     nodes 3 pages 2 page-size 4   # This comes first. Nodes and addresses count from 0.
     1 write 0 42                  # node 1 writes 42 to address 0
@@ -34,43 +101,32 @@ run. The exit code is 1 for a mistake in the script, 2 for a bad option or an un
     0 read 0
 
 Each node runs its own lines in order, at the same time as the others. Cells start at 0, and page
-`p` starts at node `p % nodes`.
+`p` starts at node `p % nodes`. A node that's down misses its messages, so the others send them
+again. It comes back with only the state that it has saved.
 
-If a read of an await or a lock doesn't let its node go on, it prints `waits on`. The node then
-watches its own copy of the page, while it still serves the others. It reads again one tick after
-that copy is invalidated or it hands the page over, or at the tick when it's back from a reboot. So
-waiting costs no messages and no real time.
+An await or a lock reads its cell. If the value doesn't let its node go on, it prints `waits on`.
+The node then watches its own copy of the page, while it still serves the others. It reads again one
+tick after that copy is invalidated or it hands the page over, or at the tick when it's back from a
+reboot. So waiting costs no messages and no real time.
 
 One tick after a lock reads 0, its node takes the page as a write does. If the cell is still 0, it
 sets it to its own number plus 1. Otherwise it prints `fails to lock`, and goes back to reading.
-Each add and each try counts as a write of the value that it leaves, even a try that fails.
+Each add and each try counts as a write of the value that it leaves, even a try that fails, and each
+read of an await or a lock counts as a read.
 
 If nothing more can happen at a sync or at the end, and some nodes still wait, the run stops there.
 After the summary, it names each *stuck* node, its line and its cell.
 
-## Letting a lock's holder keep its page
-
-A node that takes a contested lock soon loses the page to nodes whose tries can only fail, and then
-queues behind them just to free the lock. With `--hold-locks`, it keeps the page from other writers
-until it has freed every lock that it took there during this stay. Reads are still served. The
-output shows only the ordinary hold.
-
-That's useful when several nodes want one lock at once, and each keeps it for longer than a few
-messages take. It delays writes to the page's other cells, so give such a lock a page of its own.
-
-**`--hold-limit` ends this hold too,** so that a lock that's never freed can't keep a writer waiting
-for ever. The limit counts from the page's arrival, and not from the lock. So the option does nothing
-for a node that has already had the page that long, or whose ordinary hold is at the limit. Set the
-limit above the longest stay that you want to protect. With a limit of 20, the 30-tick turns of
-examples/contest.txt end at tick 829.
+There are more scripts in examples/. tour.txt has reads, writes and a reboot, chain.txt shows how a
+long chase shortens the next one, and in lock.txt three nodes take turns under a lock.
 
 ## Reading the output
 
     88  node 1 reads [0] = 5 after 17 ticks, chase 4: 1 > 2 > 3 > 4 > 5
 
-That read completed at tick 88, and its request took four hops to find the owner. A chase of 0 in
-the summary means that the node didn't have to ask. In a message, `guess 2@5` says that the page's
-fifth move took it to node 2.
+That read completed at tick 88, and its request took four hops to find the owner. The owner then
+tells each node on the way where the page is. A chase of 0 in the summary means that the node didn't
+have to ask. In a message, `guess 2@5` says that the page's fifth move took it to node 2.
 
 If any await or lock finished, the summary has a row for its cell. Each is one *wait*, even if it
 succeeded at once, and lasts from its first read's start to its last operation's completion. That
@@ -85,7 +141,6 @@ copy. With one cell to a page, there are none of either.
   node last wrote it.
 - A read with a chase fetches one copy. That's *needless* if the node already knows each cell that
   it reads on that page, from that read until its next chase there.
-- Each read of an await or a lock counts as a read, and each add and each try as a write.
 
 The summary then lists the cells that each node wrote on that page. For each node that fetched a
 needless copy, it also lists every cell that the node read there.
@@ -96,142 +151,100 @@ needless copy, it also lists every cell that the node read there.
       node 3 wrote [1]
       node 2 read [0]
 
-## How it works
+## Holds
 
-- **Chases.** A request follows each node's guess. Guesses carry the number of the move, so each hop
-  goes forward in the page's history. The owner then tells every node on the way where the page is.
-- **Busy pages.** A page can move as fast as a request follows it. So a request also waits at each
-  node that passes it on, and is answered there if the page comes back first. It never has to
-  return to a node, and among N nodes its chase has at most N − 1 hops. Each of them keeps the path
-  so far, so memory grows with the square of a chase's length, to about 400 MB for 10,000 hops.
-- **Reads and writes.** The owner hands out read copies. Before it writes, it invalidates them all
-  and waits for the answers. Waiting writers form a queue that moves with the page.
-- **Holds.** If a page leaves about as soon as it may, its next owner keeps it from other writers
-  twice as long, up to `--hold-limit`. Reads are still served meanwhile.
-- **Reboots.** A node that's down misses its messages, and comes back with only its saved state.
-  Senders try again, and keep a page until its new owner has saved it. The node that will answer a
-  request keeps only one for each operation, however often it's sent.
-- **Costs.** A page shares its cells, its queue and its records with its copies (src/shared_map.stet
-  and src/shared_queue.stet). So a move costs about the same however many nodes have used the page.
+A page is *bouncing* if it leaves about as soon as it may. Its next owner then keeps it from other
+writers twice as long, up to `--hold-limit`. Reads are still served meanwhile. In
+examples/bounce.txt each page moves 17 times, but about 580 times with `--hold-limit 0`, which turns
+all holds off.
 
-The nodes' rules are in src/node.stet. src/coherence.stet says why they're safe, src/circles.stet
-why no chase goes round in circles, src/requests.stet why no waiting request is forgotten, and
-src/pursuit.stet why a request reaches the page. Their lemmas are in src/proofs/. src/waits.stet
-makes awaits and locks out of those nodes' operations.
+A node that takes a contested lock soon loses the page to nodes whose tries can only fail, and then
+queues behind them just to free the lock. With `--hold-locks`, it keeps the page from other writers
+until it has freed every lock that it took there during this stay. Reads are still served, and the
+output shows only the ordinary hold. With `--max-delay 1 --repeat 0`, examples/contest.txt ends at
+tick 740 without the option, and at tick 262 with it.
 
-## What's proved
+That's useful when several nodes want one lock at once, and each keeps it for longer than a few
+messages take. It delays writes to the page's other cells, so give such a lock a page of its own.
 
-From here on, an *operation* is one read or write, and an add or a try at a lock is a write, even if
-the try fails. An await or a lock is a series of operations, and may never finish.
+**`--hold-limit` ends this hold too,** so that a lock that's never freed can't keep a writer waiting
+for ever. The limit counts from the page's arrival, and not from the lock. So the option does
+nothing for a node that has already had the page that long, or whose ordinary hold is at the limit.
+Set the limit above the longest stay that you want to protect. With a limit of 20, the 30-tick turns
+of examples/contest.txt end at tick 829.
 
-For each page, with any number of nodes, with or without `--hold-locks`, and with any order of
-delays, repeats, losses and reboots:
+## What is proved and what is only tested
 
-**Reads and writes**
-- A write happens only when no other node has a readable copy of its page.
-- A read returns the latest completed write, or 0 if there's none.
+It's proved that the nodes never read a stale value, lose a page or apply a write twice. That every
+request finishes is only tested, and so are the simulator and all that it prints. Below, an
+*operation* is one read or write, and an await or a lock is a series of them.
+
+**These are proved** for each page, with any number of nodes, and with any order of delays, repeats,
+losses and reboots:
+
+- A read returns the latest completed write, or 0 if there's none. A write happens only when no
+  other node has a readable copy of its page.
 - A page never has two owners, and some node always has it saved.
-- What completes is the operation that its node began, and it completes at most once. No message or
-  reboot starts, changes or drops an operation.
+- No operation takes effect twice, and an add leaves its cell's latest value plus its amount. A try
+  at a lock succeeds just when its cell holds 0.
+- Given the results of its operations, an await ends just when it reads enough, and a lock just when
+  a try succeeds.
+- Writers in a page's queue get it in order, and none drops out. No node drops a request that's
+  still wanted, unless it judges that the request has been dealt with. An unfinished operation
+  always has a timer running for it, and a timer that's due sends again what's unanswered.
+- A page doesn't move before its hold is over, and a bouncing page's hold grows up to the limit.
+  With `--hold-locks`, a lock holds its page until it's freed or the limit is reached. At the limit,
+  the owner hands the page to a waiting writer in its next step, unless it's finishing its own
+  write.
+- No chase names a node twice. When the owner answers a read or hands the page over, it tells the
+  nodes on that chase where the page is.
 
-**Adds, locks and waits**
-- An add leaves its cell's latest value plus its amount, wrapped to 64 bits, in the one step that
-  completes it. Only a completed write changes a cell, so no add is lost or applied twice.
-- A try at a lock succeeds just when its cell holds 0, and sets it to the node's number plus 1. A try
-  that fails leaves the value as it was.
-- While a node owns a page or has a read copy, no other node's step changes that page's cells, or
-  leaves the node with nothing to read.
-- Given the results of its operations, an await ends just when it reads enough. A lock goes on to a
-  try just when it reads 0, and ends just when a try succeeds.
+**The proofs have limits.** They cover one *step* at a time, in which one node starts an operation,
+receives a message, wakes for a timer or reboots, and then does all that it can.
 
-**No waiting request is lost**
-- No node drops a request that's still wanted, unless it judges the request *dealt with*. That should
-  mean that a write has joined the page's queue, or a read has been sent a copy. That nodes judge
-  this rightly is only tested. The network may still lose a request.
-- If an operation's request comes again while it waits for an answer, the two may be merged. The
-  one that was waiting keeps its place and its whole chase, and counts for the later attempt.
-- The page's record, which they judge by, is right. It records a write only as that joins the queue,
-  and a read only as that is sent a copy.
-- A writer in a page's queue keeps its place until it gets the page. It has only one place, and
-  nobody has one without an unfinished write.
-- While an operation is unfinished, a timer is running for it: at its own node, or, for a write that
-  waits its turn, at the node that has the page.
-- When a timer is due, the node sends its request, its invalidations or the page again. A node
-  acknowledges every invalidation and every page that it receives.
-- An owner with no operation of its own answers all the requests that wait for it, and an operation
-  completes as soon as its node has what it needs.
+- They don't say that the steps ever add up to a finished operation, or that the simulator delivers
+  the messages, runs the timers or wakes a waiting node.
+- They assume that a reboot never interrupts a step or damages what was saved.
+- They don't rule out running out of memory, or a panic, as when the clock or a counter overflows.
 
-**Holds**
-- A page doesn't move before its hold is over. A bouncing page's hold grows with each move, up to
-  the limit.
-- The limit counts from the page's arrival. Once it's reached, the owner hands the page to a waiting
-  writer in its next step, even if it has a lock there. Only its own write, waiting for
-  invalidations, can put that off.
-- With `--hold-locks`, a successful try starts a lock's hold, and nothing else does. It lasts until
-  that node's write or add leaves 0 in the cell, whatever arrives or reboots, or until the page
-  leaves. While any lock holds the page, the page can't leave before the limit.
-- Once no lock holds the page and its ordinary hold is over, an owner with no unfinished operation
-  there hands it to the first waiting writer in that same step.
-- A lock holds a page only with its owner, only while its cell isn't 0, and never without the option.
+**These are checked as the program runs.** No node begins an operation while it has one running on
+that page. No operation completes twice, or is unfinished at a sync or at the end. No node is called
+stuck if its cell's latest value would let it go on.
 
-**Chases**
-- No message takes a node's guess back to an earlier move, and a request is only passed on along a
-  later guess than the one that it came by.
-- No chase names a node twice, counting the node that asks. A request is never sent to that node, or
-  to one that its chase already names.
-- A node that passes a request on adds itself to the chase, and trims nothing. It keeps the request
-  until the asker sends another, or the page arrives. If the page arrives, it takes the request up,
-  unless it judges it dealt with.
-- A chase stays whole while its request waits for the owner, or in the queue. An operation reports
-  the chase that came with the page, or with a copy that answers that same operation.
-- When the owner answers a read or hands the page to a writer, it sends its guess to each other node
-  on that chase. A node takes any newer guess that it's sent, unless that names the node itself.
+**These are only tested,** by examples and on random runs, and many against a slow model:
 
-### Where the proofs stop
+- Every operation does complete, and every run ends. Nodes judge rightly that a request has been
+  dealt with. With no reboots, an operation ends within the time that rule 7 of NOTES.md gives.
+- Each node does just what its lines call for, and a waiting node reads again at just the right
+  tick.
+- A bouncing page's hold doubles, a quiet stay ends it, and the page leaves at just the tick when
+  its hold ends.
+- The copies, hints and answers that a node sends are passed along. A printed chase is the path that
+  the operation's own request took, and the next chase is shorter for it.
+- The options reach the nodes and the network. Messages are delayed, repeated and sent again as they
+  should be, and a reboot loses just what it should.
+- A line doesn't get slower for all the pages and nodes that were used before it, though it pays for
+  its own hops and invalidations. Memory doesn't grow with the length of an outage.
+- Scripts are read rightly, and the printed lines and the summary are right, including which pages
+  are contested.
 
-They're about the nodes and their messages (src/node.stet, src/cluster.stet and src/waits.stet), one
-step at a time. In a *step*, one node starts an operation, receives a message, wakes for a timer or
-reboots, and then does all that it can. A reboot never interrupts a step or damages what was saved.
+The exact claims are on `Cluster` and `Cluster.step` in src/cluster.stet, on `Frame.receive` and
+`Frame.act` in src/node.stet, and on `Wait.advance` in src/waits.stet.
 
-They don't say that the simulator delivers the messages, runs the timers or wakes a waiting node, or
-that the steps ever add up to a finished operation. Nor do they rule out running out of memory, or a
-panic, as when the clock or a counter overflows.
+## Finding your way in the code
 
-The rules on chases and read copies say what a node does with a message that it's handed, and what
-it sends. That src/cluster.stet passes copies, hints and answers along, and passes on the chase that
-an operation reports, is only tested.
+NOTES.md has the rules that must always hold, and the finer ones that this page leaves out. To check
+a change, run `stet prove --thorough` and then `stet test --thorough --scripts`.
 
-## What's checked as it runs
-
-- A node begins an operation only when it has none running on that page.
-- No operation completes twice, and none is unfinished at a sync or at the end.
-- No node is called stuck if its cell's latest value would let it go on.
-
-## What's only tested
-
-- That every operation does complete in the end, and that every run ends.
-- That a node begins just the operations that its lines call for, and that only a stuck run leaves
-  any undone. That a waiting node reads again at the right tick, and at no other. Both are compared
-  with a slow model on random runs.
-- That a bouncing page's hold doubles, and that a quiet stay ends it. The proof would allow a hold
-  that grows by one tick, or never shrinks.
-- That the nodes get the right settings: `--hold-limit`, `--hold-locks`, and how soon a page has to
-  leave to count as bouncing.
-- That a page leaves at just the tick when its hold ends. That tick, and the next owner's hold, are
-  compared with a slow model on random runs.
-- That with no reboots, a write among N nodes takes at most N × (hold limit + 8 × max delay) ticks.
-  So does a read, if the least and greatest delays are equal.
-- That a printed chase is a path that the operation's own request took, and that the next chase is
-  shorter for it.
-- The simulated network: the range of its delays, how many messages it repeats and when, and the
-  options that set them.
-- What a scripted reboot loses, that a node that's down does nothing, and how long a node waits
-  before it sends again.
-- That a line of a script doesn't get slower for all the pages and nodes that were used before it,
-  even on its own page. It still pays for its own hops and invalidations. Only one part of this is
-  checked with the proofs: the copy of a page that's made to send it allocates no memory.
-- That memory doesn't grow with the length of an outage. The test counts the requests and timers
-  that are kept on random runs.
-- The summary, including the waits and which pages are contested, which is compared with a slow
-  model on random runs. That no page of one cell is called contested is tested on random runs too.
-- Reading scripts, mapping addresses to pages, and the printed lines.
+- src/node.stet has the rules that one node follows for one page. src/receive_terms.stet and
+  src/act_terms.stet spell out its claims.
+- src/cluster.stet joins the nodes of one page. src/coherence.stet says why they're safe,
+  src/circles.stet why no chase goes round in circles, src/requests.stet why no waiting request is
+  forgotten, and src/pursuit.stet why a request reaches the page. Their lemmas are in src/proofs/.
+- src/script.stet reads a script, and src/simulation.stet chooses when things happen. src/waits.stet
+  makes awaits and locks out of operations.
+- src/report.stet prints the run, and src/contention.stet finds the contested pages.
+- A page shares its cells, its queue and its records with its copies, through src/shared_map.stet
+  and src/shared_queue.stet. So a move costs about the same however many nodes have used the page.
+- Each module's tests are beside it. src/runs/ has tests of whole runs, with a file for each
+  subject, and test/ runs the built program on large scripts.

@@ -1,6 +1,9 @@
 // One page across the whole system: each node's frame for it, and the messages in flight.
 //
 // This has no schedule of its own. Its caller chooses which message arrives, and when.
+//
+// Some of a node's claims aren't carried up to here. That this passes on a node's copies, hints and
+// answers, and the chase that an operation reports, is only tested.
 import ./circles { frame_has_no_circle, has_no_circle, message_has_no_circle }
 import ./coherence { agrees, is_placed, is_sound, is_true, kept_page, state_of }
 import ./messages { Guess, Message, NodeId, Page, Request, Tick }
@@ -52,7 +55,8 @@ pub type Cluster {
   // No request is ever sent to a node where it has already been.
   claim every _, message in @in_flight { message_has_no_circle(message) }
   claim every _, frame in @frames { frame_has_no_circle(frame) }
-  // The page's record of the requests that it has dealt with is right.
+  // The page's record of the requests that it has dealt with is right. A writer has only one place
+  // in its queue, and nobody has one without an unfinished write.
   claim record_is_right(state_of(@frames, @keeper))
   claim every _, message in @in_flight { message_is_genuine(message, state_of(@frames, @keeper)) }
   // A request waits at every node that it has passed, and is heading where the page went since.
@@ -135,7 +139,9 @@ pub fn Cluster.step(edit self, input: Input, now: Tick) -> Step {
   // The caller hears of every message that was sent, so that it can deliver it.
   claim @lists_new(old @in_flight, result.sent)
 
-  // No step drops a request. Only the network can, by `forget`.
+  // No step drops a request that's still wanted, unless `Page.has_dealt_with` says so. That should
+  // mean that a write has joined the queue, or a read has been sent a copy, but that it judges
+  // rightly is only tested. The network can still lose a request, by `forget`.
   claim drops_nothing(old self, self)
 
   // An operation works on what the page holds, and only a completed write changes that.
@@ -171,6 +177,7 @@ pub fn Cluster.step(edit self, input: Input, now: Tick) -> Step {
   // When a write happens, no other node has a copy that it could read.
   claim if is_write(result.completion) { @is_only_reader(result.node) }
 
+  // No chase names a node twice, counting the node that asks.
   claim if result.completion is some(done) { has_no_circle(result.node, done.chase) }
 
   // Waiting writers get the page in order, and none drops out of the queue.
@@ -179,6 +186,8 @@ pub fn Cluster.step(edit self, input: Input, now: Tick) -> Step {
   // A hold starts when the page arrives, and nothing else restarts it.
   claim @arrived_at() == if @keeper == old @keeper { (old self).arrived_at() } else { now }
 
+  // The page doesn't move while it's held. These would allow a bouncing page's hold to grow by only
+  // one tick, or never to shrink.
   claim @timing == old @timing and keeps_hold(old self, self, now)
   claim holds_for_locks(old self, self, result.completion, now)
 

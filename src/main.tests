@@ -7,6 +7,9 @@ const chain: [u8] = embed "../examples/chain.txt"
 const bounce: [u8] = embed "../examples/bounce.txt"
 const lock: [u8] = embed "../examples/lock.txt"
 const contest: [u8] = embed "../examples/contest.txt"
+const counters: [u8] = embed "../examples/counters.txt"
+const counters_apart: [u8] = embed "../examples/counters-apart.txt"
+const readme: [u8] = embed "../README.md"
 
 pub fn with_tool(scene: fn()) {
   scenarios.run(main, autostart: false, () => {
@@ -63,6 +66,22 @@ test "a run shows values, chases, moves, reboots and contested pages" with scena
     """
   with_tool(() => {
     expect run_command("tour {one_tick}") == CommandResult { stdout: expected }
+  })
+}
+
+// As README.md shows it, with a blank line after.
+fn indented(text: Str) -> Text {
+  text.lines().map(line => if line.is_empty() { "\n" } else { "    {line}\n" }).join("") + "\n"
+}
+
+test "README.md shows its first script whole, and both runs just as they print" with scenarios {
+  expect readme.contains(indented(counters.utf8_lossy()))
+  with_tool(() => {
+    scenarios.write_file("examples/counters.txt", counters)
+    scenarios.write_file("examples/counters-apart.txt", counters_apart)
+    for args in ["examples/counters.txt", "examples/counters-apart.txt --show summary"] {
+      expect readme.contains(indented("$ tmp/main {args}\n{run_command(args).stdout}"))
+    }
   })
 }
 

@@ -93,7 +93,8 @@ pub data Saved {
   // Requests whose chase has ended here, since this node has the page or is about to get it.
   inbox: Inbox = Inbox(),
   // Each node's newest request that came after the page had left. It waits here as well as going
-  // on, since a page that busy writers pass round moves as fast as a request can follow.
+  // on, since a page that busy writers pass round moves as fast as a request can follow. Each
+  // keeps its chase so far, so a chase's memory grows with the square of its length.
   missed: Map<NodeId, Request> = Map(),
   routed: Map<NodeId, Int> = Map(),  // each node's newest attempt that has come by
 }
