@@ -154,7 +154,6 @@ proof fn delivery_moves_on(
   delivery_sees(before, after, message, replies)
   if is_settled(request, before) { return }
 
-  unfold routes_each_request_once(was, frame, message, replies)
   prove request.attempt > was.last_routed(request.from)
   prove message.guess.node == id
     and frame.saved.guess == was.saved.guess
@@ -166,7 +165,6 @@ proof fn delivery_moves_on(
   next = was.saved.guess
   prove message.guess.epoch <= history.epoch_of(id) < next.epoch <= history.epoch_of(next.node)
   prove has_trail(request, message.guess.epoch, before, history)
-  unfold has_trail(request, message.guess.epoch, before, history)
 
   // So the request can go on without a circle.
   prove next.node != request.from and next.node != id and not request.chase.has(next.node)
@@ -197,7 +195,6 @@ proof fn delivery_keeps_course(
   if other.body is :request(request)
       and carries(other, request, after)
       and not is_settled(request, after) {
-    prove has_seen_rightly(before.page.owner, request.from, before)
     if is_settled(request, before) {
       delivery_keeps_settled(before, after, message, replies, request)
     }
@@ -496,10 +493,6 @@ proof fn sent_is_on_course(
   prove knows_its_place(id, before, history) and knows_its_place(id, after, later)
   if message.body is :request(request) {
     prove frame.means(message)
-    prove request.from == id
-      and request.attempt == frame.saved.attempt
-      and request.ticket == frame.saved.ticket
-      and not after.has_page(id)
     prove every at: NodeId { routed_at(after, at, id) < request.attempt }
 
     if not is_settled(request, after) { asker_is_behind(request, after) }
